@@ -1,0 +1,55 @@
+// steer --listen HOST:PORT
+//
+// A DNS server that chooses a hosting site for each visitor's network.
+
+import cli
+import io
+import net
+import serving
+import tasks
+import ./answer
+import ./query
+
+// A longer datagram is dropped. Real queries are a few hundred bytes at most.
+const max_query_size = 4096
+
+data Options is cli.Cli {
+  listen: net.Address,  // where to receive queries, over UDP
+}
+
+data Datagram { sender: net.Peer, bytes: List<u8> }
+
+fn next_datagram(socket: net.Socket) -> tasks.Next<Datagram> {
+  var bytes = List<u8>()
+  match Udp.receive(socket, edit bytes, max_query_size) {
+    :ok(_, sender) => :ok(Datagram { sender, bytes })
+    :refused | :timed_out => :not_yet
+    :closed | :canceled | :malformed => :done
+  }
+}
+
+fn handle_datagram(socket: net.Socket, datagram: Datagram) {
+  request = query.read(datagram.bytes) else return
+
+  // If the reply can't be sent, the resolver asks again.
+  _ = Udp.reply(socket, datagram.sender, answer.respond(request).encode())
+}
+
+// Returns true if it was canceled, and false if the socket failed.
+fn serve(socket: net.Socket) -> Bool {
+  tasks.workers<Datagram>(
+    limits: tasks.request_limits,
+    () => next_datagram(socket),
+    datagram => handle_datagram(socket, datagram),
+  )
+  tasks.is_canceled()
+}
+
+fn main() -> u8 {
+  Options { listen } = cli.read<Options>("steer") catch e { return cli.report(e) }
+  _serving = serving.begin()
+  socket = net.listen_udp(listen.host, listen.port)
+  Console.line("listening on {listen}")
+  was_told_to_stop = tasks.cancel_when(() => serve(socket), () => { _ = Signal.wait_for_term() })
+  if was_told_to_stop { 0 } else { io.report(1, "steer: the socket failed") }
+}

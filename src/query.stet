@@ -1,0 +1,61 @@
+// Reads a DNS query from a datagram that anyone may have sent (RFC 1035, section 4.1).
+import cursor { Cursor }
+import ./name { Name, max_label_size, max_name_size }
+
+pub const header_size = 12
+pub const response_flag: u16 = 0x8000
+pub const opcode_mask: u16 = 0x7800
+
+pub data Header { id: u16, flags: u16 }
+
+// A reply repeats `spelling`, since a resolver may mix the name's case to detect forgeries.
+pub data Question { spelling: List<u8>, record_type: u16, class: u16 }
+
+pub fn Question.name(self) -> Name { name.from_wire(@spelling) }
+
+pub data Query { header: Header, question: Question }
+
+pub type Request =
+  | ask(Query)
+  | malformed(Header)
+  | unsupported(Header)  // an update, a notification or another operation that isn't a query
+
+type Malformed {}
+
+// Returns none for a datagram that mustn't be answered. Two servers that answered each other's
+// replies would never stop.
+pub fn read(datagram: [u8]) -> Request? {
+  claim never panics
+
+  if datagram.size < header_size { return none }
+  header = Header { id: try datagram.be16(0), flags: try datagram.be16(2) }
+  if (header.flags & response_flag) != 0 { return none }
+  if (header.flags & opcode_mask) != 0 { return :unsupported(header) }
+  :ask(read_sections(header, datagram[4..])) catch _ { :malformed(header) }
+}
+
+// `bytes` begins with the header's four counts.
+fn read_sections(header: Header, bytes: [u8]) -> Query {
+  var input = cursor.new(bytes)
+  if input.be16() != 1 { fail Malformed {} }
+  _ = input.bytes(6)
+  question = Question {
+    spelling: read_name(edit input),
+    record_type: input.be16(),
+    class: input.be16(),
+  }
+
+  Query { header, question }
+}
+
+// The question's name comes first in a message, so there's no earlier one that it could point to.
+fn read_name(edit input: Cursor) -> List<u8> {
+  var wire = List<u8>()
+  loop {
+    size = input.u8()
+    if size > max_label_size or wire.size + 1 + size > max_name_size { fail Malformed {} }
+    wire.push(size)
+    if size == 0 { return wire }
+    wire.extend(input.bytes(size))
+  }
+}
