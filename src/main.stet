@@ -1,4 +1,4 @@
-// steer --listen HOST:PORT
+// steer --listen HOST:PORT --inputs FOLDER
 //
 // A DNS server that chooses a hosting site for each visitor's network.
 
@@ -6,15 +6,18 @@ import cli
 import io
 import net
 import serving
+import settings
 import tasks
 import ./answer
 import ./query
+import ./zone { Zone }
 
 // A longer datagram is dropped. Real queries are a few hundred bytes at most.
 const max_query_size = 4096
 
 data Options is cli.Cli {
   listen: net.Address,  // where to receive queries, over UDP
+  inputs: cli.File,     // the folder of JSON files that README.md describes
 }
 
 data Datagram { sender: net.Peer, bytes: List<u8> }
@@ -28,28 +31,31 @@ fn next_datagram(socket: net.Socket) -> tasks.Next<Datagram> {
   }
 }
 
-fn handle_datagram(socket: net.Socket, datagram: Datagram) {
+fn handle_datagram(socket: net.Socket, zone: Zone, datagram: Datagram) {
   request = query.read(datagram.bytes) else return
 
   // If the reply can't be sent, the resolver asks again.
-  _ = Udp.reply(socket, datagram.sender, answer.respond(request).encode())
+  _ = Udp.reply(socket, datagram.sender, answer.respond(zone, request).encode())
 }
 
 // Returns true if it was canceled, and false if the socket failed.
-fn serve(socket: net.Socket) -> Bool {
+fn serve(socket: net.Socket, zone: Zone) -> Bool {
   tasks.workers<Datagram>(
     limits: tasks.request_limits,
     () => next_datagram(socket),
-    datagram => handle_datagram(socket, datagram),
+    datagram => handle_datagram(socket, zone, datagram),
   )
   tasks.is_canceled()
 }
 
+// The exit code is 2 for a bad option or input file, and 1 for any other failure.
 fn main() -> u8 {
-  Options { listen } = cli.read<Options>("steer") catch e { return cli.report(e) }
+  Options { listen, inputs } = cli.read<Options>("steer") catch e { return cli.report(e) }
+  served = zone.new(settings.json_file<zone.File>("{inputs.path()}/zone.json"))
   _serving = serving.begin()
   socket = net.listen_udp(listen.host, listen.port)
   Console.line("listening on {listen}")
-  was_told_to_stop = tasks.cancel_when(() => serve(socket), () => { _ = Signal.wait_for_term() })
+  was_told_to_stop =
+    tasks.cancel_when(() => serve(socket, served), () => { _ = Signal.wait_for_term() })
   if was_told_to_stop { 0 } else { io.report(1, "steer: the socket failed") }
 }

@@ -1,11 +1,17 @@
 // These tests run the real main on a simulated network and clock.
-import server/scenarios { checkpoint, send_sigterm, udp_connect_to, write_bytes }
-import ./resolver { question }
+import server/scenarios {
+  checkpoint, run_command, send_sigterm, udp_connect_to, write_bytes, write_file,
+}
+import ./resolver { Kind, Response, question }
+import ./samples
 
 with scenarios
 
+const arguments: [Str] = ["--listen", "127.0.0.1:8090", "--inputs", "in"]
+const files: [(Str, [u8])] = [("in/zone.json", samples.zone_json)]
+
 fn with_server(scene: fn()) {
-  scenarios.run(main, settings: ["--listen", "127.0.0.1:8090"], () => {
+  scenarios.run(main, settings: arguments, files: files, () => {
     udp_connect_to("resolver", 8090)
     scene()
   })
@@ -13,6 +19,25 @@ fn with_server(scene: fn()) {
 
 // Returns the reply, which is empty if there was none.
 fn send(bytes: [u8]) -> List<u8> { write_bytes("resolver", bytes, 100ms).bytes() }
+
+fn ask(host: Str, kind: Kind) -> Response { resolver.decode(send(question(host, kind))) }
+
+test "the server is the authority for its zone" {
+  with_server(() => {
+    response = ask("agency.test", :ns)
+    expect response.is_authoritative
+    expect response.answers == ["agency.test 60 NS ns1.example", "agency.test 60 NS ns2.example"]
+  })
+}
+
+test "the server doesn't start with a bad zone" {
+  scenarios.run(main, autostart: false, files: files, () => {
+    write_file("in/zone.json", samples.zone_json.replace("www.agency.test", "www.other.test"))
+    ended = run_command(arguments.join(" "))
+    expect ended.exit_code == 2
+    expect ended.stderr.contains("zone.json: the host www.other.test is outside the origin")
+  })
+}
 
 test "a query about someone else's name is refused" {
   with_server(() => {

@@ -6,12 +6,30 @@ pub const header_size = 12
 pub const response_flag: u16 = 0x8000
 pub const opcode_mask: u16 = 0x7800
 
+pub const internet_class: u16 = 1
+
+// The types of record that the server treats specially.
+pub table RecordType   | code: u16 {
+  a                    | 1
+  ns                   | 2
+  soa                  | 6
+  txt                  | 16
+  aaaa                 | 28
+  incremental_transfer | 251
+  transfer             | 252
+  everything           | 255
+}
+
 pub data Header { id: u16, flags: u16 }
 
 // A reply repeats `spelling`, since a resolver may mix the name's case to detect forgeries.
-pub data Question { spelling: List<u8>, record_type: u16, class: u16 }
+pub data Question { spelling: List<u8>, type_code: u16, class: u16 }
 
 pub fn Question.name(self) -> Name { name.from_wire(@spelling) }
+
+pub fn Question.record_type(self) -> RecordType? {
+  RecordType.all.first_where(record_type => record_type.code == @type_code)
+}
 
 pub data Query { header: Header, question: Question }
 
@@ -41,7 +59,7 @@ fn read_sections(header: Header, bytes: [u8]) -> Query {
   _ = input.bytes(6)
   question = Question {
     spelling: read_name(edit input),
-    record_type: input.be16(),
+    type_code: input.be16(),
     class: input.be16(),
   }
 

@@ -6,7 +6,7 @@ test "a query's name is kept as it was spelled, and compared in lower case" {
   :ask(query) = read(question("WwW.gov", :aaaa)) else panic("the query wasn't read")
   expect query.header == sample_header
   expect query.question
-    == Question { spelling: copy "\u{3}WwW\u{3}gov\0".bytes, record_type: 28, class: 1 }
+    == Question { spelling: copy "\u{3}WwW\u{3}gov\0".bytes, type_code: 28, class: 1 }
   expect query.question.name() == name.parse("www.gov")
 }
 

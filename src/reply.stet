@@ -1,28 +1,104 @@
 // Writes a DNS reply (RFC 1035, section 4.1).
-import ./query { Header, Question, opcode_mask, response_flag }
+import ./name { Name }
+import ./query {
+  Header, Question, RecordType, header_size, internet_class, opcode_mask, response_flag,
+}
+import ./zone { Ttl }
+
+const max_size = 512
+const authoritative_flag: u16 = 0x0400
+const truncated_flag: u16 = 0x0200
+const pointer_mark = 0xc000
 
 // A reply repeats the query's opcode, and its flags "recursion desired" and "checking disabled".
 const repeated_flags: u16 = opcode_mask | 0x0100 | 0x0010
 
-pub table Outcome | code: u16 {
-  format_error    | 1
-  not_implemented | 4
-  refused         | 5
+// An SOA record's serial number and its times to refresh, retry and expire. Only a zone transfer
+// would use them, and there are none.
+const transfer_settings: [u32] = [1, 3600, 600, 604_800]
+
+pub table Outcome | code: u16 | is_authoritative: Bool {
+  no_error        | 0         | true
+  format_error    | 1         | false
+  no_such_name    | 3         | true
+  not_implemented | 4         | false
+  refused         | 5         | false
 }
 
-pub data Reply { header: Header, outcome: Outcome, question: Question? = none }
+pub type Value = name_server(Name) | authority(primary: Name, contact: Name)
 
+pub data Record { owner: Name, ttl: Ttl, value: Value }
+
+pub data Reply {
+  header: Header,
+  outcome: Outcome,
+  question: Question? = none,
+  answers: List<Record> = [],
+  authorities: List<Record> = [],
+}
+
+// A reply that's too long for a datagram is sent without its records, and marked as truncated.
 pub fn Reply.encode(self) -> List<u8> {
+  whole = @encode_with(@answers, @authorities, 0)
+  if whole.size <= max_size { whole } else { @encode_with([], [], truncated_flag) }
+}
+
+fn Reply.encode_with(self, answers: [Record], authorities: [Record], more_flags: u16) -> List<u8> {
+  var flags = response_flag | (@header.flags & repeated_flags) | more_flags | @outcome.code
+  if @outcome.is_authoritative { flags |= authoritative_flag }
+
   var out = List<u8>()
   out.put_be16(@header.id)
-  out.put_be16(response_flag | (@header.flags & repeated_flags) | @outcome.code)
+  out.put_be16(flags)
   out.put_be16(if @question is none { 0 } else { 1 })
-  out.grow_by(6, 0)
+  out.put_be16(u16(answers.size))
+  out.put_be16(u16(authorities.size))
+  out.put_be16(0)
   if @question is some(question) {
     out.extend(question.spelling)
-    out.put_be16(question.record_type)
+    out.put_be16(question.type_code)
     out.put_be16(question.class)
+    asked = question.name()
+    for record in answers { record.write(edit out, asked) }
+    for record in authorities { record.write(edit out, asked) }
   }
 
   out
+}
+
+fn Record.write(self, edit out: List<u8>, asked: Name) {
+  write_name(edit out, @owner, asked)
+  out.put_be16(@value.record_type().code)
+  out.put_be16(internet_class)
+  out.put_be32(u32(@ttl))
+
+  var body = List<u8>()
+  match @value {
+    :name_server(server) => write_name(edit body, server, asked)
+    :authority(primary, contact) => {
+      write_name(edit body, primary, asked)
+      write_name(edit body, contact, asked)
+      for number in transfer_settings { body.put_be32(number) }
+      body.put_be32(u32(@ttl))  // how long to remember that a name or a record doesn't exist
+    }
+  }
+
+  out.put_be16(u16(body.size))
+  out.extend(body)
+}
+
+fn Value.record_type(self) -> RecordType {
+  match self {
+    :name_server(_) => :ns
+    :authority(_, _) => :soa
+  }
+}
+
+// A name that the question ends with is written as a pointer into the question.
+fn write_name(edit out: List<u8>, written: Name, asked: Name) {
+  if asked.is_within(written) {
+    out.put_be16(u16(pointer_mark + header_size + asked.wire.size - written.wire.size))
+  } else {
+    out.extend(written.wire)
+  }
 }

@@ -1,5 +1,7 @@
 // The client's side of DNS, for tests. It shares no code with the server.
 
+import cursor { Cursor }
+
 pub table Kind | code: u16 {
   a            | 1
   ns           | 2
@@ -23,4 +25,77 @@ pub fn question(host: Str, kind: Kind) -> List<u8> {
   bytes.put_be16(kind.code)
   bytes.put_be16(1)
   bytes
+}
+
+// Each record is a line such as "www.agency.test 60 A 192.0.2.1".
+pub data Response {
+  code: Int,
+  is_authoritative: Bool,
+  is_truncated: Bool,
+  answers: List<Text>,
+  authorities: List<Text>,
+}
+
+pub fn decode(message: [u8]) -> Response {
+  read_response(message) catch e { panic("the reply is cut short: {e}") }
+}
+
+fn read_response(message: [u8]) -> Response {
+  var input = cursor.new(message)
+  expect input.be16() == 0x1234
+  flags = input.be16()
+  expect (flags & 0x8000) != 0
+  counts = [input.be16(), input.be16(), input.be16(), input.be16()]
+  for _ in 0..counts[0] {
+    _ = read_name(message, edit input)
+    _ = input.be32()
+  }
+
+  var response = Response {
+    code: flags & 15,
+    is_authoritative: (flags & 0x0400) != 0,
+    is_truncated: (flags & 0x0200) != 0,
+    answers: [],
+    authorities: [],
+  }
+
+  for _ in 0..counts[1] { response.answers.push(read_record(message, edit input)) }
+  for _ in 0..counts[2] { response.authorities.push(read_record(message, edit input)) }
+  expect counts[3] == 0 and input.is_at_end()
+  response
+}
+
+fn read_name(message: [u8], edit input: Cursor) -> Text {
+  var labels = List<Text>()
+  loop {
+    size = input.u8()
+    if size == 0 { return labels.join(".") }
+    if size >= 0xc0 {
+      var earlier = cursor.new(message[Int(size & 0x3f) * 256 + input.u8()..])
+      labels.push(read_name(message, edit earlier))
+      return labels.join(".")
+    }
+
+    labels.push(input.bytes(size).utf8_lossy())
+  }
+}
+
+fn read_record(message: [u8], edit input: Cursor) -> Text {
+  owner = read_name(message, edit input)
+  code = input.be16()
+  expect input.be16() == 1
+  ttl = input.be32()
+  var body = cursor.new(input.bytes(input.be16()))
+  value = match code {
+    2 => "NS {read_name(message, edit body)}"
+    6 => {
+      names = "{read_name(message, edit body)} {read_name(message, edit body)}"
+      _ = body.bytes(16)
+      "SOA {names} {body.be32()}"
+    }
+    else => panic("an unexpected type of record")
+  }
+
+  expect body.is_at_end()
+  "{owner} {ttl} {value}"
 }
