@@ -1,5 +1,8 @@
 // Input files that several modules' tests share.
+import addr
 import json
+import ./network { Network }
+import ./topology { Topology }
 import ./zone { Zone }
 
 pub const zone_json = `
@@ -13,3 +16,31 @@ pub const zone_json = `
   `
 
 pub fn read_zone(text: Str = zone_json) -> Zone { zone.new(json.decode_strict<zone.File>(text)) }
+
+// From Boston the order is east, central, west. From Chicago it's central, east, west.
+pub const topology_json = `
+  {
+    "emergency": {"ipv4": "192.0.2.99", "ipv6": "2001:db8::99"},
+    "sites": [
+      {"name": "east", "ipv4": "192.0.2.1", "ipv6": "2001:db8::1", "latitude": 39, "longitude": -77},
+      {"name": "central", "ipv4": "192.0.2.2", "ipv6": "2001:db8::2", "latitude": 39, "longitude": -95},
+      {"name": "west", "ipv4": "192.0.2.3", "latitude": 46, "longitude": -120}
+    ],
+    "regions": [
+      {"name": "boston", "latitude": 42.4, "longitude": -71.1,
+        "networks": ["127.0.0.0/8", "10.1.0.0/16", "10.2.7.0/24"]},
+      {"name": "chicago", "latitude": 41.9, "longitude": -87.6, "networks": []},
+      {"name": "seattle", "latitude": 47.6, "longitude": -122.3,
+        "networks": ["10.2.0.0/16", "2001:db8:2::/48"]}
+    ],
+    "default_region": "chicago"
+  }
+  `
+
+pub fn read_topology(text: Str = topology_json) -> Topology {
+  topology.new(json.decode_strict<topology.File>(text))
+}
+
+pub fn address_of(text: Str) -> addr.Addr { addr.parse(text) else panic("{text} isn't an address") }
+
+pub fn network_of(text: Str) -> Network { network.of(address_of(text)) }
