@@ -1,17 +1,22 @@
 // Decides what to reply to each request.
+import addr { Addr }
+import ./name { Name }
+import ./network { Network }
 import ./query { Query, RecordType, Request, internet_class }
 import ./reply { Record, Reply }
+import ./steering { Steering }
+import ./topology { Family }
 import ./zone { Zone }
 
-pub fn respond(zone: Zone, request: Request) -> Reply {
+pub fn respond(zone: Zone, steering: Steering, sender: Addr, request: Request) -> Reply {
   match request {
     :malformed(header) => Reply { header, outcome: :format_error }
     :unsupported(header) => Reply { header, outcome: :not_implemented }
-    :ask(query) => answer(zone, query)
+    :ask(query) => answer(zone, steering, sender, query)
   }
 }
 
-fn answer(zone: Zone, query: Query) -> Reply {
+fn answer(zone: Zone, steering: Steering, sender: Addr, query: Query) -> Reply {
   asked = query.question.name()
   wanted = query.question.record_type()
   var reply = Reply { header: query.header, outcome: :refused, question: query.question }
@@ -19,8 +24,16 @@ fn answer(zone: Zone, query: Query) -> Reply {
   if wanted is some(:transfer | :incremental_transfer) { return reply }
 
   reply.outcome = if zone.has(asked) { :no_error } else { :no_such_name }
-  if asked == zone.origin and wanted is some(record_type) {
-    reply.answers = origin_records(zone, record_type)
+  visitor = network.of(sender)
+  (is_host, is_origin) = (zone.hosts.has(asked), asked == zone.origin)
+
+  // A query for everything gets one type of record (RFC 8482).
+  reply.answers = match wanted {
+    some(:a | :everything) if is_host => address_records(zone, steering, asked, visitor, :ipv4)
+    some(:aaaa) if is_host => address_records(zone, steering, asked, visitor, :ipv6)
+    some(:soa | :everything) if is_origin => [authority_record(zone)]
+    some(:ns) if is_origin => name_server_records(zone)
+    else => []
   }
 
   // This tells a resolver how long it may remember that there's nothing.
@@ -28,14 +41,24 @@ fn answer(zone: Zone, query: Query) -> Reply {
   reply
 }
 
-fn origin_records(zone: Zone, wanted: RecordType) -> List<Record> {
-  match wanted {
-    :soa | :everything => [authority_record(zone)]
-    :ns => zone.name_servers.map(server => {
-      Record { owner: zone.origin, ttl: zone.ttl, value: :name_server(server) }
-    })
-    :a | :aaaa | :txt | :transfer | :incremental_transfer => []
-  }
+// The site is chosen before the family, so that both of a visitor's addresses lead to one site.
+fn address_records(
+  zone: Zone,
+  steering: Steering,
+  host: Name,
+  visitor: Network,
+  family: Family,
+) -> List<Record> {
+  address = steering.inputs.topology.address(steering.choose(visitor), family) else return []
+  [Record { owner: host, ttl: zone.ttl, value: :address(address) }]
+}
+
+fn name_server_records(zone: Zone) -> List<Record> {
+  zone.name_servers.map(server => Record {
+    owner: zone.origin,
+    ttl: zone.ttl,
+    value: :name_server(server),
+  })
 }
 
 fn authority_record(zone: Zone) -> Record {

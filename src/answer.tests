@@ -1,14 +1,33 @@
 import ./resolver { Kind, Response, question }
-import ./samples { read_zone, zone_json }
+import ./samples { address_of, read_zone, sample_inputs, zone_json }
 
 const soa = "agency.test 60 SOA ns1.example hostmaster.example 60"
 
-fn exchange(datagram: [u8], zone_text: Str = zone_json) -> Response {
+fn exchange(datagram: [u8], zone_text: Str = zone_json, sender: Str = "10.1.0.1") -> Response {
   request = query.read(datagram) else panic("the query was ignored")
-  resolver.decode(respond(read_zone(zone_text), request).encode())
+  reply = respond(read_zone(zone_text), steering.new(sample_inputs()), address_of(sender), request)
+  resolver.decode(reply.encode())
 }
 
 fn ask(host: Str, kind: Kind) -> Response { exchange(question(host, kind)) }
+
+test "a host has the addresses of the sender's site, however its name is spelled" {
+  expect ask("WwW.agency.TEST", each(Kind.a, Kind.any_type)).answers
+    == ["WwW.agency.TEST 60 A 192.0.2.1"]
+  expect ask("forms.tax.agency.test", :aaaa).answers
+    == ["forms.tax.agency.test 60 AAAA 2001:db8::1"]
+}
+
+test "a site without IPv6 doesn't borrow another's address" {
+  response = exchange(question("www.agency.test", :aaaa), sender: "10.2.0.1")
+  expect response.code == 0 and response.answers.is_empty() and response.authorities == [soa]
+}
+
+test "the origin may be a host too" {
+  zone_text = zone_json.replace("www.agency.test", "agency.test")
+  expect exchange(question("agency.test", :a), zone_text).answers == ["agency.test 60 A 192.0.2.1"]
+  expect exchange(question("agency.test", :soa), zone_text).answers == [soa]
+}
 
 test "the origin has an SOA record" {
   expect ask("agency.test", each(Kind.soa, Kind.any_type)).answers == [soa]

@@ -8,7 +8,12 @@ import ./samples
 with scenarios
 
 const arguments: [Str] = ["--listen", "127.0.0.1:8090", "--inputs", "in"]
-const files: [(Str, [u8])] = [("in/zone.json", samples.zone_json)]
+
+const files: [(Str, [u8])] = [
+  ("in/zone.json", samples.zone_json),
+  ("in/topology.json", samples.topology_json),
+  ("in/health.json", samples.health_json),
+]
 
 fn with_server(scene: fn()) {
   scenarios.run(main, settings: arguments, files: files, () => {
@@ -21,6 +26,12 @@ fn with_server(scene: fn()) {
 fn send(bytes: [u8]) -> List<u8> { write_bytes("resolver", bytes, 100ms).bytes() }
 
 fn ask(host: Str, kind: Kind) -> Response { resolver.decode(send(question(host, kind))) }
+
+test "the sender gets its nearest site" {
+  with_server(() => {
+    expect ask("www.agency.test", :a).answers == ["www.agency.test 60 A 192.0.2.1"]
+  })
+}
 
 test "the server is the authority for its zone" {
   with_server(() => {

@@ -1,4 +1,5 @@
 // Writes a DNS reply (RFC 1035, section 4.1).
+import addr { Addr }
 import ./name { Name }
 import ./query {
   Header, Question, RecordType, header_size, internet_class, opcode_mask, response_flag,
@@ -25,7 +26,7 @@ pub table Outcome | code: u16 | is_authoritative: Bool {
   refused         | 5         | false
 }
 
-pub type Value = name_server(Name) | authority(primary: Name, contact: Name)
+pub type Value = address(Addr) | name_server(Name) | authority(primary: Name, contact: Name)
 
 pub data Record { owner: Name, ttl: Ttl, value: Value }
 
@@ -74,6 +75,7 @@ fn Record.write(self, edit out: List<u8>, asked: Name) {
 
   var body = List<u8>()
   match @value {
+    :address(address) => body.extend(address.bytes())
     :name_server(server) => write_name(edit body, server, asked)
     :authority(primary, contact) => {
       write_name(edit body, primary, asked)
@@ -89,6 +91,8 @@ fn Record.write(self, edit out: List<u8>, asked: Name) {
 
 fn Value.record_type(self) -> RecordType {
   match self {
+    :address(:v4(_)) => :a
+    :address(:v6(_, _)) => :aaaa
     :name_server(_) => :ns
     :authority(_, _) => :soa
   }

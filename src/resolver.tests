@@ -1,5 +1,6 @@
 // The client's side of DNS, for tests. It shares no code with the server.
 
+import addr
 import cursor { Cursor }
 
 pub table Kind | code: u16 {
@@ -87,6 +88,8 @@ fn read_record(message: [u8], edit input: Cursor) -> Text {
   ttl = input.be32()
   var body = cursor.new(input.bytes(input.be16()))
   value = match code {
+    1 => "A {addr.from_bytes(body.bytes(4)) else panic("not an address")}"
+    28 => "AAAA {addr.from_bytes(body.bytes(16)) else panic("not an address")}"
     2 => "NS {read_name(message, edit body)}"
     6 => {
       names = "{read_name(message, edit body)} {read_name(message, edit body)}"

@@ -1,7 +1,9 @@
 // Input files that several modules' tests share.
 import addr
 import json
+import ./health { Health }
 import ./network { Network }
+import ./steering { Inputs }
 import ./topology { Topology }
 import ./zone { Zone }
 
@@ -39,6 +41,12 @@ pub const topology_json = `
 
 pub fn read_topology(text: Str = topology_json) -> Topology {
   topology.new(json.decode_strict<topology.File>(text))
+}
+
+pub const health_json = `{"east": "up", "central": "up", "west": "up"}`
+
+pub fn sample_inputs() -> Inputs {
+  Inputs { topology: read_topology(), health: health.new(json.decode<health.File>(health_json)) }
 }
 
 pub fn address_of(text: Str) -> addr.Addr { addr.parse(text) else panic("{text} isn't an address") }

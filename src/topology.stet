@@ -9,6 +9,7 @@ const earth_radius_km = 6371.0
 // This size lets an explanation fit in a datagram.
 pub type Label = Text where 1 <= it.size <= 63
 
+pub type Family = ipv4 | ipv6
 pub type Ipv4 = Addr where it is :v4(_), "must be an IPv4 address"
 pub type Ipv6 = Addr where it is :v6(_, _), "must be an IPv6 address"
 pub type Latitude = F64 where -90.0 <= it <= 90.0
@@ -36,6 +37,14 @@ pub type Topology {
 }
   claim @km.size == @regions.size
   claim every row in @km { row.size == @sites.size }
+
+// Returns a site's address, or the emergency site's for none. Not every site has one for IPv6.
+pub fn Topology.address(self, site: Size?, family: Family) -> Addr? {
+  match family {
+    :ipv4 => if site is some(at) { @sites[at].ipv4 } else { @emergency.ipv4 }
+    :ipv6 => if site is some(at) { @sites[at].ipv6 } else { @emergency.ipv6 }
+  }
+}
 
 // `block` is the entry that matched, or none for a network that's in the default region.
 pub data Placement { region: Size, block: Net? }

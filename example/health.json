@@ -1,0 +1,1 @@
+{ "virginia": "up", "kansas": "up", "oregon": "up" }

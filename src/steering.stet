@@ -1,0 +1,35 @@
+// Chooses a site for a visitor's network.
+import ./health { Health }
+import ./network { Network }
+import ./topology { Topology }
+
+pub data Inputs { topology: Topology, health: Health }
+
+// Only an open site is given to anyone.
+pub type Status = open | failed
+
+pub fn Inputs.status(self, site: Size) -> Status {
+  if @health.working.has(@topology.sites[site].name) { :open } else { :failed }
+}
+
+pub type Steering { pub readonly inputs: Inputs }
+
+pub fn new(inputs: Inputs) -> Steering { Steering { inputs } }
+
+// Returns none for the emergency site.
+pub fn Steering.choose(self, visitor: Network) -> Size? {
+  @nearest_open(@inputs.topology.place(visitor).region)
+}
+
+// Of sites that are equally far, the first that's listed counts as nearer.
+fn Steering.nearest_open(self, region: Size) -> Size? {
+  km = @inputs.topology.km[region]
+  var nearest: Size? = none
+  for site, distance in km {
+    if @inputs.status(site) is not :open { continue }
+    if nearest is some(best) and km[best] <= distance { continue }
+    nearest = site
+  }
+
+  nearest
+}
