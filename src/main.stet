@@ -2,6 +2,7 @@
 //
 // A DNS server that chooses a hosting site for each visitor's network.
 
+import addr { Addr }
 import cli
 import io
 import net
@@ -9,19 +10,34 @@ import serving
 import settings
 import tasks
 import ./answer
-import ./health
-import ./query
-import ./steering { Inputs, Steering }
+import ./health { Health }
+import ./query { Request }
+import ./reply { Reply }
+import ./steering { Inputs, Steering, Update }
 import ./topology
 import ./zone { Zone }
 
 // A longer datagram is dropped. Real queries are a few hundred bytes at most.
 const max_query_size = 4096
 
+// How often the files are checked for changes.
+const check_interval = 250ms
+
 data Options is cli.Cli {
   listen: net.Address,  // where to receive queries, over UDP
   inputs: cli.File,     // the folder of JSON files that README.md describes
 }
+
+// Each reply comes from one call, so it never mixes old inputs with new ones.
+shared port Live = Server { respond, update }
+
+type Server { zone: Zone, steering: Steering }
+
+fn Server.respond(self, sender: Addr, request: Request) -> Reply {
+  answer.respond(@zone, @steering, sender, request)
+}
+
+fn Server.update(edit self, take update: Update) { @steering.update(update) }
 
 data Datagram { sender: net.Peer, bytes: List<u8> }
 
@@ -34,39 +50,58 @@ fn next_datagram(socket: net.Socket) -> tasks.Next<Datagram> {
   }
 }
 
-fn handle_datagram(socket: net.Socket, zone: Zone, steering: Steering, datagram: Datagram) {
+fn handle_datagram(socket: net.Socket, datagram: Datagram) {
   request = query.read(datagram.bytes) else return
   sender = datagram.sender.endpoint() else panic("a UDP sender has an address")
-  reply = answer.respond(zone, steering, sender.address, request)
+  reply = Live.respond(sender.address, request)
 
   // If the reply can't be sent, the resolver asks again.
   _ = Udp.reply(socket, datagram.sender, reply.encode())
 }
 
 // Returns true if it was canceled, and false if the socket failed.
-fn serve(socket: net.Socket, zone: Zone, steering: Steering) -> Bool {
+fn serve(socket: net.Socket) -> Bool {
   tasks.workers<Datagram>(
     limits: tasks.request_limits,
     () => next_datagram(socket),
-    datagram => handle_datagram(socket, zone, steering, datagram),
+    datagram => handle_datagram(socket, datagram),
   )
   tasks.is_canceled()
 }
 
+fn read_health(file: Path) -> Health { health.new(settings.json_file<health.File>(file)) }
+
+// If a file can't be read, that's logged, and its last good contents stay in force.
+fn follow_health(file: Path) {
+  settings.on_reload(
+    [file],
+    check_interval,
+    _ => read_health(file),
+    new => Live.update(:health(new)),
+  )
+}
+
 // The exit code is 2 for a bad option or input file, and 1 for any other failure.
 fn main() -> u8 {
-  Options { listen, inputs } = cli.read<Options>("steer") catch e { return cli.report(e) }
-  folder = inputs.path()
+  options = cli.read<Options>("steer") catch e { return cli.report(e) }
+  folder = options.inputs.path()
+  health_file: Path = "{folder}/health.json"
   served = zone.new(settings.json_file<zone.File>("{folder}/zone.json"))
-  steered = steering.new(Inputs {
+  inputs = Inputs {
     topology: topology.new(settings.json_file<topology.File>("{folder}/topology.json")),
-    health: health.new(settings.json_file<health.File>("{folder}/health.json")),
-  })
+    health: read_health(health_file),
+  }
 
   _serving = serving.begin()
-  socket = net.listen_udp(listen.host, listen.port)
-  Console.line("listening on {listen}")
-  was_told_to_stop =
-    tasks.cancel_when(() => serve(socket, served, steered), () => { _ = Signal.wait_for_term() })
-  if was_told_to_stop { 0 } else { io.report(1, "steer: the socket failed") }
+  socket = net.listen_udp(options.listen.host, options.listen.port)
+  Console.line("listening on {options.listen}")
+  with Live = Server { zone: served, steering: steering.new(inputs) } {
+    was_told_to_stop = tasks.cancel_when(
+      () => serve(socket),
+      () => {
+        tasks.cancel_when(() => { _ = Signal.wait_for_term() }, () => follow_health(health_file))
+      },
+    )
+    if was_told_to_stop { 0 } else { io.report(1, "steer: the socket failed") }
+  }
 }

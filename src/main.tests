@@ -1,6 +1,7 @@
 // These tests run the real main on a simulated network and clock.
+import tasks
 import server/scenarios {
-  checkpoint, run_command, send_sigterm, udp_connect_to, write_bytes, write_file,
+  checkpoint, remove_file, run_command, send_sigterm, udp_connect_to, wait, write_bytes, write_file,
 }
 import ./resolver { Kind, Response, question }
 import ./samples
@@ -30,6 +31,72 @@ fn ask(host: Str, kind: Kind) -> Response { resolver.decode(send(question(host, 
 test "the sender gets its nearest site" {
   with_server(() => {
     expect ask("www.agency.test", :a).answers == ["www.agency.test 60 A 192.0.2.1"]
+  })
+}
+
+fn address() -> Text {
+  [record] = ask("www.agency.test", :a).answers else panic("there should be one answer")
+  record.cut_last(' ').1 else panic("a record ends with its value")
+}
+
+// Writes a file, and gives the server a second to notice.
+fn supply(file: Str, contents: Str) {
+  write_file("in/{file}", contents)
+  wait(1s)
+}
+
+test "the server follows the health file, down to the emergency site and back" {
+  with_server(() => {
+    supply("health.json", `{"east": "failed", "central": "up", "west": "up"}`)
+    expect address() == "192.0.2.2"
+    supply("health.json", "\{}")
+    expect address() == "192.0.2.99"
+    supply("health.json", samples.health_json)
+    expect address() == "192.0.2.1"
+  })
+}
+
+test "a broken health file leaves the last report in force, and its repair is noticed at once" {
+  with_server(() => {
+    supply("health.json", `{"west": "up"}`)
+    since = checkpoint()
+    broken: Text? = each("", `{"east": "up", "cen`, `{"east": "failed", "east": "up"}`, none)
+    if broken is some(text) {
+      write_file("in/health.json", text)
+    } else {
+      remove_file("in/health.json")
+    }
+
+    wait(90s)
+    expect address() == "192.0.2.3"
+    expect since.was_logged("health.json")
+    supply("health.json", `{"central": "up"}`)
+    expect address() == "192.0.2.2"
+  })
+}
+
+test "resolvers that ask during an update each get a site that one of the reports has up" {
+  with_server(() => {
+    simulate(only: [], () => {
+      _ = tasks.all(
+        () => supply("health.json", `{"west": "up"}`),
+        () => {
+          _ = tasks.map_index(3, i => {
+            udp_connect_to("resolver-{i}", 8090)
+            var seen = List<Text>()
+            for _ in 0..4 {
+              reply = write_bytes("resolver-{i}", question("www.agency.test", :a), 1s)
+              seen.append(resolver.decode(reply.bytes()).answers)
+              wait(300ms)
+            }
+
+            // None of them goes back to the failed site.
+            seen.dedup()
+            expect seen == ["www.agency.test 60 A 192.0.2.1", "www.agency.test 60 A 192.0.2.3"]
+          })
+        },
+      )
+    })
   })
 }
 

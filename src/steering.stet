@@ -16,6 +16,15 @@ pub type Steering { pub readonly inputs: Inputs }
 
 pub fn new(inputs: Inputs) -> Steering { Steering { inputs } }
 
+// The new contents of a file that may change while the server runs.
+pub type Update = health(Health)
+
+pub fn Steering.update(edit self, take update: Update) {
+  match take update {
+    :health(health) => @inputs.health = health
+  }
+}
+
 // Returns none for the emergency site.
 pub fn Steering.choose(self, visitor: Network) -> Size? {
   @nearest_open(@inputs.topology.place(visitor).region)
