@@ -49,8 +49,9 @@ fn address_records(
   visitor: Network,
   family: Family,
 ) -> List<Record> {
-  address = steering.inputs.topology.address(steering.choose(visitor), family) else return []
-  [Record { owner: host, ttl: zone.ttl, value: :address(address) }]
+  choice = steering.choose(visitor, zone.ttl)
+  address = steering.inputs.topology.address(choice.site, family) else return []
+  [Record { owner: host, ttl: choice.ttl, value: :address(address) }]
 }
 
 fn name_server_records(zone: Zone) -> List<Record> {

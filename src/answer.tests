@@ -1,11 +1,12 @@
 import ./resolver { Kind, Response, question }
-import ./samples { address_of, read_zone, sample_inputs, zone_json }
+import ./samples { address_of, noon, read_zone, sample_inputs, zone_json }
 
 const soa = "agency.test 60 SOA ns1.example hostmaster.example 60"
 
 fn exchange(datagram: [u8], zone_text: Str = zone_json, sender: Str = "10.1.0.1") -> Response {
   request = query.read(datagram) else panic("the query was ignored")
-  reply = respond(read_zone(zone_text), steering.new(sample_inputs()), address_of(sender), request)
+  reply =
+    respond(read_zone(zone_text), steering.new(sample_inputs(), noon), address_of(sender), request)
   resolver.decode(reply.encode())
 }
 

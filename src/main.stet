@@ -11,10 +11,11 @@ import settings
 import tasks
 import ./answer
 import ./health { Health }
+import ./maintenance { Maintenance }
 import ./query { Request }
 import ./reply { Reply }
 import ./steering { Inputs, Steering, Update }
-import ./topology
+import ./topology { Topology }
 import ./zone { Zone }
 
 // A longer datagram is dropped. Real queries are a few hundred bytes at most.
@@ -23,19 +24,24 @@ const max_query_size = 4096
 // How often the files are checked for changes.
 const check_interval = 250ms
 
+// A reply that waited long for room in the socket would use up `maintenance.margin`.
+const send_timeout = 1s
+
 data Options is cli.Cli {
   listen: net.Address,  // where to receive queries, over UDP
   inputs: cli.File,     // the folder of JSON files that README.md describes
 }
 
 // Each reply comes from one call, so it never mixes old inputs with new ones.
-shared port Live = Server { respond, update }
+shared port Live = Server { respond, set_time, update }
 
 type Server { zone: Zone, steering: Steering }
 
 fn Server.respond(self, sender: Addr, request: Request) -> Reply {
   answer.respond(@zone, @steering, sender, request)
 }
+
+fn Server.set_time(edit self, now: Moment) { @steering.set_time(now) }
 
 fn Server.update(edit self, take update: Update) { @steering.update(update) }
 
@@ -53,10 +59,11 @@ fn next_datagram(socket: net.Socket) -> tasks.Next<Datagram> {
 fn handle_datagram(socket: net.Socket, datagram: Datagram) {
   request = query.read(datagram.bytes) else return
   sender = datagram.sender.endpoint() else panic("a UDP sender has an address")
+  Live.set_time(Clock.now())
   reply = Live.respond(sender.address, request)
 
   // If the reply can't be sent, the resolver asks again.
-  _ = Udp.reply(socket, datagram.sender, reply.encode())
+  _ = tasks.limit_waits(send_timeout, () => Udp.reply(socket, datagram.sender, reply.encode()))
 }
 
 // Returns true if it was canceled, and false if the socket failed.
@@ -71,13 +78,29 @@ fn serve(socket: net.Socket) -> Bool {
 
 fn read_health(file: Path) -> Health { health.new(settings.json_file<health.File>(file)) }
 
-// If a file can't be read, that's logged, and its last good contents stay in force.
-fn follow_health(file: Path) {
-  settings.on_reload(
-    [file],
-    check_interval,
-    _ => read_health(file),
-    new => Live.update(:health(new)),
+fn read_maintenance(file: Path, places: Topology) -> Maintenance {
+  maintenance.new(settings.json_file<maintenance.File>(file), places)
+}
+
+fn read_inputs(folder: Path) -> Inputs {
+  places = topology.new(settings.json_file<topology.File>("{folder}/topology.json"))
+  Inputs {
+    topology: places,
+    health: read_health("{folder}/health.json"),
+    maintenance: read_maintenance("{folder}/maintenance.json", places),
+  }
+}
+
+// If the file can't be read, that's logged, and its last good contents stay in force.
+fn follow(file: Path, read: fn(Path) -> Update fails settings.Invalid) {
+  settings.on_reload([file], check_interval, _ => read(file), update => Live.update(update))
+}
+
+// Each file is followed by itself, so that a mistake in another can't hold up news of a failure.
+fn follow_inputs(folder: Path, places: Topology) {
+  _ = tasks.all(
+    () => follow("{folder}/health.json", file => :health(read_health(file))),
+    () => follow("{folder}/maintenance.json", file => :maintenance(read_maintenance(file, places))),
   )
 }
 
@@ -85,21 +108,20 @@ fn follow_health(file: Path) {
 fn main() -> u8 {
   options = cli.read<Options>("steer") catch e { return cli.report(e) }
   folder = options.inputs.path()
-  health_file: Path = "{folder}/health.json"
   served = zone.new(settings.json_file<zone.File>("{folder}/zone.json"))
-  inputs = Inputs {
-    topology: topology.new(settings.json_file<topology.File>("{folder}/topology.json")),
-    health: read_health(health_file),
-  }
+  inputs = read_inputs(folder)
 
   _serving = serving.begin()
   socket = net.listen_udp(options.listen.host, options.listen.port)
   Console.line("listening on {options.listen}")
-  with Live = Server { zone: served, steering: steering.new(inputs) } {
+  with Live = Server { zone: served, steering: steering.new(inputs, Clock.now()) } {
     was_told_to_stop = tasks.cancel_when(
       () => serve(socket),
       () => {
-        tasks.cancel_when(() => { _ = Signal.wait_for_term() }, () => follow_health(health_file))
+        tasks.cancel_when(
+          () => { _ = Signal.wait_for_term() },
+          () => follow_inputs(folder, inputs.topology),
+        )
       },
     )
     if was_told_to_stop { 0 } else { io.report(1, "steer: the socket failed") }

@@ -1,7 +1,9 @@
 // These tests run the real main on a simulated network and clock.
+import json
 import tasks
 import server/scenarios {
-  checkpoint, remove_file, run_command, send_sigterm, udp_connect_to, wait, write_bytes, write_file,
+  checkpoint, move_clock, remove_file, run_command, send_sigterm, udp_connect_to, wait, write_bytes,
+  write_file,
 }
 import ./resolver { Kind, Response, question }
 import ./samples
@@ -14,6 +16,7 @@ const files: [(Str, [u8])] = [
   ("in/zone.json", samples.zone_json),
   ("in/topology.json", samples.topology_json),
   ("in/health.json", samples.health_json),
+  ("in/maintenance.json", "[]"),
 ]
 
 fn with_server(scene: fn()) {
@@ -97,6 +100,32 @@ test "resolvers that ask during an update each get a site that one of the report
         },
       )
     })
+  })
+}
+
+test "answers count down to maintenance, and the site comes back after it" {
+  with_server(() => {
+    start = Moment.from_ms(checkpoint().at) + 31500ms
+    supply("maintenance.json", json.encode([
+      maintenance.Window { site: "east", start, end: start + 1m },
+    ]))
+    expect ask("www.agency.test", :a).answers == ["www.agency.test 25 A 192.0.2.1"]
+    wait(20s)
+    expect ask("www.agency.test", :a).answers == ["www.agency.test 5 A 192.0.2.1"]
+    wait(6s)
+    expect ask("www.agency.test", :a).answers == ["www.agency.test 60 A 192.0.2.2"]
+    wait(65s)
+    expect ask("www.agency.test", :a).answers == ["www.agency.test 60 A 192.0.2.1"]
+    move_clock(-30s)
+    expect address() == "192.0.2.2"
+  })
+}
+
+test "a broken maintenance file doesn't hold up news of a failure" {
+  with_server(() => {
+    supply("maintenance.json", "[oops")
+    supply("health.json", `{"central": "up"}`)
+    expect address() == "192.0.2.2"
   })
 }
 

@@ -2,6 +2,7 @@
 import addr
 import json
 import ./health { Health }
+import ./maintenance { Maintenance }
 import ./network { Network }
 import ./steering { Inputs }
 import ./topology { Topology }
@@ -46,8 +47,14 @@ pub fn read_topology(text: Str = topology_json) -> Topology {
 pub const health_json = `{"east": "up", "central": "up", "west": "up"}`
 
 pub fn sample_inputs() -> Inputs {
-  Inputs { topology: read_topology(), health: health.new(json.decode<health.File>(health_json)) }
+  Inputs {
+    topology: read_topology(),
+    health: health.new(json.decode<health.File>(health_json)),
+    maintenance: Maintenance {},
+  }
 }
+
+pub const noon = Moment.from_seconds(1_803_902_400)  // on 2027-03-01, in UTC
 
 pub fn address_of(text: Str) -> addr.Addr { addr.parse(text) else panic("{text} isn't an address") }
 

@@ -1,0 +1,70 @@
+// When each site is planned to be down, from maintenance.json.
+import json { Json }
+import settings
+import ./topology { Topology }
+import ./zone { Ttl }
+
+// A resolver counts an answer's lifetime from when it arrives, and clocks differ a little. So every
+// answer runs out this long before maintenance starts, and from then on the site isn't given.
+pub const margin = 5s
+
+pub data Window is Json { site: Text, start: Moment, end: Moment }
+  where start < end, "must end after it starts"
+
+pub type File = List<Window>
+
+// A site's windows are in no order, and may overlap.
+pub data Maintenance { by_site: Map<Text, List<Window>> = Map() }
+
+pub fn new(file: File, topology: Topology) -> Maintenance fails settings.Invalid {
+  var by_site = Map.of(topology.sites, site => (Text(site.name), List<Window>()))
+  for window in file {
+    edit windows = by_site.get(window.site)
+      else fail settings.invalid("maintenance.json", "there's no site named {window.site}")
+    windows.push(window)
+  }
+
+  Maintenance { by_site }
+}
+
+pub fn Maintenance.windows(self, site: Str) -> [Window] { @by_site.get(site) else [] }
+
+// How long its site may still be used, which is zero or less once the site has to be left alone.
+fn Window.time_left(self, now: Moment) -> Duration { @start - now - margin }
+
+pub fn is_due(windows: [Window], now: Moment) -> Bool {
+  claim result == any window in windows {
+    window.start.micros() - margin.micros() <= now.micros() < window.end.micros()
+  }
+
+  windows.any(window => now < window.end and window.time_left(now) <= 0s)
+}
+
+// Returns the lifetime of an answer that's given now, for a site with these windows.
+pub fn lifetime(windows: [Window], now: Moment, usual: Ttl) -> Ttl {
+  require not is_due(windows, now)
+
+  claim result <= usual
+  claim is_clear(windows, now, result)
+
+  // It's no shorter than it has to be.
+  claim result == usual or not is_clear(windows, now, result + 1)
+
+  var seconds = usual
+  for at, window in windows {
+    invariant seconds <= usual and is_clear(windows[..at], now, seconds)
+    invariant seconds == usual or not is_clear(windows, now, seconds + 1)
+
+    if now < window.end { seconds = min(seconds, window.time_left(now).seconds()) }
+  }
+
+  seconds
+}
+
+// No window touches the time from `now` until `seconds` and the margin have passed.
+pub spec fn is_clear(windows: [Window], now: Moment, seconds: Int) -> Bool {
+  every window in windows {
+    window.end <= now
+      or now.micros() + seconds * 1_000_000 + margin.micros() <= window.start.micros()
+  }
+}
