@@ -1,0 +1,125 @@
+// Divides the regions' expected demand among the sites.
+
+// An amount of demand or capacity, in any one unit, such as requests a second.
+pub type Rate = u32
+
+// How much of each region's demand each site takes, by region and then by site.
+pub type Shares = List<List<Rate>>
+
+data Route { km: Int, region: Size, site: Size }
+
+// All that a site takes.
+pub spec fn load(shares: [List<Rate>], site: Int) -> Int { shares.sum(row => row.get(site) else 0) }
+
+pub fn is_grid<T>(rows: [List<T>], regions: Int, sites: Int) -> Bool {
+  rows.size == regions and rows.all(row => row.size == sites)
+}
+
+// Fills the shortest routes first. So a site serves its nearest regions before others, and what a
+// region can't place there spills to its next closest site.
+pub fn divide(km: [List<Int>], demand: [Rate], limits: [Int]) -> Shares {
+  require is_grid(km, demand.size, limits.size), limits.all(limit => limit >= 0)
+
+  claim is_grid(result, demand.size, limits.size)
+
+  // No site is given more than its limit.
+  claim every site, limit in limits { load(result, site) <= limit }
+
+  // If there's room for all of the demand, exactly that is placed.
+  claim if demand.sum() <= limits.sum() {
+    every region, wanted in demand { result[region].sum() == wanted }
+  }
+
+  // Nobody is sent past a site that has room.
+  claim every region in 0..demand.size {
+    every near in 0..limits.size {
+      every far in 0..limits.size {
+        if km[region][near] < km[region][far] and result[region][far] > 0 {
+          load(result, near) == limits[near]
+        }
+      }
+    }
+  }
+
+  var shares: Shares = List.filled(demand.size, List.filled(limits.size, Rate(0)))
+  var unplaced = copy demand, room = copy limits
+  routes = shortest_first(km)
+  for at, route in routes {
+    invariant is_grid(shares, demand.size, limits.size)
+    invariant unplaced.size == demand.size and room.size == limits.size
+    invariant every site, limit in limits {
+      room[site] >= 0 and load(shares, site) + room[site] == limit
+    }
+
+    invariant every region, wanted in demand { shares[region].sum() + unplaced[region] == wanted }
+    invariant room.sum() - unplaced.sum() == limits.sum() - demand.sum()
+    invariant every done in routes[..at] { unplaced[done.region] == 0 or room[done.site] == 0 }
+    invariant every region in 0..demand.size {
+      every near in 0..limits.size {
+        every far in 0..limits.size {
+          if km[region][near] < km[region][far] and shares[region][far] > 0 { room[near] == 0 }
+        }
+      }
+    }
+
+    amount = Rate(min(Int(unplaced[route.region]), room[route.site]))
+    shares[route.region][route.site] += amount
+    unplaced[route.region] -= amount
+    room[route.site] -= amount
+  }
+
+  shares
+}
+
+// Routes of one length keep the order of their regions, and then of their sites.
+fn shortest_first(km: [List<Int>]) -> List<Route> {
+  claim every route in result {
+    route.region < km.size
+      and route.site < km[route.region].size
+      and route.km == km[route.region][route.site]
+  }
+
+  claim every region, row in km {
+    every site, length in row { result.has(Route { km: length, region, site }) }
+  }
+
+  claim every i in 0..result.size {
+    every j in i..result.size { result[i].km <= result[j].km }
+  }
+
+  var routes = List<Route>()
+  for region, row in km {
+    for site, length in row { routes.push(Route { km: length, region, site }) }
+  }
+
+  routes.sort_by(route => route.km)
+  routes
+}
+
+// Returns the most that each site should take. That's its capacity, unless the sites together have
+// too little, and then each is stretched by the same factor.
+pub fn limits(capacities: [Rate], demand: [Rate]) -> List<Int> {
+  claim result.size == capacities.size
+  claim every site, capacity in capacities {
+    result[site] >= capacity and (capacity > 0 or result[site] == 0)
+  }
+
+  claim if demand.sum() <= capacities.sum() {
+    every site, capacity in capacities { result[site] == capacity }
+  }
+
+  claim if capacities.sum() > 0 { demand.sum() <= result.sum() }
+
+  supply = capacities.sum(capacity => Int(capacity))
+  wanted = demand.sum(rate => Int(rate))
+  if wanted <= supply or supply == 0 { return capacities.map(capacity => Int(capacity)) }
+
+  var stretched = List<Int>()
+  for at, capacity in capacities {
+    invariant stretched.sum() * supply >= capacities[..at].sum() * wanted
+
+    stretched.push(Int((i128(capacity) * wanted + supply - 1) / supply))
+  }
+
+  stretched
+}
