@@ -123,3 +123,22 @@ pub fn limits(capacities: [Rate], demand: [Rate]) -> List<Int> {
 
   stretched
 }
+
+// Lays a region's shares end to end, and returns the site whose share holds the ticket. So each
+// site holds as many tickets as its share.
+pub fn holder(row: [Rate], ticket: Rate) -> Size? {
+  claim (result is none) == (ticket >= row.sum())
+  claim if result is some(site) {
+    site < row.size and row[..site].sum() <= ticket < row[..site].sum() + row[site]
+  }
+
+  var rest = ticket
+  for site, share in row {
+    invariant row[..site].sum() + rest == ticket
+
+    if rest < share { return site }
+    rest -= share
+  }
+
+  none
+}

@@ -61,3 +61,7 @@ test "the division matches a slow model" (
   distances = km.map(row => row.map(length => Int(length)))
   expect divide(distances, demand.map(n => Rate(n)), room.map(n => Int(n))) == expected
 }
+
+test "each site holds as many tickets as its share" {
+  expect List.filled_by(4, ticket => holder([0, 2, 0, 1], Rate(ticket))) == [1, 1, 3, none]
+}

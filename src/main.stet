@@ -10,6 +10,7 @@ import serving
 import settings
 import tasks
 import ./answer
+import ./capacity { Capacity }
 import ./health { Health }
 import ./maintenance { Maintenance }
 import ./query { Request }
@@ -82,12 +83,17 @@ fn read_maintenance(file: Path, places: Topology) -> Maintenance {
   maintenance.new(settings.json_file<maintenance.File>(file), places)
 }
 
+fn read_capacity(file: Path, places: Topology) -> Capacity {
+  capacity.new(settings.json_file<capacity.File>(file), places)
+}
+
 fn read_inputs(folder: Path) -> Inputs {
   places = topology.new(settings.json_file<topology.File>("{folder}/topology.json"))
   Inputs {
     topology: places,
     health: read_health("{folder}/health.json"),
     maintenance: read_maintenance("{folder}/maintenance.json", places),
+    capacity: read_capacity("{folder}/capacity.json", places),
   }
 }
 
@@ -101,6 +107,7 @@ fn follow_inputs(folder: Path, places: Topology) {
   _ = tasks.all(
     () => follow("{folder}/health.json", file => :health(read_health(file))),
     () => follow("{folder}/maintenance.json", file => :maintenance(read_maintenance(file, places))),
+    () => follow("{folder}/capacity.json", file => :capacity(read_capacity(file, places))),
   )
 }
 

@@ -2,8 +2,8 @@
 import json
 import tasks
 import server/scenarios {
-  checkpoint, move_clock, remove_file, run_command, send_sigterm, udp_connect_to, wait, write_bytes,
-  write_file,
+  checkpoint, kill, move_clock, remove_file, run_command, send_sigterm, start, udp_connect_to, wait,
+  write_bytes, write_file,
 }
 import ./resolver { Kind, Response, question }
 import ./samples
@@ -17,6 +17,7 @@ const files: [(Str, [u8])] = [
   ("in/topology.json", samples.topology_json),
   ("in/health.json", samples.health_json),
   ("in/maintenance.json", "[]"),
+  ("in/capacity.json", samples.capacity_json),
 ]
 
 fn with_server(scene: fn()) {
@@ -125,6 +126,16 @@ test "a broken maintenance file doesn't hold up news of a failure" {
   with_server(() => {
     supply("maintenance.json", "[oops")
     supply("health.json", `{"central": "up"}`)
+    expect address() == "192.0.2.2"
+  })
+}
+
+test "the server follows the capacity file, and gives the same site after a restart" {
+  with_server(() => {
+    supply("capacity.json", samples.capacity_json.replace(`"east": 1000`, `"east": 1`))
+    expect address() == "192.0.2.2"
+    kill()
+    start([])
     expect address() == "192.0.2.2"
   })
 }

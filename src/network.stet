@@ -1,5 +1,6 @@
 // A visitor's network, which is the unit that's steered.
 import addr { Addr, Net }
+import xxh
 
 // An IPv4 /24 or an IPv6 /48. These are the smallest blocks that the internet routes.
 pub type Network { pub readonly block: Net }
@@ -13,6 +14,16 @@ pub fn prefix_length(address: Addr) -> u8 {
 
 pub fn of(address: Addr) -> Network {
   Network { block: Net.new(address, prefix_length(address)) else panic("the length fits") }
+}
+
+// Spreads networks evenly over 0 to `count - 1`, or gives 0 if `count` is 0. It has no seed, so
+// that every server agrees. It scales the hash, where a remainder would move nearly every network
+// each time that a forecast changed.
+pub fn Network.ticket(self, count: u32) -> u32 {
+  claim result < count or result == 0
+
+  hash = xxh.xxh32(@block.first.bytes())
+  u32((u64(hash) * u64(count)) >> 32)
 }
 
 expect of(:v4(0x0a0102ff)).block == addr.parse_net("10.1.2.0/24")

@@ -1,6 +1,7 @@
 // Input files that several modules' tests share.
 import addr
 import json
+import ./capacity { Capacity }
 import ./health { Health }
 import ./maintenance { Maintenance }
 import ./network { Network }
@@ -46,11 +47,24 @@ pub fn read_topology(text: Str = topology_json) -> Topology {
 
 pub const health_json = `{"east": "up", "central": "up", "west": "up"}`
 
+// There's room for every region at its nearest site.
+pub const capacity_json = `
+  {
+    "capacity": {"east": 1000, "central": 1000, "west": 1000},
+    "demand": {"boston": 400, "chicago": 300, "seattle": 200}
+  }
+  `
+
+pub fn read_capacity(text: Str = capacity_json) -> Capacity {
+  capacity.new(json.decode_strict<capacity.File>(text), read_topology())
+}
+
 pub fn sample_inputs() -> Inputs {
   Inputs {
     topology: read_topology(),
     health: health.new(json.decode<health.File>(health_json)),
     maintenance: Maintenance {},
+    capacity: read_capacity(),
   }
 }
 

@@ -1,6 +1,6 @@
 import ./samples { network_of, noon, sample_inputs }
 
-fn Steering.site_for(self, address: Str) -> Text {
+fn Steering.site_name(self, address: Str) -> Text {
   site = @choose(network_of(address), 60).site else return "emergency"
   @inputs.topology.sites[site].name
 }
@@ -9,17 +9,32 @@ fn with_working(sites: [Text]) -> Steering {
   new(Inputs { ..sample_inputs(), health: Health { working: Set.of(sites) } }, noon)
 }
 
+fn with_capacity(sites: List<Rate>, demand: List<Rate>) -> Steering {
+  new(Inputs { ..sample_inputs(), capacity: Capacity { sites, demand } }, noon)
+}
+
+// The sites of 10,000 neighboring networks, all in Boston.
+fn Steering.boston_sites(self) -> List<Size?> {
+  List.filled_by(10_000, i => @choose(network.of(:v4(u32(0x7f00_0000 + i * 256))), 60).site)
+}
+
+// What each site takes of those networks, to the nearest 5%.
+fn Steering.boston_percents(self) -> List<Int> {
+  sites = @boston_sites()
+  List.filled_by(3, site => (sites.count(each => each == site) + 250) / 500 * 5)
+}
+
 test "each region gets its nearest site" {
   steering = new(sample_inputs(), noon)
-  expect steering.site_for("10.1.0.1") == "east"
-  expect steering.site_for("10.9.0.1") == "central"
-  expect steering.site_for("10.2.0.1") == "west"
+  expect steering.site_name("10.1.0.1") == "east"
+  expect steering.site_name("10.9.0.1") == "central"
+  expect steering.site_name("10.2.0.1") == "west"
 }
 
 test "as sites fail, a visitor gets the next closest, and at last the emergency site" {
-  expect with_working(["central", "west"]).site_for("10.1.0.1") == "central"
-  expect with_working(["west"]).site_for("10.1.0.1") == "west"
-  expect with_working(["unknown"]).site_for("10.1.0.1") == "emergency"
+  expect with_working(["central", "west"]).site_name("10.1.0.1") == "central"
+  expect with_working(["west"]).site_name("10.1.0.1") == "west"
+  expect with_working(["unknown"]).site_name("10.1.0.1") == "emergency"
 }
 
 test "maintenance shortens only its own site's answers, and moves its visitors while it lasts" {
@@ -36,4 +51,25 @@ test "maintenance shortens only its own site's answers, and moves its visitors w
   expect steering.choose(boston, 60) == Choice { site: 0, ttl: 60 }
   steering.set_time(noon + 30m)
   expect steering.choose(boston, 60) == Choice { site: 1, ttl: 60 }
+}
+
+test "a region's networks are divided as its demand is" {
+  expect with_capacity([500, 600, 1000], [1000, 300, 0]).boston_percents() == [50, 30, 20]
+}
+
+test "a surge beyond all capacity is shared out, and nobody gets the emergency site" {
+  expect with_capacity([10, 20, 10], [4000, 0, 0]).boston_percents() == [25, 50, 25]
+}
+
+test "a small change in the forecast moves few networks" {
+  before = with_capacity([500, 1000, 1000], [1000, 0, 0]).boston_sites()
+  after = with_capacity([500, 1000, 1000], [1010, 0, 0]).boston_sites()
+  moved = List.filled_by(before.size, i => before[i] != after[i]).count(has_moved => has_moved)
+  expect 0 < moved < 100
+}
+
+test "a region with no expected demand gets its nearest open site" {
+  expect with_capacity([1, 1, 1], [0, 0, 0]).site_name("10.2.0.1") == "west"
+  expect with_capacity([1, 1, 0], [0, 0, 0]).site_name("10.2.0.1") == "central"
+  expect with_capacity([0, 0, 0], [0, 5, 0]).site_name("10.2.0.1") == "emergency"
 }
