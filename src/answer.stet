@@ -1,9 +1,9 @@
 // Decides what to reply to each request.
-import addr { Addr }
+import addr { Addr, Net }
 import ./name { Name }
 import ./network { Network }
 import ./query { Query, RecordType, Request, internet_class }
-import ./reply { Record, Reply }
+import ./reply { Outcome, Record, Reply }
 import ./steering { Steering }
 import ./topology { Family }
 import ./zone { Zone }
@@ -17,14 +17,19 @@ pub fn respond(zone: Zone, steering: Steering, sender: Addr, request: Request) -
 }
 
 fn answer(zone: Zone, steering: Steering, sender: Addr, query: Query) -> Reply {
-  asked = query.question.name()
-  wanted = query.question.record_type()
-  var reply = Reply { header: query.header, outcome: :refused, question: query.question }
-  if query.question.class != internet_class or not asked.is_within(zone.origin) { return reply }
-  if wanted is some(:transfer | :incremental_transfer) { return reply }
+  var reply = Reply {
+    header: query.header,
+    outcome: :no_error,
+    question: query.question,
+    edns: query.edns,
+  }
 
-  reply.outcome = if zone.has(asked) { :no_error } else { :no_such_name }
-  visitor = network.of(sender)
+  asked = query.question.name()
+  if refusal(zone, query, asked) is some(outcome) { return Reply { ..reply, outcome } }
+
+  subnet = named_subnet(query)
+  visitor = network.of(subnet?.first else sender)
+  wanted = query.question.record_type()
   (is_host, is_origin) = (zone.hosts.has(asked), asked == zone.origin)
 
   // A query for everything gets one type of record (RFC 8482).
@@ -36,9 +41,33 @@ fn answer(zone: Zone, steering: Steering, sender: Addr, query: Query) -> Reply {
     else => []
   }
 
+  // This stops a resolver from giving one network's answer to another.
+  if is_host and wanted is some(:a | :aaaa | :everything) and subnet is not none {
+    reply.scope = u8(visitor.block.prefix_length)
+  }
+
   // This tells a resolver how long it may remember that there's nothing.
   if reply.answers.is_empty() { reply.authorities = [authority_record(zone)] }
+  if not zone.has(asked) { reply.outcome = :no_such_name }
   reply
+}
+
+fn refusal(zone: Zone, query: Query, asked: Name) -> Outcome? {
+  match query.edns?.options {
+    some(:unknown_version) => return :unknown_version
+    some(:malformed) => return :format_error
+    some(:plain | :subnet(_)) | none => {}
+  }
+
+  is_ours = query.question.class == internet_class and asked.is_within(zone.origin)
+  is_transfer = query.question.record_type() is some(:transfer | :incremental_transfer)
+  if is_ours and not is_transfer { none } else { :refused }
+}
+
+// A subnet with no bits means that the visitor has asked not to be named.
+fn named_subnet(query: Query) -> Net? {
+  :subnet(subnet) = try query.edns?.options else return none
+  if subnet.prefix_length == 0 { none } else { subnet }
 }
 
 // The site is chosen before the family, so that both of a visitor's addresses lead to one site.

@@ -1,4 +1,4 @@
-import ./resolver { Kind, Response, question }
+import ./resolver { Kind, Response, question, with_edns }
 import ./samples { address_of, noon, read_zone, sample_inputs, zone_json }
 
 const soa = "agency.test 60 SOA ns1.example hostmaster.example 60"
@@ -30,6 +30,45 @@ test "the origin may be a host too" {
   expect exchange(question("agency.test", :soa), zone_text).answers == [soa]
 }
 
+fn ask_for(subnet: Str, host: Str = "www.agency.test") -> Response {
+  exchange(with_edns(question(host, :a), subnet))
+}
+
+test "a subnet in the query is steered in place of the sender, and comes back with its scope" {
+  west: List<Text> = ["www.agency.test 60 A 192.0.2.3"]
+  expect ask_for(each("10.2.3.0/24", "10.2.3.4/32", "10.2.0.0/16", "2001:db8:2:100::/56")).answers
+    == west
+  expect ask_for("10.2.3.4/32").options == [0, 8, 0, 8, 0, 1, 32, 24, 10, 2, 3, 4]
+  expect ask_for("10.2.0.0/16").options == [0, 8, 0, 6, 0, 1, 16, 24, 10, 2]
+  expect ask_for("2001:db8:2:100::/56").options
+    == [0, 8, 0, 11, 0, 2, 56, 48, 0x20, 1, 0x0d, 0xb8, 0, 2, 1]
+}
+
+test "an empty subnet leaves the choice to the sender's address" {
+  response = ask_for("0.0.0.0/0")
+  expect response.answers == ["www.agency.test 60 A 192.0.2.1"]
+  expect response.options == [0, 8, 0, 4, 0, 1, 0, 0]
+}
+
+test "an answer that's the same for everyone has no scope" {
+  expect ask_for("10.0.0.0/8", host: "nothing.agency.test").options == [0, 8, 0, 5, 0, 1, 8, 0, 10]
+}
+
+test "a reply has an OPT record only if the query had one" {
+  expect ask("www.agency.test", :a).options is none
+  expect exchange(with_edns(question("www.agency.test", :a))).options == []
+}
+
+test "a later version of EDNS or a bad subnet gets its own error" {
+  later = exchange(with_edns(question("www.agency.test", :a), version: 1))
+  expect later.code == 16 and later.answers.is_empty()
+
+  var bytes = with_edns(question("www.agency.test", :a), "10.2.0.0/15")
+  bytes[bytes.size - 1] = 3
+  bad = exchange(bytes)
+  expect bad.code == 1 and bad.answers.is_empty() and bad.options == []
+}
+
 test "the origin has an SOA record" {
   expect ask("agency.test", each(Kind.soa, Kind.any_type)).answers == [soa]
 }
@@ -55,8 +94,11 @@ test "other zones, other classes and zone transfers are refused" {
   expect response.answers.is_empty() and response.authorities.is_empty()
 }
 
-test "a reply that's too long is truncated" {
+test "a reply that's too long for the client is truncated" {
   servers = List.filled_by(9, i => "\"ns{i}.{"x".repeat(60)}\"").join(",")
-  response = exchange(question("agency.test", :ns), zone_json.replace(`"ns2.example"`, servers))
+  zone_text = zone_json.replace(`"ns2.example"`, servers)
+  response = exchange(question("agency.test", :ns), zone_text)
   expect response.is_truncated and response.answers.is_empty()
+  expect exchange(with_edns(question("agency.test", :ns), size: 600), zone_text).is_truncated
+  expect exchange(with_edns(question("agency.test", :ns)), zone_text).answers.size == 10
 }

@@ -1,5 +1,6 @@
 // Reads a DNS query from a datagram that anyone may have sent (RFC 1035, section 4.1).
 import cursor { Cursor }
+import ./edns { Edns }
 import ./name { Name, max_label_size, max_name_size }
 
 pub const header_size = 12
@@ -31,7 +32,7 @@ pub fn Question.record_type(self) -> RecordType? {
   RecordType.all.first_where(record_type => record_type.code == @type_code)
 }
 
-pub data Query { header: Header, question: Question }
+pub data Query { header: Header, question: Question, edns: Edns? }
 
 pub type Request =
   | ask(Query)
@@ -56,14 +57,39 @@ pub fn read(datagram: [u8]) -> Request? {
 fn read_sections(header: Header, bytes: [u8]) -> Query {
   var input = cursor.new(bytes)
   if input.be16() != 1 { fail Malformed {} }
-  _ = input.bytes(6)
+  other_count = Int(input.be16()) + input.be16()
+  additional_count = input.be16()
   question = Question {
     spelling: read_name(edit input),
     type_code: input.be16(),
     class: input.be16(),
   }
 
-  Query { header, question }
+  // Of the records that follow, only an OPT record matters.
+  var extension: Edns? = none
+  for at in 0..other_count + additional_count {
+    is_root = skip_name(edit input)
+    (type_code, class, ttl) = (input.be16(), input.be16(), input.be32())
+    body = input.bytes(input.be16())
+    if type_code != edns.type_code { continue }
+    if at < other_count or not is_root or extension is not none { fail Malformed {} }
+    extension = edns.read(class, ttl, body)
+  }
+
+  Query { header, question, edns: extension }
+}
+
+// Returns true if the name was the root's. It may end with a pointer, which isn't followed.
+fn skip_name(edit input: Cursor) -> Bool {
+  var size = input.u8()
+  is_root = size == 0
+  while 1 <= size <= max_label_size {
+    _ = input.bytes(size)
+    size = input.u8()
+  }
+
+  if size >= 0xc0 { _ = input.u8() } else if size != 0 { fail Malformed {} }
+  is_root
 }
 
 // The question's name comes first in a message, so there's no earlier one that it could point to.

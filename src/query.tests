@@ -1,4 +1,4 @@
-import ./resolver { question }
+import ./resolver { question, with_edns }
 
 const sample_header = Header { id: 0x1234, flags: 0x0100 }
 
@@ -11,7 +11,7 @@ test "a query's name is kept as it was spelled, and compared in lower case" {
 }
 
 test "a query that's cut short is malformed, or ignored if it has no header" {
-  whole = question("www.gov", :a)
+  whole = with_edns(question("www.gov", :a), subnet: "10.1.2.0/24")
   size = each(0..whole.size)
   expect read(whole[..size]) == if size < 12 { none } else { Request.malformed(sample_header) }
 }
@@ -31,4 +31,12 @@ test "a query has exactly one question" {
   var bytes = question("www.gov", :a)
   bytes[5] = each(0, 2)
   expect read(bytes) is :malformed(_)
+}
+
+test "an OPT record is found after other records, and there may be only one" {
+  var bytes = question("www.gov", :a)
+  bytes.extend([1, 'a', 0xc0, 12, 0, 1, 0, 1, 0, 0, 0, 0, 0, 4, 1, 2, 3, 4])
+  bytes[9] = 1
+  expect read(with_edns(bytes, size: 900)) is :ask(query) and query.edns?.reply_size == 900
+  expect read(with_edns(with_edns(bytes))) is :malformed(_)
 }

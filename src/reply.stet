@@ -1,12 +1,12 @@
 // Writes a DNS reply (RFC 1035, section 4.1).
 import addr { Addr }
+import ./edns { Edns }
 import ./name { Name }
 import ./query {
   Header, Question, RecordType, header_size, internet_class, opcode_mask, response_flag,
 }
 import ./zone { Ttl }
 
-const max_size = 512
 const authoritative_flag: u16 = 0x0400
 const truncated_flag: u16 = 0x0200
 const pointer_mark = 0xc000
@@ -24,6 +24,7 @@ pub table Outcome | code: u16 | is_authoritative: Bool {
   no_such_name    | 3         | true
   not_implemented | 4         | false
   refused         | 5         | false
+  unknown_version | 16        | false
 }
 
 pub type Value = address(Addr) | name_server(Name) | authority(primary: Name, contact: Name)
@@ -36,16 +37,23 @@ pub data Reply {
   question: Question? = none,
   answers: List<Record> = [],
   authorities: List<Record> = [],
+  edns: Edns? = none,  // the query's
+  scope: u8 = 0,       // how many bits of the visitor's address the answer depends on
+}
+
+fn Reply.max_size(self) -> Int {
+  offered = @edns?.reply_size else return edns.min_reply_size
+  Int(offered).clamp(edns.min_reply_size, edns.max_reply_size)
 }
 
 // A reply that's too long for a datagram is sent without its records, and marked as truncated.
 pub fn Reply.encode(self) -> List<u8> {
   whole = @encode_with(@answers, @authorities, 0)
-  if whole.size <= max_size { whole } else { @encode_with([], [], truncated_flag) }
+  if whole.size <= @max_size() { whole } else { @encode_with([], [], truncated_flag) }
 }
 
 fn Reply.encode_with(self, answers: [Record], authorities: [Record], more_flags: u16) -> List<u8> {
-  var flags = response_flag | (@header.flags & repeated_flags) | more_flags | @outcome.code
+  var flags = response_flag | (@header.flags & repeated_flags) | more_flags | (@outcome.code & 0xf)
   if @outcome.is_authoritative { flags |= authoritative_flag }
 
   var out = List<u8>()
@@ -54,7 +62,7 @@ fn Reply.encode_with(self, answers: [Record], authorities: [Record], more_flags:
   out.put_be16(if @question is none { 0 } else { 1 })
   out.put_be16(u16(answers.size))
   out.put_be16(u16(authorities.size))
-  out.put_be16(0)
+  out.put_be16(if @edns is none { 0 } else { 1 })
   if @question is some(question) {
     out.extend(question.spelling)
     out.put_be16(question.type_code)
@@ -62,6 +70,10 @@ fn Reply.encode_with(self, answers: [Record], authorities: [Record], more_flags:
     asked = question.name()
     for record in answers { record.write(edit out, asked) }
     for record in authorities { record.write(edit out, asked) }
+  }
+
+  if @edns is some(extension) {
+    extension.write_reply(edit out, u8(@outcome.code >> 4), @scope)
   }
 
   out

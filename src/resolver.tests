@@ -28,6 +28,23 @@ pub fn question(host: Str, kind: Kind) -> List<u8> {
   bytes
 }
 
+// Adds an OPT record to a query.
+pub fn with_edns(query: [u8], subnet: Str? = none, size: u16 = 1232, version: u8 = 0) -> List<u8> {
+  var option = List<u8>()
+  if subnet is some(text) {
+    block = addr.parse_net(text) else panic("{text} isn't a network")
+    address = block.first.bytes()
+    kept = address[..(Int(block.prefix_length) + 7) / 8]
+    family: u8 = if address.size == 4 { 1 } else { 2 }
+    option = concat([[0, 8, 0, u8(4 + kept.size), 0, family, u8(block.prefix_length), 0], kept])
+  }
+
+  var bytes =
+    concat([query, [0, 0, 41], size.be_bytes(), [0, version, 0, 0, 0, u8(option.size)], option])
+  bytes[11] += 1
+  bytes
+}
+
 // Each record is a line such as "www.agency.test 60 A 192.0.2.1".
 pub data Response {
   code: Int,
@@ -35,6 +52,7 @@ pub data Response {
   is_truncated: Bool,
   answers: List<Text>,
   authorities: List<Text>,
+  options: List<u8>? = none,  // the body of the OPT record
 }
 
 pub fn decode(message: [u8]) -> Response {
@@ -62,7 +80,13 @@ fn read_response(message: [u8]) -> Response {
 
   for _ in 0..counts[1] { response.answers.push(read_record(message, edit input)) }
   for _ in 0..counts[2] { response.authorities.push(read_record(message, edit input)) }
-  expect counts[3] == 0 and input.is_at_end()
+  for _ in 0..counts[3] {
+    expect response.options is none and input.bytes(5) == [0, 0, 41, 0x04, 0xd0]
+    response.code += Int(input.be32() >> 24) * 16
+    response.options = copy input.bytes(input.be16())
+  }
+
+  expect input.is_at_end()
   response
 }
 
