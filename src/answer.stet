@@ -1,9 +1,10 @@
 // Decides what to reply to each request.
 import addr { Addr, Net }
+import ./explanation
 import ./name { Name }
 import ./network { Network }
 import ./query { Query, RecordType, Request, internet_class }
-import ./reply { Outcome, Record, Reply }
+import ./reply { Line, Outcome, Record, Reply }
 import ./steering { Steering }
 import ./topology { Family }
 import ./zone { Zone }
@@ -36,13 +37,14 @@ fn answer(zone: Zone, steering: Steering, sender: Addr, query: Query) -> Reply {
   reply.answers = match wanted {
     some(:a | :everything) if is_host => address_records(zone, steering, asked, visitor, :ipv4)
     some(:aaaa) if is_host => address_records(zone, steering, asked, visitor, :ipv6)
+    some(:txt) if is_host => [text_record(zone, steering, asked, visitor, reply.room())]
     some(:soa | :everything) if is_origin => [authority_record(zone)]
     some(:ns) if is_origin => name_server_records(zone)
     else => []
   }
 
   // This stops a resolver from giving one network's answer to another.
-  if is_host and wanted is some(:a | :aaaa | :everything) and subnet is not none {
+  if is_host and wanted is some(:a | :aaaa | :txt | :everything) and subnet is not none {
     reply.scope = u8(visitor.block.prefix_length)
   }
 
@@ -81,6 +83,13 @@ fn address_records(
   choice = steering.choose(visitor, zone.ttl)
   address = steering.inputs.topology.address(choice.site, family) else return []
   [Record { owner: host, ttl: choice.ttl, value: :address(address) }]
+}
+
+// It's one record, since a resolver may reorder several. It's never cached, as it's about this
+// moment. A site's or a region's name is short enough that every line fits in a string.
+fn text_record(zone: Zone, steering: Steering, host: Name, visitor: Network, room: Int) -> Record {
+  lines = explanation.shorten(explanation.explain(steering, visitor, zone.ttl), room)
+  Record { owner: host, ttl: 0, value: :text(lines.map(line => Line(line))) }
 }
 
 fn name_server_records(zone: Zone) -> List<Record> {

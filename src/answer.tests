@@ -69,6 +69,30 @@ test "a later version of EDNS or a bad subnet gets its own error" {
   expect bad.code == 1 and bad.answers.is_empty() and bad.options == []
 }
 
+test "a text query explains the choice for the visitor's subnet" {
+  response = exchange(with_edns(question("www.agency.test", :txt), "10.2.3.0/24"))
+  [text] = response.answers else panic("there should be one record")
+  expect text.starts_with("www.agency.test 0 TXT site west: 192.0.2.3 | network 10.2.3.0/24 is in")
+  expect response.options == [0, 8, 0, 7, 0, 1, 24, 24, 10, 2, 3]
+}
+
+test "an explanation is shortened and not truncated, even with the longest names" {
+  host = "{"a.".repeat(121)}agency.test"
+  long = "e".repeat(63)
+  var inputs = sample_inputs()
+  inputs.topology =
+    samples.read_topology(samples.topology_json.replace("central", long).replace("seattle", long))
+  inputs.health.working = Set.of([long])
+
+  size = u16(each(512..700))
+  bytes = with_edns(question(host, :txt), "2001:db8:2:ffff:ffff:ffff:ffff:ffff/128", size)
+  request = query.read(bytes) else panic("the query was ignored")
+  zone = read_zone(zone_json.replace("www.agency.test", host))
+  reply = respond(zone, steering.new(inputs, noon), address_of("::1"), request).encode()
+  expect reply.size <= size
+  expect resolver.decode(reply).answers is [text] and text.contains("TXT site {long}: 192.0.2.2")
+}
+
 test "the origin has an SOA record" {
   expect ask("agency.test", each(Kind.soa, Kind.any_type)).answers == [soa]
 }

@@ -11,6 +11,9 @@ const authoritative_flag: u16 = 0x0400
 const truncated_flag: u16 = 0x0200
 const pointer_mark = 0xc000
 
+// A record begins with a pointer to its name, and its type, class, lifetime and size.
+const record_overhead = 12
+
 // A reply repeats the query's opcode, and its flags "recursion desired" and "checking disabled".
 const repeated_flags: u16 = opcode_mask | 0x0100 | 0x0010
 
@@ -27,7 +30,14 @@ pub table Outcome | code: u16 | is_authoritative: Bool {
   unknown_version | 16        | false
 }
 
-pub type Value = address(Addr) | name_server(Name) | authority(primary: Name, contact: Name)
+// One of a TXT record's strings.
+pub type Line = Text where it.size <= 255
+
+pub type Value =
+  | address(Addr)
+  | text(List<Line>)
+  | name_server(Name)
+  | authority(primary: Name, contact: Name)
 
 pub data Record { owner: Name, ttl: Ttl, value: Value }
 
@@ -45,6 +55,9 @@ fn Reply.max_size(self) -> Int {
   offered = @edns?.reply_size else return edns.min_reply_size
   Int(offered).clamp(edns.min_reply_size, edns.max_reply_size)
 }
+
+// How many bytes of data would fit in one more record about the question's name.
+pub fn Reply.room(self) -> Int { @max_size() - @encode().size - record_overhead }
 
 // A reply that's too long for a datagram is sent without its records, and marked as truncated.
 pub fn Reply.encode(self) -> List<u8> {
@@ -88,6 +101,10 @@ fn Record.write(self, edit out: List<u8>, asked: Name) {
   var body = List<u8>()
   match @value {
     :address(address) => body.extend(address.bytes())
+    :text(lines) => for line in lines {
+      body.push(u8(line.size))
+      body.extend(line)
+    }
     :name_server(server) => write_name(edit body, server, asked)
     :authority(primary, contact) => {
       write_name(edit body, primary, asked)
@@ -105,6 +122,7 @@ fn Value.record_type(self) -> RecordType {
   match self {
     :address(:v4(_)) => :a
     :address(:v6(_, _)) => :aaaa
+    :text(_) => :txt
     :name_server(_) => :ns
     :authority(_, _) => :soa
   }

@@ -114,6 +114,11 @@ fn read_record(message: [u8], edit input: Cursor) -> Text {
   value = match code {
     1 => "A {addr.from_bytes(body.bytes(4)) else panic("not an address")}"
     28 => "AAAA {addr.from_bytes(body.bytes(16)) else panic("not an address")}"
+    16 => {
+      var lines = List<Text>()
+      while not body.is_at_end() { lines.push(body.bytes(body.u8()).utf8_lossy()) }
+      "TXT {lines.join(" | ")}"
+    }
     2 => "NS {read_name(message, edit body)}"
     6 => {
       names = "{read_name(message, edit body)} {read_name(message, edit body)}"

@@ -38,7 +38,7 @@ fn plan(km: [List<Int>], demand: [Rate], offers: [Rate]) -> Shares {
 pub type Steering {
   pub readonly inputs: Inputs,
   pub readonly now: Moment,
-  offers: List<Rate>,
+  pub readonly offers: List<Rate>,
   pub readonly shares: Shares,
 }
   claim @offers == @inputs.offers(@now)

@@ -1,0 +1,103 @@
+// Says in words why a network gets its site.
+import ./maintenance
+import ./network { Network }
+import ./steering { Choice, Steering }
+import ./topology { Family }
+import ./zone { Ttl }
+
+// The most important lines come first, since a long explanation loses its end.
+pub fn explain(steering: Steering, visitor: Network, usual_ttl: Ttl) -> List<Text> {
+  topology = steering.inputs.topology
+  choice = steering.choose(visitor, usual_ttl)
+  placement = topology.place(visitor)
+  region = placement.region
+  basis = if placement.block is some(block) { "listed in {block}" } else { "the default" }
+
+  var lines: List<Text> = [
+    describe_site(steering, choice.site),
+    "network {visitor.block} is in region {topology.regions[region]} ({basis})",
+    describe_reason(steering, visitor, region, choice.site),
+    describe_ttl(steering, choice, usual_ttl),
+  ]
+  if choice.site is not none and overload(steering) is some(line) { lines.push(line) }
+
+  km = topology.km[region]
+  for site in List.filled_by(km.size, site => Size(site)).sorted_by(site => km[site]) {
+    if site == choice.site { break }
+    lines.push(
+      "closer: {topology.sites[site].name}, {km[site]} km, {obstacle(steering, region, site)}"
+    )
+  }
+
+  lines
+}
+
+// Drops lines from the end until they fit in `room` bytes, where each takes one more than its size.
+pub fn shorten(take lines: List<Text>, room: Int) -> List<Text> {
+  var used = lines.sum(line => line.size + 1)
+  if used <= room { return lines }
+
+  count = lines.size
+  while lines.pop() is some(dropped) {
+    used -= dropped.size + 1
+    note = "and {(count - lines.size).with_noun("more line", "more lines")}"
+    if used + note.size + 1 <= room { return lines + [note] }
+  }
+
+  lines
+}
+
+fn describe_site(steering: Steering, site: Size?) -> Text {
+  topology = steering.inputs.topology
+  var line = if site is some(at) { "site {topology.sites[at].name}:" } else { "emergency site:" }
+  for family in Family.all {
+    if topology.address(site, family) is some(address) { line.add(" {address}") }
+  }
+
+  line
+}
+
+fn describe_reason(steering: Steering, visitor: Network, region: Size, choice: Size?) -> Text {
+  site = choice else return "no site is open"
+  km = steering.inputs.topology.km[region][site]
+  demand = steering.inputs.capacity.demand[region]
+  if demand == 0 {
+    return "at {km} km it's the closest open site, and the region has no expected demand"
+  }
+
+  shares = steering.shares[region]
+  first = shares[..site].sum(share => Int(share)) + 1
+  "at {km} km it takes units {first} to {first + shares[site] - 1} of the region's {demand}, "
+    + "and the network hashes to {visitor.ticket(demand) + 1}"
+}
+
+fn describe_ttl(steering: Steering, choice: Choice, usual_ttl: Ttl) -> Text {
+  site = choice.site else return "ttl {choice.ttl}"
+  if choice.ttl == usual_ttl { return "ttl {choice.ttl}" }
+
+  coming = steering.inputs.windows(site).filter(window => steering.now < window.end)
+  next = coming.min_by(window => window.start) else panic("only maintenance shortens an answer")
+  "ttl {choice.ttl}, down from {usual_ttl} for maintenance at {next.start}"
+}
+
+fn overload(steering: Steering) -> Text? {
+  demand = steering.inputs.capacity.demand.sum(rate => Int(rate))
+  supply = steering.offers.sum(rate => Int(rate))
+  if demand <= supply { return none }
+  "overloaded: the open sites share a demand of {demand} in proportion to their capacity of {supply}"
+}
+
+// Why a site that's closer than the chosen one was passed over.
+fn obstacle(steering: Steering, region: Size, site: Size) -> Text {
+  match steering.inputs.status(site, steering.now) {
+    :failed => "has failed"
+    :drained => "has no capacity"
+    :open => "is full, with {steering.shares[region][site]} from this region"
+    :in_maintenance => {
+      due = steering.inputs.windows(site)
+        .filter(window => maintenance.is_due([window], steering.now))
+      last = due.max_by(window => window.end) else panic("a window is due")
+      "is out for maintenance until {last.end}"
+    }
+  }
+}
