@@ -9,15 +9,22 @@ import ./steering { Steering }
 import ./topology { Family }
 import ./zone { Zone }
 
-pub fn respond(zone: Zone, steering: Steering, sender: Addr, request: Request) -> Reply {
+// `may_explain` is false when the server has given too many explanations lately.
+pub data Caller { address: Addr, may_explain: Bool = true }
+
+pub fn wants_explanation(request: Request) -> Bool {
+  request is :ask(query) and query.question.record_type() == :txt
+}
+
+pub fn respond(zone: Zone, steering: Steering, caller: Caller, request: Request) -> Reply {
   match request {
     :malformed(header) => Reply { header, outcome: :format_error }
     :unsupported(header) => Reply { header, outcome: :not_implemented }
-    :ask(query) => answer(zone, steering, sender, query)
+    :ask(query) => answer(zone, steering, caller, query)
   }
 }
 
-fn answer(zone: Zone, steering: Steering, sender: Addr, query: Query) -> Reply {
+fn answer(zone: Zone, steering: Steering, caller: Caller, query: Query) -> Reply {
   var reply = Reply {
     header: query.header,
     outcome: :no_error,
@@ -29,7 +36,7 @@ fn answer(zone: Zone, steering: Steering, sender: Addr, query: Query) -> Reply {
   if refusal(zone, query, asked) is some(outcome) { return Reply { ..reply, outcome } }
 
   subnet = named_subnet(query)
-  visitor = network.of(subnet?.first else sender)
+  visitor = network.of(subnet?.first else caller.address)
   wanted = query.question.record_type()
   (is_host, is_origin) = (zone.hosts.has(asked), asked == zone.origin)
 
@@ -37,6 +44,7 @@ fn answer(zone: Zone, steering: Steering, sender: Addr, query: Query) -> Reply {
   reply.answers = match wanted {
     some(:a | :everything) if is_host => address_records(zone, steering, asked, visitor, :ipv4)
     some(:aaaa) if is_host => address_records(zone, steering, asked, visitor, :ipv6)
+    some(:txt) if is_host and not caller.may_explain => [busy_record(asked)]
     some(:txt) if is_host => [text_record(zone, steering, asked, visitor, reply.room())]
     some(:soa | :everything) if is_origin => [authority_record(zone)]
     some(:ns) if is_origin => name_server_records(zone)
@@ -90,6 +98,11 @@ fn address_records(
 fn text_record(zone: Zone, steering: Steering, host: Name, visitor: Network, room: Int) -> Record {
   lines = explanation.shorten(explanation.explain(steering, visitor, zone.ttl), room)
   Record { owner: host, ttl: 0, value: :text(lines.map(line => Line(line))) }
+}
+
+// An error would make a resolver avoid this server for address queries too.
+fn busy_record(host: Name) -> Record {
+  Record { owner: host, ttl: 0, value: :text(["busy, ask again"]) }
 }
 
 fn name_server_records(zone: Zone) -> List<Record> {

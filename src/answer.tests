@@ -5,8 +5,12 @@ const soa = "agency.test 60 SOA ns1.example hostmaster.example 60"
 
 fn exchange(datagram: [u8], zone_text: Str = zone_json, sender: Str = "10.1.0.1") -> Response {
   request = query.read(datagram) else panic("the query was ignored")
-  reply =
-    respond(read_zone(zone_text), steering.new(sample_inputs(), noon), address_of(sender), request)
+  reply = respond(
+    read_zone(zone_text),
+    steering.new(sample_inputs(), noon),
+    Caller { address: address_of(sender) },
+    request,
+  )
   resolver.decode(reply.encode())
 }
 
@@ -88,7 +92,8 @@ test "an explanation is shortened and not truncated, even with the longest names
   bytes = with_edns(question(host, :txt), "2001:db8:2:ffff:ffff:ffff:ffff:ffff/128", size)
   request = query.read(bytes) else panic("the query was ignored")
   zone = read_zone(zone_json.replace("www.agency.test", host))
-  reply = respond(zone, steering.new(inputs, noon), address_of("::1"), request).encode()
+  reply = respond(zone, steering.new(inputs, noon), Caller { address: address_of("::1") }, request)
+    .encode()
   expect reply.size <= size
   expect resolver.decode(reply).answers is [text] and text.contains("TXT site {long}: 192.0.2.2")
 }

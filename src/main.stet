@@ -2,14 +2,14 @@
 //
 // A DNS server that chooses a hosting site for each visitor's network.
 
-import addr { Addr }
 import cli
 import io
 import net
+import rate_limit { Bucket, BucketLimit }
 import serving
 import settings
 import tasks
-import ./answer
+import ./answer { Caller }
 import ./capacity { Capacity }
 import ./health { Health }
 import ./maintenance { Maintenance }
@@ -28,21 +28,30 @@ const check_interval = 250ms
 // A reply that waited long for room in the socket would use up `maintenance.margin`.
 const send_timeout = 1s
 
+// An explanation is many times the size of its query, whose sender may be forged. This quota keeps
+// the server from being used to flood someone else. It's for everyone together, since a forger can
+// name any number of senders.
+const explanation_quota = BucketLimit { n: 200, per: 1s, burst: 200 }
+
 data Options is cli.Cli {
   listen: net.Address,  // where to receive queries, over UDP
   inputs: cli.File,     // the folder of JSON files that README.md describes
 }
 
 // Each reply comes from one call, so it never mixes old inputs with new ones.
-shared port Live = Server { respond, set_time, update }
+shared port Live = Server { respond, set_time, spend_explanation, update }
 
-type Server { zone: Zone, steering: Steering }
+type Server { zone: Zone, steering: Steering, explanations: Bucket }
 
-fn Server.respond(self, sender: Addr, request: Request) -> Reply {
-  answer.respond(@zone, @steering, sender, request)
+fn Server.respond(self, caller: Caller, request: Request) -> Reply {
+  answer.respond(@zone, @steering, caller, request)
 }
 
 fn Server.set_time(edit self, now: Moment) { @steering.set_time(now) }
+
+fn Server.spend_explanation(edit self, now: MonotonicTime) -> Bool {
+  @explanations.try_take(explanation_quota, now) is :allowed
+}
 
 fn Server.update(edit self, take update: Update) { @steering.update(update) }
 
@@ -60,8 +69,9 @@ fn next_datagram(socket: net.Socket) -> tasks.Next<Datagram> {
 fn handle_datagram(socket: net.Socket, datagram: Datagram) {
   request = query.read(datagram.bytes) else return
   sender = datagram.sender.endpoint() else panic("a UDP sender has an address")
+  may_explain = answer.wants_explanation(request) and Live.spend_explanation(Clock.monotonic())
   Live.set_time(Clock.now())
-  reply = Live.respond(sender.address, request)
+  reply = Live.respond(Caller { address: sender.address, may_explain }, request)
 
   // If the reply can't be sent, the resolver asks again.
   _ = tasks.limit_waits(send_timeout, () => Udp.reply(socket, datagram.sender, reply.encode()))
@@ -117,11 +127,16 @@ fn main() -> u8 {
   folder = options.inputs.path()
   served = zone.new(settings.json_file<zone.File>("{folder}/zone.json"))
   inputs = read_inputs(folder)
+  server = Server {
+    zone: served,
+    steering: steering.new(inputs, Clock.now()),
+    explanations: Bucket.full(explanation_quota, Clock.monotonic()),
+  }
 
   _serving = serving.begin()
   socket = net.listen_udp(options.listen.host, options.listen.port)
   Console.line("listening on {options.listen}")
-  with Live = Server { zone: served, steering: steering.new(inputs, Clock.now()) } {
+  with Live = take server {
     was_told_to_stop = tasks.cancel_when(
       () => serve(socket),
       () => {

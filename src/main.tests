@@ -140,6 +140,25 @@ test "the server follows the capacity file, and gives the same site after a rest
   })
 }
 
+test "a flood of text queries gets short replies, and doesn't affect addresses" {
+  with_server(() => {
+    texts = tasks.map_index(210, i => {
+      udp_connect_to("flood-{i}", 8090)
+      reply = write_bytes("flood-{i}", question("www.agency.test", :txt), 1s)
+      expect resolver.decode(
+        write_bytes("flood-{i}", question("www.agency.test", :a), 1s).bytes()
+      ).answers == ["www.agency.test 60 A 192.0.2.1"]
+      resolver.decode(reply.bytes()).answers[0]
+    })
+
+    // The flood takes 5 ms to arrive, in which the quota gains one more.
+    expect texts.count(text => text.contains("site east")) == 201
+    expect texts.count(text => text == "www.agency.test 0 TXT busy, ask again") == 9
+    wait(1s)
+    expect ask("www.agency.test", :txt).answers[0].contains("site east")
+  })
+}
+
 test "the server is the authority for its zone" {
   with_server(() => {
     response = ask("agency.test", :ns)
