@@ -1,11 +1,12 @@
 // Decides what to reply to each request.
 import addr { Addr, Net }
 import ./explanation
+import ./maintenance
 import ./name { Name }
 import ./network { Network }
 import ./query { Query, RecordType, Request, internet_class }
 import ./reply { Line, Outcome, Record, Reply }
-import ./steering { Steering }
+import ./steering { Steering, is_open, planned }
 import ./topology { Family }
 import ./zone { Zone }
 
@@ -16,7 +17,42 @@ pub fn wants_explanation(request: Request) -> Bool {
   request is :ask(query) and query.question.record_type() == :txt
 }
 
+// An address is an open site's, and expires before that site's maintenance. Or else it's the
+// emergency site's, and no site is open.
+spec fn is_safe(state: Steering, record: Record) -> Bool {
+  :address(address) = record.value else return true
+  (inputs, now) = (state.inputs, state.now)
+  (sites, emergency) = (inputs.topology.sites, inputs.topology.emergency)
+  if every site in 0..sites.size { not is_open(inputs, site, now) } {
+    return address == emergency.ipv4 or address == emergency.ipv6
+  }
+
+  any site in 0..sites.size {
+    (address == sites[site].ipv4 or address == sites[site].ipv6)
+      and is_open(inputs, site, now)
+      and maintenance.is_clear(planned(inputs, site), now, record.ttl)
+  }
+}
+
+// Whether it's a well-formed query for the A record of one of the zone's hosts.
+fn is_for_address(zone: Zone, query: Query) -> Bool {
+  asked = query.question.name()
+  zone.hosts.has(asked)
+    and asked.is_within(zone.origin)
+    and query.question.type_code == 1
+    and query.question.class == 1
+    and query.edns?.options is not some(:malformed | :unknown_version)
+}
+
 pub fn respond(zone: Zone, steering: Steering, caller: Caller, request: Request) -> Reply {
+  claim every record in result.answers { is_safe(steering, record) }
+  claim every record in result.authorities { record.value is not :address(_) }
+
+  // A host always has an IPv4 address, whatever has failed.
+  claim if request is :ask(query) and is_for_address(zone, query) {
+    result.answers.size == 1 and result.answers[0].value is :address(:v4(_))
+  }
+
   match request {
     :malformed(header) => Reply { header, outcome: :format_error }
     :unsupported(header) => Reply { header, outcome: :not_implemented }

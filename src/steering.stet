@@ -8,6 +8,7 @@ import ./topology { Topology }
 import ./zone { Ttl }
 
 pub data Inputs { topology: Topology, health: Health, maintenance: Maintenance, capacity: Capacity }
+  where capacity.sites.size == topology.sites.size, capacity.demand.size == topology.regions.size
 
 // Only an open site is given to anyone. A drained one has a capacity of zero.
 pub type Status = open | failed | in_maintenance | drained
@@ -22,14 +23,61 @@ pub fn Inputs.windows(self, site: Size) -> [Window] {
   @maintenance.windows(@topology.sites[site].name)
 }
 
+// The rule for an open site, as the files put it.
+pub spec fn is_open(inputs: Inputs, site: Int, now: Moment) -> Bool {
+  0 <= site < inputs.topology.sites.size
+    and inputs.health.working.has(inputs.topology.sites[site].name)
+    and inputs.capacity.sites.get(site) is some(rate)
+    and rate > 0
+    and every window in planned(inputs, site) {
+      now.micros() < window.start.micros() - maintenance.margin.micros() or window.end <= now
+    }
+}
+
+pub spec fn planned(inputs: Inputs, site: Int) -> [Window] {
+  entry = inputs.topology.sites.get(site) else return []
+  inputs.maintenance.by_site.get(entry.name) else []
+}
+
 // Each site's capacity, or zero if it isn't open.
 fn Inputs.offers(self, now: Moment) -> List<Rate> {
+  claim result.size == @topology.sites.size
+  claim every site, offer in result {
+    if is_open(self, site, now) { offer == @capacity.sites[site] } else { offer == 0 }
+  }
+
   List.filled_by(@topology.sites.size, site => {
     if @status(site, now) is :open { @capacity.sites[site] } else { Rate(0) }
   })
 }
 
 fn plan(km: [List<Int>], demand: [Rate], offers: [Rate]) -> Shares {
+  claim allocation.is_grid(result, demand.size, offers.size)
+  claim every row in result {
+    every site, offer in offers { offer > 0 or row[site] == 0 }
+  }
+
+  // While the open sites have enough between them, none is given more than its capacity.
+  claim if demand.sum() <= offers.sum() {
+    every site, offer in offers { allocation.load(result, site) <= offer }
+  }
+
+  // While any site is open, all of the demand is placed.
+  claim if offers.any(offer => offer > 0) {
+    every region, wanted in demand { result[region].sum() == wanted }
+  }
+
+  // A region only spills past a site that's full or closed.
+  claim every region in 0..demand.size {
+    every near in 0..offers.size {
+      every far in 0..offers.size {
+        if km[region][near] < km[region][far] and result[region][far] > 0 {
+          allocation.load(result, near) >= offers[near]
+        }
+      }
+    }
+  }
+
   allocation.divide(km, demand, allocation.limits(offers, demand))
 }
 
@@ -51,6 +99,8 @@ pub fn new(inputs: Inputs, now: Moment) -> Steering {
 
 // The clock may move either way.
 pub fn Steering.set_time(edit self, now: Moment) {
+  claim @now == now and identical(@inputs, old @inputs)
+
   @now = now
   offers = @inputs.offers(now)
   if offers != @offers {
@@ -63,10 +113,17 @@ pub fn Steering.set_time(edit self, now: Moment) {
 pub type Update = health(Health) | maintenance(Maintenance) | capacity(Capacity)
 
 pub fn Steering.update(edit self, take update: Update) {
+  claim @now == old @now
+  claim identical(@inputs, match old update {
+    :health(report) => Inputs { ..old @inputs, health: report }
+    :maintenance(schedule) => Inputs { ..old @inputs, maintenance: schedule }
+    :capacity(figures) => Inputs { ..old @inputs, capacity: figures }
+  })
+
   old_demand = copy @inputs.capacity.demand
   match take update {
     :health(report) => @inputs.health = report
-    :maintenance(planned) => @inputs.maintenance = planned
+    :maintenance(schedule) => @inputs.maintenance = schedule
     :capacity(figures) => @inputs.capacity = figures
   }
 
@@ -82,6 +139,22 @@ pub fn Steering.update(edit self, take update: Update) {
 pub data Choice { site: Size?, ttl: Ttl }
 
 pub fn Steering.choose(self, visitor: Network, usual_ttl: Ttl) -> Choice {
+  claim if result.site is some(site) {
+    is_open(@inputs, site, @now) and maintenance.is_clear(planned(@inputs, site), @now, result.ttl)
+  }
+
+  claim if result.site is none {
+    every site in 0..@inputs.topology.sites.size { not is_open(@inputs, site, @now) }
+  }
+
+  // The visitor isn't sent past a closer site that's open and has room.
+  claim if result.site is some(site) {
+    km = @inputs.topology.km[@inputs.topology.place(visitor).region]
+    every near, offer in @offers {
+      km[near] >= km[site] or allocation.load(@shares, near) >= offer
+    }
+  }
+
   site = @site_for(visitor) else return Choice { site: none, ttl: usual_ttl }
   Choice { site, ttl: maintenance.lifetime(@inputs.windows(site), @now, usual_ttl) }
 }
@@ -95,6 +168,15 @@ fn Steering.site_for(self, visitor: Network) -> Size? {
 
 // Of sites that are equally far, the first that's listed counts as nearer.
 fn nearest_open(km: [Int], offers: [Rate]) -> Size? {
+  require km.size == offers.size
+
+  claim (result is none) == offers.all(offer => offer == 0)
+  claim if result is some(best) {
+    best < offers.size
+      and offers[best] > 0
+      and every site, offer in offers { offer == 0 or km[best] <= km[site] }
+  }
+
   var nearest: Size? = none
   for site, offer in offers {
     if offer == 0 { continue }
@@ -103,4 +185,20 @@ fn nearest_open(km: [Int], offers: [Rate]) -> Size? {
   }
 
   nearest
+}
+
+// Two servers with the same files give a network the same site, whatever each has been through and
+// whatever the time, as long as the same sites are open.
+pub proof fn same_inputs_give_the_same_site(a: Steering, b: Steering, visitor: Network, ttl: Ttl) {
+  require identical(a.inputs, b.inputs)
+  require every site in 0..a.inputs.topology.sites.size {
+    is_open(a.inputs, site, a.now) == is_open(b.inputs, site, b.now)
+  }
+
+  claim if a.choose(visitor, ttl) returns first {
+    if b.choose(visitor, ttl) returns second { first.site == second.site }
+  }
+
+  prove a.offers == b.offers
+  prove a.shares == b.shares
 }
