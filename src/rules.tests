@@ -1,0 +1,118 @@
+// Tries the rules in NOTES.md on the bytes that go out, after any series of changes to the inputs.
+import ./answer { Caller }
+import ./capacity { Capacity }
+import ./health { Health }
+import ./maintenance { Window }
+import ./query
+import ./resolver { Response, question, with_edns }
+import ./samples { address_of, noon, read_zone, sample_inputs }
+import ./steering { Steering }
+
+const site_names: List<Text> = ["east", "central", "west"]
+const emergency = "192.0.2.99"
+
+type Site = Int where 0 <= it < 3
+type Small = u32 where it <= 4
+type Seconds = Int where -90 <= it <= 90
+type Length = Int where 1 <= it <= 90
+
+type Step =
+  | report(is_up: [Bool; 3])
+  | schedule(site: Site, starts_in: Seconds, length: Length)
+  | forecast(capacity: [Small; 3], demand: [Small; 3])
+  | move_clock(seconds: Seconds, ms: u8)
+
+// What the operator has said so far.
+type Model {
+  now: Moment = noon,
+  is_up: [Bool; 3] = [true; 3],
+  capacity: [Small; 3] = [1; 3],
+  windows: List<Window> = [],
+}
+
+fn Model.is_busy(self, site: Site, until: Moment) -> Bool {
+  @windows.any(
+    window => window.site == site_names[site] and window.start <= until and @now < window.end
+  )
+}
+
+fn Model.is_usable(self, site: Site) -> Bool {
+  @is_up[site] and @capacity[site] > 0 and not @is_busy(site, @now + 5s)
+}
+
+fn take_step(edit model: Model, edit state: Steering, step: Step) {
+  match step {
+    :report(is_up) => {
+      model.is_up = is_up
+      var working = Set<Text>()
+      for site, name in site_names {
+        if is_up[site] { working.add(name) }
+      }
+
+      state.update(:health(Health { working }))
+    }
+    :schedule(site, starts_in, length) => {
+      start = model.now + 1s * starts_in
+      model.windows.push(Window { site: site_names[site], start, end: start + 1s * length })
+      state.update(:maintenance(maintenance.new(model.windows, state.inputs.topology)))
+    }
+    :forecast(capacity, demand) => {
+      model.capacity = capacity
+      state.update(:capacity(Capacity {
+        sites: capacity.map(n => u32(n)),
+        demand: demand.map(n => u32(n)),
+      }))
+    }
+    :move_clock(seconds, ms) => {
+      model.now += 1s * seconds + 1ms * ms
+      state.set_time(model.now)
+    }
+  }
+}
+
+fn reply_to(state: Steering, datagram: [u8]) -> List<u8>? {
+  request = try query.read(datagram)
+  answer.respond(read_zone(), state, Caller { address: address_of("10.1.0.1") }, request).encode()
+}
+
+fn ask(state: Steering, subnet: Str, kind: resolver.Kind = :a) -> Text {
+  reply =
+    reply_to(state, with_edns(question("www.agency.test", kind), subnet)) else panic("no reply")
+  [record] = resolver.decode(reply).answers else panic("there should be one answer")
+  record
+}
+
+test "every answer keeps the rules, whatever came before" (
+  steps: List<Step>,
+  second: u8,
+  third: u8,
+) {
+  var model = Model {}, state = steering.new(sample_inputs(), noon)
+  prefix = "10.{second % 4}.{third}"
+  for step in steps {
+    take_step(edit model, edit state, step)
+    record = ask(state, "{prefix}.0/24")
+    [_, ttl, "A", address] = record.words().list() else panic("not an address")
+    expect (address == emergency) == [0, 1, 2].all(site => not model.is_usable(site))
+    if address != emergency {
+      site = Site((address.trim_prefix("192.0.2.").to_int() else panic("not a site")) - 1)
+      expect model.is_usable(site)
+      expect not model.is_busy(site, model.now + 1s * (ttl.to_int() else panic("not a lifetime")))
+    }
+
+    // A neighbor gets the same from a server that has just started, and the explanation agrees.
+    expect ask(steering.new(state.inputs, model.now), "{prefix}.77/32") == record
+    expect ask(state, "{prefix}.0/24", :txt).contains(": {address} ")
+  }
+}
+
+test "a damaged query gets a well-formed reply or none" (
+  kind: resolver.Kind,
+  damage: List<(u8, u8)>,
+) {
+  var bytes = with_edns(question("www.agency.test", kind), "10.2.3.0/24")
+  for (at, byte) in damage.first_items(3) { bytes[2 + at % (bytes.size - 2)] = byte }
+  reply = reply_to(steering.new(sample_inputs(), noon), bytes) else return
+  expect reply.size <= 512
+  _ = resolver.decode(reply)
+}
