@@ -1,0 +1,172 @@
+#!/usr/bin/env python3
+"""Runs the built server on real sockets, files and time, with a large topology.
+
+It starts in an empty folder, with the program's path in PROGRAM and a free port in PORT.
+"""
+import collections
+import concurrent.futures
+import datetime
+import json
+import os
+import random
+import signal
+import socket
+import struct
+import subprocess
+import time
+
+SITES, REGIONS, BLOCKS_PER_REGION = 50, 1000, 200
+SERVER = ("127.0.0.1", int(os.environ["PORT"]))
+EMERGENCY = 250  # A site is known by the last byte of its address.
+A, TXT = 1, 16
+chance = random.Random(1)
+
+
+def supply(name, contents):
+    with open("new.json", "w") as file:
+        json.dump(contents, file)
+    os.replace("new.json", f"inputs/{name}.json")
+
+
+def report_up(sites):
+    supply("health", {f"s{site}": "up" if site in sites else "failed" for site in range(SITES)})
+
+
+def somewhere():
+    return {"latitude": chance.uniform(25, 49), "longitude": chance.uniform(-124, -67)}
+
+
+def block(number):
+    """The first three bytes of a /24."""
+    return (0x0B0000 + number).to_bytes(3, "big")
+
+
+def write_inputs():
+    os.mkdir("inputs")
+    supply("zone", {
+        "origin": "agency.test", "hosts": ["www.agency.test"], "name_servers": ["ns.example"],
+        "contact": "hostmaster.example", "ttl_seconds": 600,
+    })
+    supply("topology", {
+        "emergency": {"ipv4": f"192.0.2.{EMERGENCY}"},
+        "sites": [{"name": f"s{n}", "ipv4": f"192.0.2.{n}", **somewhere()} for n in range(SITES)],
+        "regions": [
+            {"name": f"r{n}", **somewhere(), "networks": [
+                "%d.%d.%d.0/24" % tuple(block(n + i * REGIONS)) for i in range(BLOCKS_PER_REGION)
+            ]} for n in range(REGIONS)
+        ],
+        "default_region": "r0",
+    })
+
+    # The demand is exactly the capacity, so every site should end up with the same load.
+    supply("capacity", {
+        "capacity": {f"s{n}": 1000 * REGIONS // SITES for n in range(SITES)},
+        "demand": {f"r{n}": 1000 for n in range(REGIONS)},
+    })
+    supply("maintenance", [])
+    report_up(range(SITES))
+
+
+def connect():
+    client = socket.socket(socket.AF_INET, socket.SOCK_DGRAM)
+    client.settimeout(10)
+    client.connect(SERVER)
+    return client
+
+
+def ask(client, number, kind=A):
+    """Returns the lifetime and the data of the one answer for a block."""
+    question = b"\3www\6agency\4test\0" + struct.pack(">HH", kind, 1)
+    subnet = struct.pack(">BHHIHHHHBB", 0, 41, 1232, 0, 11, 8, 7, 1, 24, 0) + block(number)
+    client.send(struct.pack(">6H", number % 65536, 0, 1, 0, 0, 1) + question + subnet)
+    reply = client.recv(4096)
+    assert len(reply) <= 1232
+    assert struct.unpack_from(">6H", reply) == (number % 65536, 0x8400, 1, 1, 0, 1), reply
+    at = 12 + len(question)
+    owner, answer_kind, _, ttl, size = struct.unpack_from(">HHHIH", reply, at)
+    assert (owner, answer_kind) == (0xC00C, kind)
+    return ttl, reply[at + 12:at + 12 + size]
+
+
+def site_of(client, number):
+    return ask(client, number)[1][3]
+
+
+def survey():
+    """Returns the sites of 50,000 networks, for which eight resolvers ask at once."""
+    def resolve(part):
+        with connect() as client:
+            return [site_of(client, number) for number in range(part, 50_000, 8)]
+
+    with concurrent.futures.ThreadPoolExecutor(8) as pool:
+        return [site for part in pool.map(resolve, range(8)) for site in part]
+
+
+def wait_until(condition):
+    deadline = time.monotonic() + 10
+    while not condition():
+        assert time.monotonic() < deadline, "a changed file wasn't noticed"
+        time.sleep(0.02)
+
+
+def check_division():
+    sites = survey()
+    loads = collections.Counter(sites)
+    assert sorted(loads) == list(range(SITES))
+    assert all(950 <= load <= 1050 for load in loads.values()), loads
+    return sites
+
+
+def check_failures(client):
+    failed = site_of(client, 0)
+    report_up(set(range(SITES)) - {failed})
+    wait_until(lambda: site_of(client, 0) != failed)
+    assert set(survey()) == set(range(SITES)) - {failed}
+
+    report_up([])
+    wait_until(lambda: site_of(client, 0) == EMERGENCY)
+    text = ask(client, 0, TXT)[1]
+    assert b"no site is open" in text and text.endswith(b"more lines"), text
+
+    report_up(range(SITES))
+    wait_until(lambda: site_of(client, 0) == failed)
+
+
+def check_maintenance(client):
+    site, start = site_of(client, 0), int(time.time()) + 300
+    times = [datetime.datetime.fromtimestamp(start + n, datetime.timezone.utc) for n in (0, 60)]
+    supply("maintenance", [
+        {"site": f"s{site}", "start": times[0].isoformat(), "end": times[1].isoformat()},
+    ])
+    wait_until(lambda: ask(client, 0)[0] < 600)
+    before = time.time()
+    ttl, _ = ask(client, 0)
+    assert before + ttl <= start - 5 < time.time() + ttl + 1
+
+
+def check_noise(client):
+    with connect() as vandal:
+        for size in [0, 1, 11, 12, 4096, 65_507] + [chance.randrange(100) for _ in range(2000)]:
+            vandal.send(chance.randbytes(size))
+            site_of(client, 0)
+
+
+def main():
+    write_inputs()
+    command = [os.environ["PROGRAM"], "--listen", "%s:%d" % SERVER, "--inputs", "inputs"]
+    with subprocess.Popen(command, stdout=subprocess.PIPE) as server, connect() as client:
+        try:
+            assert server.stdout.readline().startswith(b"listening on")
+            sites = check_division()
+            check_failures(client)
+            check_maintenance(client)
+            check_noise(client)
+            server.send_signal(signal.SIGHUP)
+            assert survey() == sites
+            server.terminate()
+            assert server.wait(10) == 0
+        finally:
+            server.kill()
+
+
+main()
