@@ -132,7 +132,8 @@ fn address_records(
 // It's one record, since a resolver may reorder several. It's never cached, as it's about this
 // moment. A site's or a region's name is short enough that every line fits in a string.
 fn text_record(zone: Zone, steering: Steering, host: Name, visitor: Network, room: Int) -> Record {
-  lines = explanation.shorten(explanation.explain(steering, visitor, zone.ttl), room)
+  whole = explanation.separated(explanation.explain(steering, visitor, zone.ttl))
+  lines = explanation.shorten(whole, room)
   Record { owner: host, ttl: 0, value: :text(lines.map(line => Line(line))) }
 }
 

@@ -76,7 +76,7 @@ test "a later version of EDNS or a bad subnet gets its own error" {
 test "a text query explains the choice for the visitor's subnet" {
   response = exchange(with_edns(question("www.agency.test", :txt), "10.2.3.0/24"))
   [text] = response.answers else panic("there should be one record")
-  expect text.starts_with("www.agency.test 0 TXT site west: 192.0.2.3 | network 10.2.3.0/24 is in")
+  expect text.starts_with("www.agency.test 0 TXT site west: 192.0.2.3; |network 10.2.3.0/24 is in")
   expect response.options == [0, 8, 0, 7, 0, 1, 24, 24, 10, 2, 3]
 }
 

@@ -32,6 +32,11 @@ pub fn explain(steering: Steering, visitor: Network, usual_ttl: Ttl) -> List<Tex
   lines
 }
 
+// Some clients join a record's strings with nothing between them.
+pub fn separated(lines: [Text]) -> List<Text> {
+  List.filled_by(lines.size, at => if at == lines.size - 1 { lines[at] } else { "{lines[at]}; " })
+}
+
 // Drops lines from the end until they fit in `room` bytes, where each takes one more than its size.
 pub fn shorten(take lines: List<Text>, room: Int) -> List<Text> {
   var used = lines.sum(line => line.size + 1)

@@ -67,3 +67,5 @@ test "a long explanation loses its end, and says so" {
   expect shorten(lines, 59) == [lines[0], lines[1], "and 1 more line"]
   expect shorten(lines, 55) == [lines[0], "and 2 more lines"]
 }
+
+expect separated(["a", "b", "c"]).join("") == "a; b; c"

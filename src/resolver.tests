@@ -117,7 +117,7 @@ fn read_record(message: [u8], edit input: Cursor) -> Text {
     16 => {
       var lines = List<Text>()
       while not body.is_at_end() { lines.push(body.bytes(body.u8()).utf8_lossy()) }
-      "TXT {lines.join(" | ")}"
+      "TXT {lines.join("|")}"
     }
     2 => "NS {read_name(message, edit body)}"
     6 => {

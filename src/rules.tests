@@ -102,7 +102,7 @@ test "every answer keeps the rules, whatever came before" (
 
     // A neighbor gets the same from a server that has just started, and the explanation agrees.
     expect ask(steering.new(state.inputs, model.now), "{prefix}.77/32") == record
-    expect ask(state, "{prefix}.0/24", :txt).contains(": {address} ")
+    expect ask(state, "{prefix}.0/24", :txt).replace(";", " ").contains(": {address} ")
   }
 }
 
