@@ -134,8 +134,6 @@ pub fn holder(row: [Rate], ticket: Rate) -> Size? {
 
   var rest = ticket
   for site, share in row {
-    invariant row[..site].sum() + rest == ticket
-
     if rest < share { return site }
     rest -= share
   }

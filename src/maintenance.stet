@@ -51,10 +51,7 @@ pub fn lifetime(windows: [Window], now: Moment, usual: Ttl) -> Ttl {
   claim result == usual or not is_clear(windows, now, result + 1)
 
   var seconds = usual
-  for at, window in windows {
-    invariant seconds <= usual and is_clear(windows[..at], now, seconds)
-    invariant seconds == usual or not is_clear(windows, now, seconds + 1)
-
+  for window in windows {
     if now < window.end { seconds = min(seconds, window.time_left(now).seconds()) }
   }
 

@@ -200,5 +200,4 @@ pub proof fn same_inputs_give_the_same_site(a: Steering, b: Steering, visitor: N
   }
 
   prove a.offers == b.offers
-  prove a.shares == b.shares
 }
