@@ -13,3 +13,18 @@
 5. No site is given more than its capacity while the open sites together have enough, and no demand is left out.
 6. A region is sent to a farther site only when every closer one is full or closed.
 7. No datagram, and no broken update of a file, stops the server from answering.
+
+## Other rules
+- All of the zone's hosts are steered alike, and share the sites' capacity.
+- A network's A and AAAA answers name one site. If that site has no IPv6 address, the AAAA answer is empty.
+- A listed block can't be smaller than a /24 or a /48. A query's subnet that's larger is treated as its first /24 or /48, and one of length 0 is ignored.
+- Distances are whole kilometers. A tie goes to the region, and then the site, that's listed first.
+- A region with no expected demand gets its nearest open site, even if that's full.
+- A change in which sites are open divides the demand afresh, so it may also move networks whose own site is still open.
+- The emergency address has the usual lifetime.
+- No two sites may share an address, and none may have the emergency site's. Names of sites and regions have 1 to 63 bytes.
+- capacity.json has to give a whole number below 2^32 for every site and region. It and maintenance.json are refused if they name an unknown one, but health.json isn't.
+- The name servers have to be outside the zone, which has no fixed addresses.
+- Other zones, other classes and zone transfers are refused. There's no TCP and no DNSSEC.
+- Anyone may ask for an explanation, which shows health, demand and maintenance. It's never cached, and loses its last lines if it doesn't fit in the reply. Beyond 200 a second in all, the text is "busy, ask again".
+- A datagram of over 4,096 bytes is dropped. A reply has at most 512 bytes, or up to 1,232 if the query allows it.
