@@ -48,6 +48,15 @@ pub fn respond(zone: Zone, steering: Steering, caller: Caller, request: Request)
   claim every record in result.answers { is_safe(steering, record) }
   claim every record in result.authorities { record.value is not :address(_) }
 
+  // Every address is the one that was chosen for the visitor's network, with its lifetime.
+  claim every record in result.answers {
+    if record.value is :address(address) and request is :ask(query) {
+      choice = steering.choose(visitor_network(query, caller), zone.ttl)
+      family: Family = if address is :v4(_) { :ipv4 } else { :ipv6 }
+      address == steering.inputs.topology.address(choice.site, family) and record.ttl == choice.ttl
+    }
+  }
+
   // A host always has an IPv4 address, whatever has failed.
   claim if request is :ask(query) and is_for_address(zone, query) {
     result.answers.size == 1 and result.answers[0].value is :address(:v4(_))
@@ -71,8 +80,7 @@ fn answer(zone: Zone, steering: Steering, caller: Caller, query: Query) -> Reply
   asked = query.question.name()
   if refusal(zone, query, asked) is some(outcome) { return Reply { ..reply, outcome } }
 
-  subnet = named_subnet(query)
-  visitor = network.of(subnet?.first else caller.address)
+  visitor = visitor_network(query, caller)
   wanted = query.question.record_type()
   (is_host, is_origin) = (zone.hosts.has(asked), asked == zone.origin)
 
@@ -88,7 +96,9 @@ fn answer(zone: Zone, steering: Steering, caller: Caller, query: Query) -> Reply
   }
 
   // This stops a resolver from giving one network's answer to another.
-  if is_host and wanted is some(:a | :aaaa | :txt | :everything) and subnet is not none {
+  if is_host
+      and wanted is some(:a | :aaaa | :txt | :everything)
+      and named_subnet(query) is not none {
     reply.scope = u8(visitor.block.prefix_length)
   }
 
@@ -108,6 +118,10 @@ fn refusal(zone: Zone, query: Query, asked: Name) -> Outcome? {
   is_ours = query.question.class == internet_class and asked.is_within(zone.origin)
   is_transfer = query.question.record_type() is some(:transfer | :incremental_transfer)
   if is_ours and not is_transfer { none } else { :refused }
+}
+
+fn visitor_network(query: Query, caller: Caller) -> Network {
+  network.of(named_subnet(query)?.first else caller.address)
 }
 
 // A subnet with no bits means that the visitor has asked not to be named.

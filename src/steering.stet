@@ -147,6 +147,12 @@ pub fn Steering.choose(self, visitor: Network, usual_ttl: Ttl) -> Choice {
     every site in 0..@inputs.topology.sites.size { not is_open(@inputs, site, @now) }
   }
 
+  // Only maintenance shortens an answer, and no more than it has to.
+  claim result.ttl == usual_ttl
+    or result.ttl < usual_ttl
+      and result.site is some(site)
+      and not maintenance.is_clear(planned(@inputs, site), @now, result.ttl + 1)
+
   // The visitor isn't sent past a closer site that's open and has room.
   claim if result.site is some(site) {
     km = @inputs.topology.km[@inputs.topology.place(visitor).region]
