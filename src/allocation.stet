@@ -110,6 +110,13 @@ pub fn limits(capacities: [Rate], demand: [Rate]) -> List<Int> {
 
   claim if capacities.sum() > 0 { demand.sum() <= result.sum() }
 
+  // None is stretched by a whole unit more than its proportion of the demand.
+  claim if 0 < capacities.sum() < demand.sum() {
+    every site, capacity in capacities {
+      (result[site] - 1) * capacities.sum() < capacity * demand.sum()
+    }
+  }
+
   supply = capacities.sum(capacity => Int(capacity))
   wanted = demand.sum(rate => Int(rate))
   if wanted <= supply or supply == 0 { return capacities.map(capacity => Int(capacity)) }

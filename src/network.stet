@@ -22,6 +22,9 @@ pub fn of(address: Addr) -> Network {
 pub fn Network.ticket(self, count: u32) -> u32 {
   claim result < count or result == 0
 
+  // Each ticket stands for an equal part of the 2^32 hashes.
+  claim result << 32 <= xxh.xxh32(@block.first.bytes()) * count < (result + 1) << 32
+
   hash = xxh.xxh32(@block.first.bytes())
   u32((u64(hash) * u64(count)) >> 32)
 }

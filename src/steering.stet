@@ -62,6 +62,13 @@ fn plan(km: [List<Int>], demand: [Rate], offers: [Rate]) -> Shares {
     every site, offer in offers { allocation.load(result, site) <= offer }
   }
 
+  // When they have too little, none is given more than its proportion of the demand, rounded up.
+  claim if 0 < offers.sum() < demand.sum() {
+    every site, offer in offers {
+      (allocation.load(result, site) - 1) * offers.sum() < offer * demand.sum()
+    }
+  }
+
   // While any site is open, all of the demand is placed.
   claim if offers.any(offer => offer > 0) {
     every region, wanted in demand { result[region].sum() == wanted }
@@ -152,6 +159,22 @@ pub fn Steering.choose(self, visitor: Network, usual_ttl: Ttl) -> Choice {
     or result.ttl < usual_ttl
       and result.site is some(site)
       and not maintenance.is_clear(planned(@inputs, site), @now, result.ttl + 1)
+
+  // The answer follows the shares. A region has a ticket for each unit of its demand, and each site
+  // is given to the holders of just as many tickets as its share.
+  claim if result.site is some(site) {
+    region = @inputs.topology.place(visitor).region
+    (demand, row) = (@inputs.capacity.demand[region], @shares[region])
+    demand == 0 or row[..site].sum() <= visitor.ticket(demand) < row[..site].sum() + row[site]
+  }
+
+  // Where no demand was expected, the visitor gets the nearest open site.
+  claim if result.site is some(site) {
+    region = @inputs.topology.place(visitor).region
+    km = @inputs.topology.km[region]
+    @inputs.capacity.demand[region] > 0
+      or every near in 0..km.size { km[near] >= km[site] or not is_open(@inputs, near, @now) }
+  }
 
   // The visitor isn't sent past a closer site that's open and has room.
   claim if result.site is some(site) {
