@@ -6,7 +6,11 @@ import ./zone { Ttl }
 
 // A resolver counts an answer's lifetime from when it arrives, and clocks differ a little. So every
 // answer runs out this long before maintenance starts, and from then on the site isn't given.
-pub const margin = 5s
+const margin = 5s
+
+// The margin that README.md promises. Claims use this one, so that they'd notice a change to the
+// code's.
+pub const promised_micros = 5_000_000
 
 pub data Window is Json { site: Text, start: Moment, end: Moment }
   where start < end, "must end after it starts"
@@ -17,8 +21,23 @@ pub type File = List<Window>
 pub data Maintenance { by_site: Map<Text, List<Window>> = Map() }
 
 pub fn new(file: File, topology: Topology) -> Maintenance fails settings.Invalid {
+  // Only a window for an unknown site gets the file refused.
+  claim succeeds == every window in file { topology.sites.any(site => site.name == window.site) }
+
+  // Each site has all of the file's windows that name it, and no others.
+  claim if succeeds {
+    every site in topology.sites {
+      result.by_site.get(site.name) == file.filter(window => window.site == site.name)
+    }
+  }
+
   var by_site = Map.of(topology.sites, site => (Text(site.name), List<Window>()))
-  for window in file {
+  for at, window in file {
+    // Each site has its windows from the part that's been read.
+    invariant every site in topology.sites {
+      by_site.get(site.name) == file[..at].filter(each => each.site == site.name)
+    }
+
     edit windows = by_site.get(window.site)
       else fail settings.invalid("maintenance.json", "there's no site named {window.site}")
     windows.push(window)
@@ -34,7 +53,7 @@ fn Window.time_left(self, now: Moment) -> Duration { @start - now - margin }
 
 pub fn is_due(windows: [Window], now: Moment) -> Bool {
   claim result == any window in windows {
-    window.start.micros() - margin.micros() <= now.micros() < window.end.micros()
+    window.start.micros() - promised_micros <= now.micros() < window.end.micros()
   }
 
   windows.any(window => now < window.end and window.time_left(now) <= 0s)
@@ -62,6 +81,6 @@ pub fn lifetime(windows: [Window], now: Moment, usual: Ttl) -> Ttl {
 pub spec fn is_clear(windows: [Window], now: Moment, seconds: Int) -> Bool {
   every window in windows {
     window.end <= now
-      or now.micros() + seconds * 1_000_000 + margin.micros() <= window.start.micros()
+      or now.micros() + seconds * 1_000_000 + promised_micros <= window.start.micros()
   }
 }

@@ -51,3 +51,8 @@ test "a window for an unknown site, or one that runs backward, is refused" {
     `[{"site": "east", "start": "2027-01-02T00:00:00Z", "end": "2027-01-01T00:00:00Z"}]`
   ) fails e and "{e}".contains("must end after it starts")
 }
+
+test "the last of a long schedule counts as much as the first" {
+  planned = new(List.filled_by(1000, i => window(9000 - i, 9001 - i)), read_topology())
+  expect lifetime(planned.windows("east"), at(7990), 60) == 6
+}

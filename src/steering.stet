@@ -30,7 +30,7 @@ pub spec fn is_open(inputs: Inputs, site: Int, now: Moment) -> Bool {
     and inputs.capacity.sites.get(site) is some(rate)
     and rate > 0
     and every window in planned(inputs, site) {
-      now.micros() < window.start.micros() - maintenance.margin.micros() or window.end <= now
+      now.micros() < window.start.micros() - maintenance.promised_micros or window.end <= now
     }
 }
 
