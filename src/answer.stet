@@ -34,14 +34,16 @@ spec fn is_safe(state: Steering, record: Record) -> Bool {
   }
 }
 
-// Whether it's a well-formed query for the A record of one of the zone's hosts.
-fn is_for_address(zone: Zone, query: Query) -> Bool {
-  asked = query.question.name()
-  zone.hosts.has(asked)
-    and asked.is_within(zone.origin)
-    and query.question.type_code == 1
-    and query.question.class == 1
-    and query.edns?.options is not some(:malformed | :unknown_version)
+// The kind of address that's wanted, if it's a well-formed A, ANY or AAAA query for one of the
+// zone's hosts. It's only for claims.
+pub fn wanted_family(zone: Zone, query: Query) -> Family? {
+  if not zone.hosts.has(query.question.name()) or query.question.class != 1 { return none }
+  if query.edns?.options is some(:malformed | :unknown_version) { return none }
+  match query.question.type_code {
+    1 | 255 => :ipv4
+    28 => :ipv6
+    else => none
+  }
 }
 
 pub fn respond(zone: Zone, steering: Steering, caller: Caller, request: Request) -> Reply {
@@ -58,8 +60,23 @@ pub fn respond(zone: Zone, steering: Steering, caller: Caller, request: Request)
   }
 
   // A host always has an IPv4 address, whatever has failed.
-  claim if request is :ask(query) and is_for_address(zone, query) {
+  claim if request is :ask(query) and wanted_family(zone, query) == :ipv4 {
     result.answers.size == 1 and result.answers[0].value is :address(:v4(_))
+  }
+
+  // An address query succeeds. It gets the chosen site's address of that kind, if there's one.
+  claim if request is :ask(query) and wanted_family(zone, query) is some(family) {
+    choice = steering.choose(visitor_network(query, caller), zone.ttl)
+    result.outcome == :no_error and match steering.inputs.topology.address(choice.site, family) {
+      some(address) => result.answers
+        == [Record { owner: query.question.name(), ttl: choice.ttl, value: :address(address) }]
+      none => result.answers.is_empty()
+    }
+  }
+
+  // Nothing else gets an address.
+  claim if result.answers.any(record => record.value is :address(_)) {
+    request is :ask(query) and wanted_family(zone, query) is not none
   }
 
   match request {

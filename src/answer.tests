@@ -28,6 +28,15 @@ test "a site without IPv6 doesn't borrow another's address" {
   expect response.code == 0 and response.answers.is_empty() and response.authorities == [soa]
 }
 
+test "the emergency site has an IPv6 address too" {
+  var inputs = sample_inputs()
+  inputs.health.working = Set()
+  request = query.read(question("www.agency.test", :aaaa)) else panic("the query was ignored")
+  caller = Caller { address: address_of("10.2.0.1") }
+  reply = respond(read_zone(), steering.new(inputs, noon), caller, request)
+  expect resolver.decode(reply.encode()).answers == ["www.agency.test 60 AAAA 2001:db8::99"]
+}
+
 test "the origin may be a host too" {
   zone_text = zone_json.replace("www.agency.test", "agency.test")
   expect exchange(question("agency.test", :a), zone_text).answers == ["agency.test 60 A 192.0.2.1"]

@@ -40,6 +40,12 @@ pub type Topology {
 
 // Returns a site's address, or the emergency site's for none. Not every site has one for IPv6.
 pub fn Topology.address(self, site: Size?, family: Family) -> Addr? {
+  claim if site is some(at) {
+    if family == :ipv4 { result == @sites[at].ipv4 } else { result == @sites[at].ipv6 }
+  } else {
+    if family == :ipv4 { result == @emergency.ipv4 } else { result == @emergency.ipv6 }
+  }
+
   match family {
     :ipv4 => if site is some(at) { @sites[at].ipv4 } else { @emergency.ipv4 }
     :ipv6 => if site is some(at) { @sites[at].ipv6 } else { @emergency.ipv6 }

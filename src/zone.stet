@@ -24,6 +24,8 @@ pub type Zone {
   // doesn't exist may take it that nothing below it does (RFC 8020).
   existing: Set<Name>,
 } where not name_servers.is_empty()
+  // So a query for a host is neither refused nor told that there's no such name.
+  claim every host in @hosts { host.is_within(@origin) and @existing.has(host) }
 
 pub fn Zone.has(self, wanted: Name) -> Bool { @existing.has(wanted) }
 
@@ -31,10 +33,14 @@ pub fn new(file: File) -> Zone fails settings.Invalid {
   origin = parse_name(file.origin)
   var hosts = Set<Name>(), existing = Set.of([origin]), name_servers = List<Name>()
   for text in file.hosts {
+    invariant every known in hosts { known.is_within(origin) and existing.has(known) }
+
     var host = parse_name(text)
     if not host.is_within(origin) { fail invalid("the host {text} is outside the origin") }
     hosts.add(host)
     while existing.add(host) {
+      invariant every known in hosts { existing.has(known) or known == host }
+
       host = host.parent() else panic("the origin is above every host")
     }
   }
