@@ -10,6 +10,16 @@ pub data File is Json { capacity: Map<Text, Rate>, demand: Map<Text, Rate> }
 pub data Capacity { sites: List<Rate>, demand: List<Rate> }
 
 pub fn new(file: File, topology: Topology) -> Capacity fails settings.Invalid {
+  claim if succeeds {
+    result.sites.size == topology.sites.size
+      and every at, site in topology.sites { file.capacity.get(site.name) == result.sites[at] }
+  }
+
+  claim if succeeds {
+    result.demand.size == topology.regions.size
+      and every at, region in topology.regions { file.demand.get(region) == result.demand[at] }
+  }
+
   Capacity {
     sites: in_order(file.capacity, topology.sites.map(site => Text(site.name)), "site"),
     demand: in_order(file.demand, topology.regions, "region"),

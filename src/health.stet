@@ -7,8 +7,14 @@ pub type File = Map<Text, json.Tree>
 
 pub data Health { working: Set<Text> }
 
+pub spec fn says_up(file: File, site: Text) -> Bool {
+  file.get(site) is some(:text(word)) and word == "up"
+}
+
 // A site has failed unless the file says that it's "up".
 pub fn new(file: File) -> Health {
+  claim every site: Text { result.working.has(site) == says_up(file, site) }
+
   var working = Set<Text>()
   for site, value in file {
     if value.as_text() == "up" { working.add(site) }

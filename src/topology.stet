@@ -38,6 +38,26 @@ pub type Topology {
   claim @km.size == @regions.size
   claim every row in @km { row.size == @sites.size }
 
+  // If two entries shared an address, a failed site could be returned under the other's name.
+  claim are_apart(@emergency, @sites)
+
+// Whether a visitor who's given this address ends up at the site. An IPv4 address may be written as
+// an IPv6 one.
+pub spec fn leads_to(address: Addr, site: Site) -> Bool {
+  address.unmapped() == site.ipv4 or address.unmapped() == site.ipv6?.unmapped()
+}
+
+spec fn are_apart(emergency: Emergency, sites: [Site]) -> Bool {
+  every at, site in sites {
+    misses(emergency.ipv4, emergency.ipv6, site)
+      and every other in sites[..at] { misses(other.ipv4, other.ipv6, site) }
+  }
+}
+
+spec fn misses(ipv4: Ipv4, ipv6: Ipv6?, site: Site) -> Bool {
+  not leads_to(ipv4, site) and not (ipv6 is some(second) and leads_to(second, site))
+}
+
 // Returns a site's address, or the emergency site's for none. Not every site has one for IPv6.
 pub fn Topology.address(self, site: Size?, family: Family) -> Addr? {
   claim if site is some(at) {
@@ -63,14 +83,14 @@ pub fn Topology.place(self, visitor: Network) -> Placement {
 }
 
 pub fn new(file: File) -> Topology fails settings.Invalid {
+  claim if succeeds {
+    result.emergency == file.emergency and identical(result.sites, file.sites)
+  }
+
   check_unique("site", file.sites.map(site => site.name))
   regions: List<Text> = file.regions.map(region => region.name)
   check_unique("region", regions)
-
-  // If two entries shared an address, a failed site could be returned under the other's name.
-  var addresses = addresses_of(file.emergency.ipv4, file.emergency.ipv6)
-  for site in file.sites { addresses.append(addresses_of(site.ipv4, site.ipv6)) }
-  check_unique("address", addresses)
+  check_addresses(file.emergency, file.sites)
 
   default_region = regions.find(file.default_region)
     else fail invalid("the default region {file.default_region} isn't listed")
@@ -84,8 +104,31 @@ pub fn new(file: File) -> Topology fails settings.Invalid {
   }
 }
 
-fn addresses_of(ipv4: Ipv4, ipv6: Ipv6?) -> List<Text> {
-  if ipv6 is some(second) { ["{ipv4}", "{second.unmapped()}"] } else { ["{ipv4}"] }
+fn check_addresses(emergency: Emergency, sites: [Site]) {
+  claim if succeeds { are_apart(emergency, sites) }
+
+  var seen = Set<Addr>()
+  add_addresses(edit seen, emergency.ipv4, emergency.ipv6)
+  for at, site in sites {
+    invariant are_apart(emergency, sites[..at])
+    invariant has_both(seen, emergency.ipv4, emergency.ipv6)
+    invariant every done in sites[..at] { has_both(seen, done.ipv4, done.ipv6) }
+
+    add_addresses(edit seen, site.ipv4, site.ipv6)
+  }
+}
+
+spec fn has_both(seen: Set<Addr>, ipv4: Ipv4, ipv6: Ipv6?) -> Bool {
+  seen.has(ipv4) and if ipv6 is some(second) { seen.has(second.unmapped()) }
+}
+
+fn add_addresses(edit seen: Set<Addr>, ipv4: Ipv4, ipv6: Ipv6?) {
+  add_address(edit seen, ipv4)
+  if ipv6 is some(second) { add_address(edit seen, second.unmapped()) }
+}
+
+fn add_address(edit seen: Set<Addr>, address: Addr) {
+  if not seen.add(address) { fail invalid("the address {address} is listed twice") }
 }
 
 fn check_unique(kind: Str, names: [Text]) {

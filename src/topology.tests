@@ -36,6 +36,8 @@ test "a topology that couldn't keep the rules is refused, with the reason" {
     (`"seattle"`, `"boston"`, "the region boston is listed twice"),
     ("192.0.2.99", "192.0.2.1", "the address 192.0.2.1 is listed twice"),
     ("2001:db8::2", "2001:db8:0::1", "the address 2001:db8::1 is listed twice"),
+    ("2001:db8::99", "2001:db8::2", "the address 2001:db8::2 is listed twice"),
+    ("2001:db8::2", "::ffff:192.0.2.3", "the address 192.0.2.3 is listed twice"),
     ("10.2.7.0/24", "10.2.0.0/16", "the block 10.2.0.0/16 is listed twice"),
     ("10.2.7.0/24", "10.2.7.0/25", "is smaller than a /24"),
     ("2001:db8:2::/48", "2001:db8:2::/49", "is smaller than a /48"),
