@@ -46,6 +46,19 @@ pub fn wanted_family(zone: Zone, query: Query) -> Family? {
   }
 }
 
+// The subnet that the resolver passes on, unless it has no bits.
+pub spec fn visitor_subnet(query: Query) -> Net? {
+  if query.edns?.options is some(:subnet(subnet)) and subnet.prefix_length > 0 {
+    subnet
+  } else {
+    none
+  }
+}
+
+pub spec fn visitor_address(query: Query, caller: Caller) -> Addr {
+  visitor_subnet(query)?.first else caller.address
+}
+
 pub fn respond(zone: Zone, steering: Steering, caller: Caller, request: Request) -> Reply {
   claim every record in result.answers { is_safe(steering, record) }
   claim every record in result.authorities { record.value is not :address(_) }
@@ -72,6 +85,20 @@ pub fn respond(zone: Zone, steering: Steering, caller: Caller, request: Request)
         == [Record { owner: query.question.name(), ttl: choice.ttl, value: :address(address) }]
       none => result.answers.is_empty()
     }
+  }
+
+  // A resolver that names a subnet is told to reuse the answer only within that /24 or /48.
+  claim if request is :ask(query) and wanted_family(zone, query) is not none {
+    result.scope == match visitor_subnet(query) {
+      some(subnet) => if subnet.first is :v4(_) { 24 } else { 48 }
+      none => 0
+    }
+  }
+
+  claim if request is :ask(query) {
+    result.header == query.header
+      and result.question == query.question
+      and result.edns == query.edns
   }
 
   // Nothing else gets an address.
@@ -138,6 +165,8 @@ fn refusal(zone: Zone, query: Query, asked: Name) -> Outcome? {
 }
 
 fn visitor_network(query: Query, caller: Caller) -> Network {
+  claim result == network.of(visitor_address(query, caller))
+
   network.of(named_subnet(query)?.first else caller.address)
 }
 

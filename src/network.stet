@@ -13,7 +13,22 @@ pub fn prefix_length(address: Addr) -> u8 {
 }
 
 pub fn of(address: Addr) -> Network {
+  claim never panics
+  claim result.block.prefix_length == if address is :v4(_) { 24 } else { 48 }
+
   Network { block: Net.new(address, prefix_length(address)) else panic("the length fits") }
+}
+
+// Whether two addresses are in one /24, or in one /48.
+pub spec fn are_neighbors(a: Addr, b: Addr) -> Bool {
+  match a {
+    :v4(number) => b is :v4(other) and number / 256 == other / 256
+    :v6(high, _) => b is :v6(other, _) and high / 65_536 == other / 65_536
+  }
+}
+
+pub proof fn neighbors_and_no_others_share_a_network(a: Addr, b: Addr) {
+  claim (of(a) == of(b)) == are_neighbors(a, b)
 }
 
 // Spreads networks evenly over 0 to `count - 1`, or gives 0 if `count` is 0. It has no seed, so

@@ -216,10 +216,10 @@ fn nearest_open(km: [Int], offers: [Rate]) -> Size? {
   nearest
 }
 
-// Two servers with the same files give a network the same site, whatever each has been through and
-// whatever the time, as long as the same sites are open.
+// Two servers with the same topology and figures give a network the same site, whatever each has
+// been through, as long as the same sites are open. The time and the other files may differ.
 pub proof fn same_inputs_give_the_same_site(a: Steering, b: Steering, visitor: Network, ttl: Ttl) {
-  require identical(a.inputs, b.inputs)
+  require identical(a.inputs.topology, b.inputs.topology), a.inputs.capacity == b.inputs.capacity
   require every site in 0..a.inputs.topology.sites.size {
     is_open(a.inputs, site, a.now) == is_open(b.inputs, site, b.now)
   }
