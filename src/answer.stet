@@ -81,8 +81,9 @@ pub fn respond(zone: Zone, steering: Steering, caller: Caller, request: Request)
   claim if request is :ask(query) and wanted_family(zone, query) is some(family) {
     choice = steering.choose(visitor_network(query, caller), zone.ttl)
     result.outcome == :no_error and match steering.inputs.topology.address(choice.site, family) {
-      some(address) => result.answers
-        == [Record { owner: query.question.name(), ttl: choice.ttl, value: :address(address) }]
+      some(address) => result.authorities.is_empty()
+        and result.answers
+          == [Record { owner: query.question.name(), ttl: choice.ttl, value: :address(address) }]
       none => result.answers.is_empty()
     }
   }

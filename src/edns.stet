@@ -2,6 +2,7 @@
 // (RFC 7871).
 import addr { Net }
 import cursor
+import ./layout
 
 pub const type_code: u16 = 41
 
@@ -64,6 +65,8 @@ fn read_subnet(value: [u8]) -> Net? {
 // Writes the OPT record that answers this one. `high_code` is the outcome's bits above the lowest
 // four, and `scope` is how many bits of the subnet the answer depends on.
 pub fn Edns.write_reply(self, edit out: List<u8>, high_code: u8, scope: u8) {
+  claim out == old out + layout.opt_record(self, high_code, scope)
+
   out.push(0)  // the root's name
   out.put_be16(type_code)
   out.put_be16(max_reply_size)

@@ -35,6 +35,8 @@ pub fn Name.parent(self) -> Name? {
 // Whether this is `domain` or a name below it. It goes label by label, since a label may hold bytes
 // that look like the start of another.
 pub fn Name.is_within(self, domain: Name) -> Bool {
+  claim if self == domain { result }
+
   var at = 0
   while @wire.size - at > domain.wire.size { at += 1 + Int(@wire[at]) }
   @wire.slice(at, @wire.size) == domain.wire

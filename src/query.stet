@@ -23,8 +23,10 @@ pub table RecordType   | code: u16 {
 
 pub data Header { id: u16, flags: u16 }
 
+pub type Spelling = List<u8> where it.size <= max_name_size
+
 // A reply repeats `spelling`, since a resolver may mix the name's case to detect forgeries.
-pub data Question { spelling: List<u8>, type_code: u16, class: u16 }
+pub data Question { spelling: Spelling, type_code: u16, class: u16 }
 
 pub fn Question.name(self) -> Name { name.from_wire(@spelling) }
 

@@ -1,9 +1,10 @@
 // Writes a DNS reply (RFC 1035, section 4.1).
 import addr { Addr }
 import ./edns { Edns }
+import ./layout
 import ./name { Name }
 import ./query {
-  Header, Question, RecordType, header_size, internet_class, opcode_mask, response_flag,
+  Header, Query, Question, RecordType, header_size, internet_class, opcode_mask, response_flag,
 }
 import ./zone { Ttl }
 
@@ -59,30 +60,42 @@ fn Reply.max_size(self) -> Int {
 // How many bytes of data would fit in one more record about the question's name.
 pub fn Reply.room(self) -> Int { @max_size() - @encode().size - record_overhead }
 
+// Whether `bytes` are as the standards have them, if the reply gives one address and nothing else.
+spec fn Reply.is_laid_out_in(self, bytes: [u8]) -> Bool {
+  question = @question else return true
+  [record] = @answers else return true
+  :address(address) = record.value else return true
+  if @outcome == :no_error and @authorities.is_empty() and record.owner == question.name() {
+    query = Query { header: @header, question, edns: @edns }
+    bytes == layout.address_reply(query, address, record.ttl, @scope)
+  }
+}
+
 // A reply that's too long for a datagram is sent without its records, and marked as truncated.
 pub fn Reply.encode(self) -> List<u8> {
+  // An address is never truncated away, and goes out with its lifetime and its scope.
+  claim @is_laid_out_in(result)
+  claim if @answers.is_empty() { layout.has_no_answers(result) }
+
   whole = @encode_with(@answers, @authorities, 0)
   if whole.size <= @max_size() { whole } else { @encode_with([], [], truncated_flag) }
 }
 
 fn Reply.encode_with(self, answers: [Record], authorities: [Record], more_flags: u16) -> List<u8> {
-  var flags = response_flag | (@header.flags & repeated_flags) | more_flags | (@outcome.code & 0xf)
-  if @outcome.is_authoritative { flags |= authoritative_flag }
+  claim if answers == @answers and authorities == @authorities and more_flags == 0 {
+    @is_laid_out_in(result)
+  }
 
-  var out = List<u8>()
-  out.put_be16(@header.id)
-  out.put_be16(flags)
-  out.put_be16(if @question is none { 0 } else { 1 })
-  out.put_be16(u16(answers.size))
-  out.put_be16(u16(authorities.size))
-  out.put_be16(if @edns is none { 0 } else { 1 })
+  claim if answers.is_empty() { layout.has_no_answers(result) }
+
+  var out = @encode_header(answers.size, authorities.size, more_flags)
   if @question is some(question) {
     out.extend(question.spelling)
     out.put_be16(question.type_code)
     out.put_be16(question.class)
     asked = question.name()
-    for record in answers { record.write(edit out, asked) }
-    for record in authorities { record.write(edit out, asked) }
+    write_records(edit out, answers, asked)
+    write_records(edit out, authorities, asked)
   }
 
   if @edns is some(extension) {
@@ -92,7 +105,42 @@ fn Reply.encode_with(self, answers: [Record], authorities: [Record], more_flags:
   out
 }
 
+fn Reply.encode_header(self, answers: Size, authorities: Size, more_flags: u16) -> List<u8> {
+  claim if answers == 0 { layout.has_no_answers(result) }
+  claim if @outcome == :no_error
+      and @question is not none
+      and (answers, authorities, more_flags) == (1, 0, 0) {
+    result == layout.success_header(@header, @edns is not none)
+  }
+
+  var flags = response_flag | (@header.flags & repeated_flags) | more_flags | (@outcome.code & 0xf)
+  if @outcome.is_authoritative { flags |= authoritative_flag }
+
+  var out = List<u8>()
+  out.put_be16(@header.id)
+  out.put_be16(flags)
+  out.put_be16(if @question is none { 0 } else { 1 })
+  out.put_be16(u16(answers))
+  out.put_be16(u16(authorities))
+  out.put_be16(if @edns is none { 0 } else { 1 })
+  out
+}
+
+fn write_records(edit out: List<u8>, records: [Record], asked: Name) {
+  claim (old out).is_prefix_of(out)
+  claim if records.is_empty() { out == old out }
+  claim if records is [record] and record.value is :address(address) and record.owner == asked {
+    out == old out + layout.address_record(address, record.ttl)
+  }
+
+  for record in records { record.write(edit out, asked) }
+}
+
 fn Record.write(self, edit out: List<u8>, asked: Name) {
+  claim if @value is :address(address) and @owner == asked {
+    out == old out + layout.address_record(address, @ttl)
+  }
+
   write_name(edit out, @owner, asked)
   out.put_be16(@value.record_type().code)
   out.put_be16(internet_class)
