@@ -3,6 +3,9 @@
 // An amount of demand or capacity, in any one unit, such as requests a second.
 pub type Rate = u32
 
+// The total of this many rates always fits in an Int.
+pub const max_rates = 1 << 30
+
 // How much of each region's demand each site takes, by region and then by site.
 pub type Shares = List<List<Rate>>
 
@@ -99,6 +102,9 @@ fn shortest_first(km: [List<Int>]) -> List<Route> {
 // Returns the most that each site should take. That's its capacity, unless the sites together have
 // too little, and then each is stretched by the same factor.
 pub fn limits(capacities: [Rate], demand: [Rate]) -> List<Int> {
+  require capacities.size <= max_rates, demand.size <= max_rates
+
+  claim never panics
   claim result.size == capacities.size
   claim every site, capacity in capacities {
     result[site] >= capacity and (capacity > 0 or result[site] == 0)

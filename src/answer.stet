@@ -185,6 +185,8 @@ fn address_records(
   visitor: Network,
   family: Family,
 ) -> List<Record> {
+  claim never panics
+
   choice = steering.choose(visitor, zone.ttl)
   address = steering.inputs.topology.address(choice.site, family) else return []
   [Record { owner: host, ttl: choice.ttl, value: :address(address) }]

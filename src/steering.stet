@@ -1,5 +1,5 @@
 // Chooses a site for a visitor's network.
-import ./allocation { Rate, Shares }
+import ./allocation { Rate, Shares, max_rates }
 import ./capacity { Capacity }
 import ./health { Health }
 import ./maintenance { Maintenance, Window }
@@ -8,7 +8,10 @@ import ./topology { Topology }
 import ./zone { Ttl }
 
 pub data Inputs { topology: Topology, health: Health, maintenance: Maintenance, capacity: Capacity }
-  where capacity.sites.size == topology.sites.size, capacity.demand.size == topology.regions.size
+  where capacity.sites.size == topology.sites.size,
+    capacity.demand.size == topology.regions.size,
+    capacity.sites.size <= max_rates,
+    capacity.demand.size <= max_rates
 
 // Only an open site is given to anyone. A drained one has a capacity of zero.
 pub type Status = open | failed | in_maintenance | drained
@@ -52,6 +55,11 @@ fn Inputs.offers(self, now: Moment) -> List<Rate> {
 }
 
 fn plan(km: [List<Int>], demand: [Rate], offers: [Rate]) -> Shares {
+  require allocation.is_grid(km, demand.size, offers.size)
+  require demand.size <= max_rates, offers.size <= max_rates
+
+  claim never panics
+  claim terminates
   claim allocation.is_grid(result, demand.size, offers.size)
   claim every row in result {
     every site, offer in offers { offer > 0 or row[site] == 0 }
@@ -98,6 +106,7 @@ pub type Steering {
 }
   claim @offers == @inputs.offers(@now)
   claim @shares == plan(@inputs.topology.km, @inputs.capacity.demand, @offers)
+  claim allocation.is_grid(@shares, @inputs.topology.regions.size, @offers.size)
 
 pub fn new(inputs: Inputs, now: Moment) -> Steering {
   offers = inputs.offers(now)
@@ -106,6 +115,7 @@ pub fn new(inputs: Inputs, now: Moment) -> Steering {
 
 // The clock may move either way.
 pub fn Steering.set_time(edit self, now: Moment) {
+  claim never panics
   claim @now == now and identical(@inputs, old @inputs)
 
   @now = now
@@ -120,6 +130,12 @@ pub fn Steering.set_time(edit self, now: Moment) {
 pub type Update = health(Health) | maintenance(Maintenance) | capacity(Capacity)
 
 pub fn Steering.update(edit self, take update: Update) {
+  require if update is :capacity(figures) {
+    figures.sites.size == @inputs.topology.sites.size
+      and figures.demand.size == @inputs.topology.regions.size
+  }
+
+  claim never panics
   claim @now == old @now
   claim identical(@inputs, match old update {
     :health(report) => Inputs { ..old @inputs, health: report }
@@ -146,6 +162,8 @@ pub fn Steering.update(edit self, take update: Update) {
 pub data Choice { site: Size?, ttl: Ttl }
 
 pub fn Steering.choose(self, visitor: Network, usual_ttl: Ttl) -> Choice {
+  claim never panics
+  claim terminates
   claim if result.site is some(site) {
     is_open(@inputs, site, @now) and maintenance.is_clear(planned(@inputs, site), @now, result.ttl)
   }

@@ -37,6 +37,8 @@ pub type Topology {
 }
   claim @km.size == @regions.size
   claim every row in @km { row.size == @sites.size }
+  claim @default_region < @regions.size
+  claim every _, region in @blocks.all { region < @regions.size }
 
   // If two entries shared an address, a failed site could be returned under the other's name.
   claim are_apart(@emergency, @sites)
@@ -77,6 +79,9 @@ pub data Placement { region: Size, block: Net? }
 
 // The smallest listed block that holds the network decides.
 pub fn Topology.place(self, visitor: Network) -> Placement {
+  claim never panics
+  claim result.region < @regions.size
+
   block = @blocks.supernets(visitor.block).first()
     else return Placement { region: @default_region, block: none }
   Placement { region: @blocks.get(block) else panic("supernets lists the table's keys"), block }
