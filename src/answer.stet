@@ -19,7 +19,7 @@ pub fn wants_explanation(request: Request) -> Bool {
 
 // An address is an open site's, and expires before that site's maintenance. Or else it's the
 // emergency site's, and no site is open.
-spec fn is_safe(state: Steering, record: Record) -> Bool {
+pub spec fn is_safe(state: Steering, record: Record) -> Bool {
   :address(address) = record.value else return true
   (inputs, now) = (state.inputs, state.now)
   (sites, emergency) = (inputs.topology.sites, inputs.topology.emergency)

@@ -1,0 +1,152 @@
+// The spec's three rules, each proved from the input files to the bytes that go out.
+//
+// Nothing calls these lemmas. They join the other modules' claims, so that a gap between two of
+// those can't go unnoticed.
+import addr { Addr }
+import ./answer { Caller, is_safe, respond, visitor_address, visitor_subnet, wanted_family }
+import ./health
+import ./layout
+import ./maintenance
+import ./network
+import ./query { Query }
+import ./reply { Record }
+import ./steering { Steering, is_open, planned }
+import ./topology { leads_to }
+import ./zone { Zone }
+
+// Whether a visitor who gets this record ends up at the site, whichever site the server meant.
+spec fn sends_to(state: Steering, record: Record, site: Int) -> Bool {
+  record.value is :address(address)
+    and state.inputs.topology.sites.get(site) is some(entry)
+    and leads_to(address, entry)
+}
+
+// So what the rules below say of a reply's records is true of its bytes.
+pub proof fn the_bytes_give_what_the_records_do(
+  zone: Zone,
+  state: Steering,
+  caller: Caller,
+  query: Query,
+) {
+  require wanted_family(zone, query) is not none
+
+  claim if respond(zone, state, caller, :ask(query)) returns reply
+      and reply.encode() returns bytes {
+    if reply.answers is [record] and record.value is :address(address) {
+      bytes == layout.address_reply(query, address, record.ttl, reply.scope)
+    } else {
+      reply.answers.is_empty() and layout.has_no_answers(bytes)
+    }
+  }
+}
+
+// This rule and the one on maintenance cover every answer, since `respond` claims that each is
+// safe.
+pub proof fn a_failed_site_is_never_returned(
+  report: health.File,
+  state: Steering,
+  record: Record,
+  site: Size,
+) {
+  require is_safe(state, record), sends_to(state, record, site)
+  require state.inputs.health == health.new(report)
+
+  claim health.says_up(report, state.inputs.topology.sites[site].name)
+
+  only_the_chosen_site_has_the_address(state, record, site)
+}
+
+pub proof fn the_emergency_address_is_given_just_when_no_site_is_open(
+  zone: Zone,
+  state: Steering,
+  caller: Caller,
+  query: Query,
+) {
+  require wanted_family(zone, query) == :ipv4
+
+  claim if respond(zone, state, caller, :ask(query)) returns reply {
+    topology = state.inputs.topology
+    (reply.answers is [record] and record.value == :address(topology.emergency.ipv4))
+      == every site in 0..topology.sites.size { not is_open(state.inputs, site, state.now) }
+  }
+}
+
+pub proof fn no_answer_lasts_into_maintenance(
+  schedule: maintenance.File,
+  state: Steering,
+  record: Record,
+  site: Size,
+) {
+  require is_safe(state, record), sends_to(state, record, site)
+  require maintenance.new(schedule, state.inputs.topology) returns grouped
+    and grouped == state.inputs.maintenance
+
+  claim every window in schedule {
+    if window.site == state.inputs.topology.sites[site].name and state.now < window.end {
+      state.now.micros() + (record.ttl + 5) * 1_000_000 <= window.start.micros()
+    }
+  }
+
+  only_the_chosen_site_has_the_address(state, record, site)
+}
+
+// The two may ask about different hosts, through different resolvers, and of different servers.
+pub proof fn neighbors_get_the_same_address(
+  zone: Zone,
+  a: Steering,
+  b: Steering,
+  first: (Caller, Query),
+  second: (Caller, Query),
+) {
+  require identical(a.inputs.topology, b.inputs.topology), a.inputs.capacity == b.inputs.capacity
+  require every site in 0..a.inputs.topology.sites.size {
+    is_open(a.inputs, site, a.now) == is_open(b.inputs, site, b.now)
+  }
+
+  require wanted_family(zone, first.1) is some(family) and wanted_family(zone, second.1) == family
+  require network.are_neighbors(
+    visitor_address(first.1, first.0),
+    visitor_address(second.1, second.0),
+  )
+
+  claim if respond(zone, a, first.0, :ask(first.1)) returns one {
+    if respond(zone, b, second.0, :ask(second.1)) returns other {
+      one.answers.map(record => record.value) == other.answers.map(record => record.value)
+    }
+  }
+
+  network.neighbors_and_no_others_share_a_network(
+    visitor_address(first.1, first.0),
+    visitor_address(second.1, second.0),
+  )
+  steering.same_inputs_give_the_same_site(
+    a,
+    b,
+    network.of(visitor_address(first.1, first.0)),
+    zone.ttl,
+  )
+}
+
+// A resolver may reuse an answer for any address that shares the scope's bits with its subnet.
+pub proof fn a_cached_answer_only_reaches_neighbors(
+  zone: Zone,
+  state: Steering,
+  caller: Caller,
+  query: Query,
+  later: Addr,
+) {
+  require wanted_family(zone, query) is not none
+
+  claim if visitor_subnet(query) is some(subnet)
+      and respond(zone, state, caller, :ask(query)) returns reply {
+    addr.shares_prefix(subnet.first, reply.scope, later)
+      == network.are_neighbors(subnet.first, later)
+  }
+}
+
+proof fn only_the_chosen_site_has_the_address(state: Steering, record: Record, site: Size) {
+  require is_safe(state, record), sends_to(state, record, site)
+
+  claim is_open(state.inputs, site, state.now)
+  claim maintenance.is_clear(planned(state.inputs, site), state.now, record.ttl)
+}
