@@ -46,6 +46,14 @@ fn read_options(body: [u8]) -> Options {
 
 // The address has just the bytes that its prefix needs, and no bits set after the prefix.
 fn read_subnet(value: [u8]) -> Net? {
+  claim if result is some(subnet) {
+    value.size >= 4
+      and value[..2] == [0, if subnet.first is :v4(_) { 1 } else { 2 }]
+      and value[2] == subnet.prefix_length
+      and value[4..].is_prefix_of(addr.bytes_of(subnet.first))
+      and (value.size - 4) * 8 >= subnet.prefix_length
+  }
+
   if value.size < 4 { return none }
   full_size = match try value.be16(0) {
     1 => 4

@@ -33,6 +33,9 @@ const send_timeout = 1s
 // name any number of senders.
 const explanation_quota = BucketLimit { n: 200, per: 1s, burst: 200 }
 
+// So the claims on `handle_datagram` cover all that the server sends.
+claim never uses Udp.reply except [handle_datagram]
+
 data Options is cli.Cli {
   listen: net.Address,  // where to receive queries, over UDP
   inputs: cli.File,     // the folder of JSON files that README.md describes
@@ -44,10 +47,16 @@ shared port Live = Server { respond, set_time, spend_explanation, update }
 type Server { zone: Zone, steering: Steering, explanations: Bucket }
 
 fn Server.respond(self, caller: Caller, request: Request) -> Reply {
+  claim result == answer.respond(@zone, @steering, caller, request)
+
   answer.respond(@zone, @steering, caller, request)
 }
 
-fn Server.set_time(edit self, now: Moment) { @steering.set_time(now) }
+fn Server.set_time(edit self, now: Moment) {
+  claim @steering.now == now and identical(@steering.inputs, old @steering.inputs)
+
+  @steering.set_time(now)
+}
 
 fn Server.spend_explanation(edit self, now: MonotonicTime) -> Bool {
   @explanations.try_take(explanation_quota, now) is :allowed
@@ -67,6 +76,23 @@ fn next_datagram(socket: net.Socket) -> tasks.Next<Datagram> {
 }
 
 fn handle_datagram(socket: net.Socket, datagram: Datagram) {
+  // A reply is for this datagram and its sender, and is chosen by the time that the clock just
+  // gave.
+  claim before Live.respond(caller, asked) {
+    query.read(datagram.bytes) == asked and datagram.sender.endpoint()?.address == caller.address
+  }
+
+  claim before Live.respond(_, _) {
+    last Clock.now() returned now and last Live.set_time(told) returned _ and told == now
+  }
+
+  // That reply is what's sent, and every query gets one.
+  claim before Udp.reply(_, to, bytes) {
+    to == datagram.sender and last Live.respond(_, _) returned chosen and bytes == chosen.encode()
+  }
+
+  claim Udp.reply.calls.size == if query.read(datagram.bytes) is none { 0 } else { 1 }
+
   request = query.read(datagram.bytes) else return
   sender = datagram.sender.endpoint() else panic("a UDP sender has an address")
   may_explain = answer.wants_explanation(request) and Live.spend_explanation(Clock.monotonic())

@@ -1,6 +1,7 @@
 // Reads a DNS query from a datagram that anyone may have sent (RFC 1035, section 4.1).
 import cursor { Cursor }
 import ./edns { Edns }
+import ./layout
 import ./name { Name, max_label_size, max_name_size }
 
 pub const header_size = 12
@@ -48,6 +49,15 @@ type Malformed {}
 pub fn read(datagram: [u8]) -> Request? {
   claim never panics
 
+  // Only a scrap or a reply is ignored.
+  claim (result is none) == (datagram.size < 12 or datagram[2] >= 0x80)
+
+  // The id and the question that the reply repeats are the datagram's.
+  claim if result is some(:ask(query)) {
+    datagram.be16(0) == query.header.id
+      and appears_at(datagram, layout.question_section(query.question), 12)
+  }
+
   if datagram.size < header_size { return none }
   header = Header { id: try datagram.be16(0), flags: try datagram.be16(2) }
   if (header.flags & response_flag) != 0 { return none }
@@ -57,6 +67,10 @@ pub fn read(datagram: [u8]) -> Request? {
 
 // `bytes` begins with the header's four counts.
 fn read_sections(header: Header, bytes: [u8]) -> Query {
+  claim if succeeds {
+    result.header == header and appears_at(bytes, layout.question_section(result.question), 8)
+  }
+
   var input = cursor.new(bytes)
   if input.be16() != 1 { fail Malformed {} }
   other_count = Int(input.be16()) + input.be16()
@@ -96,8 +110,12 @@ fn skip_name(edit input: Cursor) -> Bool {
 
 // The question's name comes first in a message, so there's no earlier one that it could point to.
 fn read_name(edit input: Cursor) -> List<u8> {
+  claim if succeeds { old input.rest == result + input.rest }
+
   var wire = List<u8>()
   loop {
+    invariant old input.rest == wire + input.rest
+
     size = input.u8()
     if size > max_label_size or wire.size + 1 + size > max_name_size { fail Malformed {} }
     wire.push(size)
