@@ -130,6 +130,57 @@ test "a broken maintenance file doesn't hold up news of a failure" {
   })
 }
 
+// Central's answers count down to its maintenance, and east has too little room for the sender.
+fn supply_plans() {
+  start = Moment.from_ms(checkpoint().at) + 47500ms
+  supply("maintenance.json", json.encode([
+    maintenance.Window { site: "central", start, end: start + 1h },
+  ]))
+  supply("capacity.json", samples.capacity_json.replace(`"east": 1000`, `"east": 1`))
+  expect ask("www.agency.test", :a).answers == ["www.agency.test 40 A 192.0.2.2"]
+}
+
+test "a bad schedule or forecast leaves the last one in force, and can't hold up news of a failure" {
+  with_server(() => {
+    supply_plans()
+    since = checkpoint()
+    (file, text): (Str, Text) = each(
+      ("maintenance.json", "["),
+      (
+        "maintenance.json",
+        `[{"site": "eats", "start": "2027-03-01T00:00:00Z", "end": "2027-03-02T00:00:00Z"}]`,
+      ),
+      ("capacity.json", "[".repeat(10_000)),
+      ("capacity.json", samples.capacity_json.replace(`"east": 1000, `, "")),
+      ("capacity.json", samples.capacity_json.replace(`"boston"`, `"rome": 1, "boston"`)),
+    )
+    supply(file, text)
+    expect since.was_logged(file)
+    expect ask("www.agency.test", :a).answers == ["www.agency.test 39 A 192.0.2.2"]
+    supply("health.json", `{"west": "up"}`)
+    expect address() == "192.0.2.3"
+  })
+}
+
+test "a restarted server keeps to all three files from its first answer" {
+  with_server(() => {
+    supply("health.json", `{"central": "up", "west": "up"}`)
+    supply_plans()
+    kill()
+    start([])
+    expect ask("www.agency.test", :a).answers == ["www.agency.test 40 A 192.0.2.2"]
+  })
+}
+
+test "the server doesn't guess at a file that's broken or missing when it starts" {
+  scenarios.run(main, autostart: false, files: files, () => {
+    file = each("topology.json", "health.json", "maintenance.json", "capacity.json")
+    if each(true, false) { write_file("in/{file}", "[oops") } else { remove_file("in/{file}") }
+    ended = run_command(arguments.join(" "))
+    expect ended.exit_code == 2 and ended.stderr.contains(file)
+  })
+}
+
 test "the server follows the capacity file, and gives the same site after a restart" {
   with_server(() => {
     supply("capacity.json", samples.capacity_json.replace(`"east": 1000`, `"east": 1`))
@@ -198,6 +249,15 @@ test "a reply or a scrap gets no answer, and the server carries on" {
     expect send(reply).is_empty()
     expect send([1, 2, 3]).is_empty()
     expect send(question("www.elsewhere.example", :a)) == reply
+  })
+}
+
+test "a datagram of over 4,096 bytes is dropped, and the server carries on" {
+  with_server(() => {
+    var padded = question("www.agency.test", :a)
+    padded.grow_to(4097, 0)
+    expect send(padded).is_empty()
+    expect resolver.decode(send(padded[..4096])).answers == ["www.agency.test 60 A 192.0.2.1"]
   })
 }
 
