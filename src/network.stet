@@ -46,3 +46,7 @@ pub fn Network.ticket(self, count: u32) -> u32 {
 
 expect of(:v4(0x0a0102ff)).block == addr.parse_net("10.1.2.0/24")
 expect of(:v6(0x2001_0db8_0001_ffff, 7)).block == addr.parse_net("2001:db8:1::/48")
+
+// Servers of different versions have to agree while they're being upgraded.
+expect of(:v4(0x0a0102ff)).ticket(u32.max_value()) == 2_759_071_728
+expect of(:v6(0x2001_0db8_0001_ffff, 7)).ticket(u32.max_value()) == 4_154_635_726

@@ -1,3 +1,4 @@
+import addr
 import ./resolver { question, with_edns }
 
 const sample_header = Header { id: 0x1234, flags: 0x0100 }
@@ -39,4 +40,50 @@ test "an OPT record is found after other records, and there may be only one" {
   bytes[9] = 1
   expect read(with_edns(bytes, size: 900)) is :ask(query) and query.edns?.reply_size == 900
   expect read(with_edns(with_edns(bytes))) is :malformed(_)
+}
+
+type Label = List<u8> where 1 <= it.size <= 63
+type Labels = List<Label> where it.size <= 3
+type OtherOption = (u16, Label) where it.0 != 8
+
+fn option_bytes(code: u16, value: [u8]) -> List<u8> {
+  concat([code.be_bytes(), u16(value.size).be_bytes(), value])
+}
+
+test "any query is read as it was written, with its subnet among any other options" (
+  labels: Labels,
+  type_code: u16,
+  class: u16,
+  address: addr.Addr,
+  length: u8,
+  before: OtherOption?,
+  after: OtherOption?,
+  reply_size: u16,
+  wants_dnssec: Bool,
+) {
+  full = address.bytes().size * 8
+  subnet = addr.Net.new(address, length % (full + 1)) else panic("the length fits")
+  prefix = subnet.first.bytes()[..(Int(subnet.prefix_length) + 7) / 8]
+  var options = List<u8>()
+  if before is some((code, value)) { options += option_bytes(code, value) }
+  options += option_bytes(8, concat([
+    [0, if full == 32 { 1 } else { 2 }, u8(subnet.prefix_length), 0],
+    prefix,
+  ]))
+  if after is some((code, value)) { options += option_bytes(code, value) }
+
+  spelling = labels.flat_map(label => concat([[u8(label.size)], label])) + [0]
+  var bytes: List<u8> = [0x12, 0x34, 1, 0, 0, 1, 0, 0, 0, 0, 0, 1]
+  bytes += concat([spelling, type_code.be_bytes(), class.be_bytes()])
+  bytes += concat([
+    [0, 0, 41],
+    reply_size.be_bytes(),
+    [0, 0, if wants_dnssec { 0x80 } else { 0 }, 0],
+  ])
+  bytes += concat([u16(options.size).be_bytes(), options])
+  expect read(bytes) == :ask(Query {
+    header: sample_header,
+    question: Question { spelling, type_code, class },
+    edns: Edns { reply_size, wants_dnssec, options: :subnet(subnet) },
+  })
 }

@@ -18,9 +18,10 @@ fn Steering.boston_sites(self) -> List<Size?> {
   List.filled_by(10_000, i => @choose(network.of(:v4(u32(0x7f00_0000 + i * 256))), 60).site)
 }
 
-// What each site takes of those networks, to the nearest 5%.
-fn Steering.boston_percents(self) -> List<Int> {
-  sites = @boston_sites()
+fn Steering.boston_percents(self) -> List<Int> { percents(@boston_sites()) }
+
+// What each site takes of 10,000 networks, to the nearest 5%.
+fn percents(sites: [Size?]) -> List<Int> {
   List.filled_by(3, site => (sites.count(each => each == site) + 250) / 500 * 5)
 }
 
@@ -55,6 +56,16 @@ test "maintenance shortens only its own site's answers, and moves its visitors w
 
 test "a region's networks are divided as its demand is" {
   expect with_capacity([500, 600, 1000], [1000, 300, 0]).boston_percents() == [50, 30, 20]
+}
+
+test "IPv6 networks are divided as evenly, whether they're neighbors or far apart" {
+  steering = with_capacity([300, 500, 1000], [0, 1000, 0])
+  step = each(1 << 16, 1 << 32)
+  sites = List.filled_by(
+    10_000,
+    i => steering.choose(network.of(:v6(u64((0x2400 << 48) + i * step), 0)), 60).site,
+  )
+  expect percents(sites) == [30, 50, 20]
 }
 
 test "a surge beyond all capacity is shared out, and nobody gets the emergency site" {

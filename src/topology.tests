@@ -23,6 +23,47 @@ test "a network that isn't listed is in the default region" {
   expect region_of(each("10.0.255.255", "10.3.0.0", "::1")) == "chicago"
 }
 
+// A spot is a /24 in 10/8 or a /48 in 2001:db8::/32. With so few, blocks often hold one another.
+type Part = u8 where it <= 3
+type Shortfall = Int where 0 <= it <= 16
+type Region = Int where 0 <= it < 3
+data Spot { is_ipv6: Bool, high: Part, low: Part }
+
+fn Spot.bits(self) -> Int { Int(@high) * 0x4100 + Int(@low) * 0x41 }
+
+fn Spot.address(self) -> Addr {
+  if @is_ipv6 {
+    :v6(u64(0x2001_0db8 << 32 | @bits() << 16 | 7), 7)
+  } else {
+    :v4(u32(10 << 24 | @bits() << 8 | 7))
+  }
+}
+
+test "a network's region is that of the longest listed prefix, in any order" (
+  listed: List<(Spot, Shortfall, Region)>,
+  visitor: Spot,
+) {
+  var file = json.decode_strict<File>(topology_json), seen = Set<Net>()
+  for edit region in file.regions { region.networks = [] }
+
+  var expected = (17, 1)  // the shortfall of the best block so far, and its region
+  for (spot, shortfall, region) in listed {
+    block = Net.new(spot.address(), (if spot.is_ipv6 { 48 } else { 24 }) - shortfall)
+      else panic("the length fits")
+    if not seen.add(block) { continue }
+    file.regions[region].networks.push(block)
+    if spot.is_ipv6 == visitor.is_ipv6 and spot.bits() >> shortfall == visitor.bits() >> shortfall {
+      expected = min(expected, (shortfall, region))
+    }
+  }
+
+  expect new(file).place(network.of(visitor.address())).region == expected.1
+}
+
+test "each region has its own distance to each site" {
+  expect read_topology().km == [[624, 2043, 3857], [952, 704, 2615], [3731, 2391, 250]]
+}
+
 test "distances are measured around the globe" {
   expect km_between((51.5074, -0.1278), (40.7128, -74.006)) == 5570  // London to New York
   expect km_between((0.0, 179.5), (0.0, -179.5)) == 111
