@@ -114,8 +114,6 @@ fn read_name(edit input: Cursor) -> List<u8> {
 
   var wire = List<u8>()
   loop {
-    invariant old input.rest == wire + input.rest
-
     size = input.u8()
     if size > max_label_size or wire.size + 1 + size > max_name_size { fail Malformed {} }
     wire.push(size)
