@@ -4,6 +4,7 @@
 - **What happens when demand is more than all the open sites can take?** The spec gives the emergency address "when all have failed", so it isn't used for overflow. Every open site is overloaded by the same factor instead. The alternative is to lock some networks out of the real sites for the whole surge, on the strength of a forecast.
 - **Is the time an input?** It has to be, or maintenance could never move anyone. It counts only through which sites are out for maintenance.
 - **What if the health monitor stops, or writes a broken file?** The last good report stays in force, however old it is. Expiring it would send everyone to the emergency site because a monitor failed. The price is that a site that fails meanwhile is still returned.
+- **How much notice does maintenance get?** An answer that has been given can't be called back. So rule 3 needs a window to be in maintenance.json at least the usual lifetime, and a few seconds, before it starts. A later one is still obeyed from then on, and nothing warns of it.
 
 ## Rules that must always hold
 1. A visitor is never sent to a site that has failed.
@@ -18,6 +19,7 @@
 - All of the zone's hosts are steered alike, and share the sites' capacity.
 - A network's A and AAAA answers name one site. If that site has no IPv6 address, the AAAA answer is empty.
 - A listed block can't be smaller than a /24 or a /48. A query's subnet that's larger is treated as its first /24 or /48, and one of length 0 is ignored.
+- An IPv4 subnet that's written as IPv6 (`::ffff:10.2.3.0/120`) is steered as the IPv6 network `::/48`.
 - Distances are whole kilometers. A tie goes to the region, and then the site, that's listed first.
 - A region with no expected demand gets its nearest open site, even if that's full.
 - A change in which sites are open divides the demand afresh, so it may also move networks whose own site is still open.
