@@ -29,7 +29,11 @@ pub type Spelling = List<u8> where it.size <= max_name_size
 // A reply repeats `spelling`, since a resolver may mix the name's case to detect forgeries.
 pub data Question { spelling: Spelling, type_code: u16, class: u16 }
 
-pub fn Question.name(self) -> Name { name.from_wire(@spelling) }
+pub fn Question.name(self) -> Name {
+  claim result.wire == @spelling.lower_ascii()
+
+  name.from_wire(@spelling)
+}
 
 pub fn Question.record_type(self) -> RecordType? {
   RecordType.all.first_where(record_type => record_type.code == @type_code)
