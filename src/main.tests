@@ -60,6 +60,17 @@ test "the server follows the health file, down to the emergency site and back" {
   })
 }
 
+test "a failure is noticed while the monitor rewrites its file ten times a second" {
+  with_server(() => {
+    for round in 0..100 {
+      write_file("in/health.json", `{"central": "up", "round": N}`.replace("N", "{round}"))
+      wait(100ms)
+    }
+
+    expect address() == "192.0.2.2"
+  })
+}
+
 test "a broken health file leaves the last report in force, and its repair is noticed at once" {
   with_server(() => {
     supply("health.json", `{"west": "up"}`)
