@@ -71,6 +71,45 @@ test "a failure is noticed while the monitor rewrites its file ten times a secon
   })
 }
 
+type LiveFile = health | maintenance | capacity
+type Pause = Int where 20 <= it <= 600  // in milliseconds
+type Rewrite = opens_east | closes_east | half_written
+type Rewrites = List<(Rewrite, Pause)> where it.size <= 10
+
+fn rewrite(file: LiveFile, kind: Rewrite, pause: Pause) {
+  (open, closed): (Text, Text) = match file {
+    :health => (samples.health_json, samples.health_json.replace("east", "gone"))
+    :maintenance =>
+      ("[]", `[{"site": "east", "start": "1970-01-01T00:00:00Z", "end": "2999-01-01T00:00:00Z"}]`)
+    :capacity =>
+      (samples.capacity_json, samples.capacity_json.replace(`"east": 1000`, `"east":    0`))
+  }
+
+  write_file("in/{file.name}.json", match kind {
+    :opens_east => open
+    :closes_east => closed
+    :half_written => closed[..closed.size / 2]
+  })
+
+  wait(1ms * pause)
+}
+
+test "what a file has said for a second is in force, however it was written" (
+  file: LiveFile,
+  earlier: Rewrites,
+  closes_east: Bool,
+  pause: Pause,
+) {
+  with_server(() => {
+    for (kind, gap) in earlier { rewrite(file, kind, gap) }
+    for _ in 0..1000.ceil_div(pause) {
+      rewrite(file, if closes_east { :closes_east } else { :opens_east }, pause)
+    }
+
+    expect address() == if closes_east { "192.0.2.2" } else { "192.0.2.1" }
+  })
+}
+
 test "a broken health file leaves the last report in force, and its repair is noticed at once" {
   with_server(() => {
     supply("health.json", `{"west": "up"}`)
