@@ -22,7 +22,7 @@ import ./zone { Zone }
 // A longer datagram is dropped. Real queries are a few hundred bytes at most.
 const max_query_size = 4096
 
-// How often the files are checked for changes.
+// How often the files that may change are read.
 const check_interval = 250ms
 
 // A reply that waited long for room in the socket would use up `maintenance.margin`.
@@ -133,9 +133,39 @@ fn read_inputs(folder: Path) -> Inputs {
   }
 }
 
-// If the file can't be read, that's logged, and its last good contents stay in force.
+// Reads the file at every check, and doesn't wait for it to stop changing, which it may never do.
+// That's safe because JSON that's cut short isn't valid. If the file can't be read, that's logged,
+// and its last good contents stay in force.
 fn follow(file: Path, read: fn(Path) -> Update fails settings.Invalid) {
-  settings.on_reload([file], check_interval, _ => read(file), update => Live.update(update))
+  var in_force: Update? = none, problem: Text? = none, hangups = 0
+  while wait_for_check(edit hangups) {
+    update = read_again(file, read) catch e {
+      if tasks.is_canceled() { return }
+      if problem != "{e}" { Log.line("keeping the last good contents: {e}") }
+      problem = "{e}"
+      continue
+    }
+
+    if update == in_force and problem is none { continue }
+    Live.update(update)
+    Log.line("{file} is in force")
+    (in_force, problem) = (update, none)
+  }
+}
+
+// Reading a pipe could wait forever, and then no later file of that name would be noticed.
+fn read_again(file: Path, read: fn(Path) -> Update fails settings.Invalid) -> Update {
+  if io.stat(file)?.kind == :pipe { fail settings.invalid("--inputs", "{file} is a pipe") }
+  read(file)
+}
+
+// SIGHUP brings a check forward. Returns false if it was canceled.
+fn wait_for_check(edit hangups: Int) -> Bool {
+  if tasks.limit_waits(check_interval, () => Reload.wait(hangups)) is :again(total) {
+    hangups = total
+  }
+
+  not tasks.is_canceled()
 }
 
 // Each file is followed by itself, so that a mistake in another can't hold up news of a failure.

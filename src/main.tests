@@ -2,8 +2,8 @@
 import json
 import tasks
 import server/scenarios {
-  checkpoint, kill, move_clock, remove_file, run_command, send_sigterm, start, udp_connect_to, wait,
-  write_bytes, write_file,
+  checkpoint, kill, move_clock, reload_config, remove_file, run_command, send_sigterm, start,
+  udp_connect_to, wait, write_bytes, write_file,
 }
 import ./resolver { Kind, Response, question }
 import ./samples
@@ -126,6 +126,28 @@ test "a broken health file leaves the last report in force, and its repair is no
     expect since.was_logged("health.json")
     supply("health.json", `{"central": "up"}`)
     expect address() == "192.0.2.2"
+  })
+}
+
+test "a file that stays broken or unchanged is logged once, and so is its repair" {
+  with_server(() => {
+    wait(1s)
+    since = checkpoint()
+    supply("health.json", "[oops")
+    wait(5s)
+    supply("health.json", samples.health_json)
+    wait(5s)
+    expect since.log_lines() is [broken, repaired]
+      and broken.contains("keeping the last good contents")
+      and repaired.contains("is in force")
+  })
+}
+
+test "SIGHUP has the files read at once" {
+  with_server(() => {
+    reload_config([("in/health.json", `{"west": "up"}`)])
+    wait(10ms)
+    expect address() == "192.0.2.3"
   })
 }
 

@@ -132,6 +132,20 @@ def check_failures(client):
     wait_until(lambda: site_of(client, 0) == failed)
 
 
+def check_pipe(client):
+    """A pipe in a file's place mustn't keep the next file from being read."""
+    site = site_of(client, 0)
+    os.mkfifo("pipe")
+    os.replace("pipe", "inputs/health.json")
+    time.sleep(1)
+    assert site_of(client, 0) == site
+
+    report_up([])
+    wait_until(lambda: site_of(client, 0) == EMERGENCY)
+    report_up(range(SITES))
+    wait_until(lambda: site_of(client, 0) == site)
+
+
 def check_maintenance(client):
     site, start = site_of(client, 0), int(time.time()) + 300
     times = [datetime.datetime.fromtimestamp(start + n, datetime.timezone.utc) for n in (0, 60)]
@@ -159,6 +173,7 @@ def main():
             assert server.stdout.readline().startswith(b"listening on")
             sites = check_division()
             check_failures(client)
+            check_pipe(client)
             check_maintenance(client)
             check_noise(client)
             server.send_signal(signal.SIGHUP)
