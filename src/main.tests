@@ -110,6 +110,21 @@ test "what a file has said for a second is in force, however it was written" (
   })
 }
 
+test "a site has failed even if the monitor's account of it is odd" {
+  with_server(() => {
+    account: List<u8> = each(
+      concat([`{"latency": NaN}`]),
+      concat([`"cut inside an emoji \ud83d"`]),
+      concat([`"Latin-1 `, [0xe9], `"`]),
+      concat([`{"error": "refused", "error": "timed out"}`]),
+      concat(["[".repeat(1000), "]".repeat(1000)]),
+    )
+    write_file("in/health.json", concat([`{"central": "up", "east": `, account, "}"]))
+    wait(1s)
+    expect address() == "192.0.2.2"
+  })
+}
+
 test "a broken health file leaves the last report in force, and its repair is noticed at once" {
   with_server(() => {
     supply("health.json", `{"west": "up"}`)
