@@ -125,6 +125,38 @@ test "a site has failed even if the monitor's account of it is odd" {
   })
 }
 
+// What a monitor might say of a site, in place of "up".
+type Account = quoted(List<u8>) | escaped(u16) | word(Word) | object(List<(Bool, Account)>)
+
+table Word      | spelling: Str {
+  null          | "null"
+  huge          | "1e999"
+  nan           | "NaN"
+  infinity      | "Infinity"
+  less_than_all | "-Infinity"
+}
+
+fn Account.written(self) -> List<u8> {
+  match self {
+    :quoted(bytes) => concat([`"error: `, bytes.filter(b => b >= ' ' and b is not '"' | '\\'), `"`])
+    :escaped(unit) => concat([`"\u`, Int(unit).hex(4), `"`])
+    :word(word) => copy word.spelling.bytes
+    :object(members) => concat([
+      "\{",
+      members.map(((key, value)) => concat(["\"{key}\": ", value.written()])).join(","),
+      "}",
+    ])
+  }
+}
+
+test "one entry of the health file never changes what another means" (account: Account) {
+  with_server(() => {
+    write_file("in/health.json", concat([`{"east": `, account.written(), `, "west": "up"}`]))
+    wait(1s)
+    expect address() == "192.0.2.3"
+  })
+}
+
 test "a broken health file leaves the last report in force, and its repair is noticed at once" {
   with_server(() => {
     supply("health.json", `{"west": "up"}`)
