@@ -26,6 +26,7 @@
 - The emergency address has the usual lifetime.
 - No two sites may share an address, and none may have the emergency site's. Names of sites and regions have 1 to 63 bytes.
 - capacity.json has to give a whole number below 2^32 for every site and region. It and maintenance.json are refused if they name an unknown one, but health.json isn't.
+- health.json is broken only if it isn't one whole object, or has a name twice. It may have NaN, bytes that aren't UTF-8, comments and trailing commas.
 - The name servers have to be outside the zone, which has no fixed addresses.
 - Other zones, other classes and zone transfers are refused. There's no TCP and no DNSSEC.
 - Anyone may ask for an explanation, which shows health, demand and maintenance. It's never cached, and loses its last lines if it doesn't fit in the reply. Beyond 200 a second in all, the text is "busy, ask again".

@@ -113,7 +113,10 @@ fn serve(socket: net.Socket) -> Bool {
   tasks.is_canceled()
 }
 
-fn read_health(file: Path) -> Health { health.new(settings.json_file<health.File>(file)) }
+fn read_health(file: Path) -> Health {
+  report = health.decode(io.read(file)) catch e { fail settings.invalid("health.json", "{e}") }
+  health.new(report)
+}
 
 fn read_maintenance(file: Path, places: Topology) -> Maintenance {
   maintenance.new(settings.json_file<maintenance.File>(file), places)

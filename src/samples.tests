@@ -62,7 +62,7 @@ pub fn read_capacity(text: Str = capacity_json) -> Capacity {
 pub fn sample_inputs() -> Inputs {
   Inputs {
     topology: read_topology(),
-    health: health.new(json.decode<health.File>(health_json)),
+    health: health.new(health.decode(health_json)),
     maintenance: Maintenance {},
     capacity: read_capacity(),
   }
