@@ -241,6 +241,22 @@ test "answers count down to maintenance, and the site comes back after it" {
   })
 }
 
+test "the news that a site has no IPv6 address also expires before its maintenance" {
+  with_server(() => {
+    supply("health.json", `{"central": "up", "west": "up"}`)
+    start = Moment.from_ms(checkpoint().at) + 16500ms
+    supply("maintenance.json", json.encode([
+      maintenance.Window { site: "west", start, end: start + 1h },
+    ]))
+    from_seattle = resolver.with_edns(question("www.agency.test", :aaaa), "10.2.3.0/24")
+    response = resolver.decode(send(from_seattle))
+    expect response.answers.is_empty()
+    expect response.authorities == ["agency.test 10 SOA ns1.example hostmaster.example 10"]
+    wait(11s)
+    expect resolver.decode(send(from_seattle)).answers == ["www.agency.test 60 AAAA 2001:db8::2"]
+  })
+}
+
 test "a broken maintenance file doesn't hold up news of a failure" {
   with_server(() => {
     supply("maintenance.json", "[oops")
