@@ -88,6 +88,12 @@ pub fn respond(zone: Zone, steering: Steering, caller: Caller, request: Request)
     }
   }
 
+  // Nothing in the reply outlasts the choice. An empty answer is kept as long as its SOA record.
+  claim if request is :ask(query) and wanted_family(zone, query) is not none {
+    choice = steering.choose(visitor_network(query, caller), zone.ttl)
+    every record in result.answers + result.authorities { record.ttl == choice.ttl }
+  }
+
   // A resolver that names a subnet is told to reuse the answer only within that /24 or /48.
   claim if request is :ask(query) and wanted_family(zone, query) is not none {
     result.scope == match visitor_subnet(query) {
