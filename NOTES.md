@@ -17,7 +17,7 @@
 
 ## Other rules
 - All of the zone's hosts are steered alike, and share the sites' capacity.
-- A network's A and AAAA answers name one site. If that site has no IPv6 address, the AAAA answer is empty.
+- A network's A and AAAA answers name one site. If that site has no IPv6 address, the AAAA answer is empty, and has the A answer's lifetime.
 - A listed block can't be smaller than a /24 or a /48. A query's subnet that's larger is treated as its first /24 or /48, and one of length 0 is ignored.
 - An IPv4 subnet that's written as IPv6 (`::ffff:10.2.3.0/120`) is steered as the IPv6 network `::/48`.
 - Distances are whole kilometers. A tie goes to the region, and then the site, that's listed first.

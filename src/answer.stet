@@ -8,7 +8,7 @@ import ./query { Query, RecordType, Request, internet_class }
 import ./reply { Line, Outcome, Record, Reply }
 import ./steering { Steering, is_open, planned }
 import ./topology { Family }
-import ./zone { Zone }
+import ./zone { Ttl, Zone }
 
 // `may_explain` is false when the server has given too many explanations lately.
 pub data Caller { address: Addr, may_explain: Bool = true }
@@ -141,7 +141,7 @@ fn answer(zone: Zone, steering: Steering, caller: Caller, query: Query) -> Reply
     some(:aaaa) if is_host => address_records(zone, steering, asked, visitor, :ipv6)
     some(:txt) if is_host and not caller.may_explain => [busy_record(asked)]
     some(:txt) if is_host => [text_record(zone, steering, asked, visitor, reply.room())]
-    some(:soa | :everything) if is_origin => [authority_record(zone)]
+    some(:soa | :everything) if is_origin => [authority_record(zone, zone.ttl)]
     some(:ns) if is_origin => name_server_records(zone)
     else => []
   }
@@ -153,8 +153,18 @@ fn answer(zone: Zone, steering: Steering, caller: Caller, query: Query) -> Reply
     reply.scope = u8(visitor.block.prefix_length)
   }
 
-  // This tells a resolver how long it may remember that there's nothing.
-  if reply.answers.is_empty() { reply.authorities = [authority_record(zone)] }
+  // This tells a resolver how long it may remember that there's nothing. A host only lacks an IPv6
+  // address while the visitor keeps its site.
+  if reply.answers.is_empty() {
+    ttl = if is_host and wanted is some(:aaaa) {
+      steering.choose(visitor, zone.ttl).ttl
+    } else {
+      zone.ttl
+    }
+
+    reply.authorities = [authority_record(zone, ttl)]
+  }
+
   if not zone.has(asked) { reply.outcome = :no_such_name }
   reply
 }
@@ -219,10 +229,6 @@ fn name_server_records(zone: Zone) -> List<Record> {
   })
 }
 
-fn authority_record(zone: Zone) -> Record {
-  Record {
-    owner: zone.origin,
-    ttl: zone.ttl,
-    value: :authority(zone.name_servers[0], zone.contact),
-  }
+fn authority_record(zone: Zone, ttl: Ttl) -> Record {
+  Record { owner: zone.origin, ttl, value: :authority(zone.name_servers[0], zone.contact) }
 }
