@@ -54,6 +54,17 @@ test "the emergency site, with what's wrong at each of the others" {
     """
 }
 
+test "a site is out until the last of the windows that follow one another" {
+  var inputs = sample_inputs()
+  windows = [
+    Window { site: "east", start: noon + 5h, end: noon + 6h },
+    Window { site: "east", start: noon + 1h, end: noon + 3h },
+    Window { site: "east", start: noon - 1h, end: noon + each(1h, 2h, 1h - 5s) },
+  ]
+  inputs.maintenance = maintenance.new(windows, inputs.topology)
+  expect why(inputs).ends_with("is out for maintenance until 2027-03-01T15:00:00.000Z")
+}
+
 test "an overload, and a region with no expected demand" {
   text =
     why(Inputs { ..sample_inputs(), capacity: Capacity { sites: [1, 2, 3], demand: [0, 7, 0] } })
