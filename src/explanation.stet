@@ -99,10 +99,8 @@ fn obstacle(steering: Steering, region: Size, site: Size) -> Text {
     :drained => "has no capacity"
     :open => "is full, with {steering.shares[region][site]} from this region"
     :in_maintenance => {
-      due = steering.inputs.windows(site)
-        .filter(window => maintenance.is_due([window], steering.now))
-      last = due.max_by(window => window.end) else panic("a window is due")
-      "is out for maintenance until {last.end}"
+      end = maintenance.next_free(steering.inputs.windows(site), steering.now)
+      "is out for maintenance until {end}"
     }
   }
 }

@@ -59,6 +59,16 @@ pub fn is_due(windows: [Window], now: Moment) -> Bool {
   windows.any(window => now < window.end and window.time_left(now) <= 0s)
 }
 
+// Returns the first moment from `now` on at which these windows let their site be used.
+pub fn next_free(windows: [Window], now: Moment) -> Moment {
+  claim now <= result and not is_due(windows, result)
+  claim every moment: Moment {
+    if now <= moment < result { is_due(windows, moment) }
+  }
+
+  windows.filter(window => is_due([window], now)).max_by(window => window.end)?.end else now
+}
+
 // Returns the lifetime of an answer that's given now, for a site with these windows.
 pub fn lifetime(windows: [Window], now: Moment, usual: Ttl) -> Ttl {
   require not is_due(windows, now)
