@@ -66,7 +66,21 @@ pub fn next_free(windows: [Window], now: Moment) -> Moment {
     if now <= moment < result { is_due(windows, moment) }
   }
 
-  windows.filter(window => is_due([window], now)).max_by(window => window.end)?.end else now
+  var free = now
+  in_order = windows.sorted_by(window => window.start)
+  for at, window in in_order {
+    invariant now <= free
+    invariant every moment: Moment {
+      if now <= moment < free { is_due(windows, moment) }
+    }
+
+    invariant every done in in_order[..at] { done.end <= free }
+
+    if window.time_left(free) > 0s { break }
+    free = max(free, window.end)
+  }
+
+  free
 }
 
 // Returns the lifetime of an answer that's given now, for a site with these windows.
