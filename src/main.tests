@@ -345,6 +345,19 @@ test "a flood of text queries gets short replies, and doesn't affect addresses" 
   })
 }
 
+test "text queries that get no explanation don't use up the quota" {
+  with_server(() => {
+    other = each("_dmarc.agency.test", "agency.test", "www.elsewhere.example")
+    responses = tasks.map_index(220, i => {
+      udp_connect_to("asker-{i}", 8090)
+      asked = question(if i < 210 { other } else { "www.agency.test" }, :txt)
+      resolver.decode(write_bytes("asker-{i}", asked, 1s).bytes())
+    })
+
+    for response in responses[210..] { expect response.answers[0].contains("site east") }
+  })
+}
+
 test "the server is the authority for its zone" {
   with_server(() => {
     response = ask("agency.test", :ns)
