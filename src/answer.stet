@@ -108,6 +108,9 @@ pub fn respond(zone: Zone, steering: Steering, caller: Caller, request: Request)
       and result.edns == query.edns
   }
 
+  // The quota is charged for just the requests that get a text.
+  claim wants_explanation(request) == result.answers.any(record => record.value is :text(_))
+
   // Nothing else gets an address.
   claim if result.answers.any(record => record.value is :address(_)) {
     request is :ask(query) and wanted_family(zone, query) is not none
