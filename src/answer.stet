@@ -13,8 +13,11 @@ import ./zone { Ttl, Zone }
 // `may_explain` is false when the server has given too many explanations lately.
 pub data Caller { address: Addr, may_explain: Bool = true }
 
-pub fn wants_explanation(request: Request) -> Bool {
-  request is :ask(query) and query.question.record_type() == :txt
+pub fn wants_explanation(zone: Zone, request: Request) -> Bool {
+  :ask(query) = request else return false
+  if query.question.record_type() != :txt { return false }
+  asked = query.question.name()
+  zone.hosts.has(asked) and refusal(zone, query, asked) is none
 }
 
 // An address is an open site's, and expires before that site's maintenance. Or else it's the
@@ -109,7 +112,7 @@ pub fn respond(zone: Zone, steering: Steering, caller: Caller, request: Request)
   }
 
   // The quota is charged for just the requests that get a text.
-  claim wants_explanation(request) == result.answers.any(record => record.value is :text(_))
+  claim wants_explanation(zone, request) == result.answers.any(record => record.value is :text(_))
 
   // Nothing else gets an address.
   claim if result.answers.any(record => record.value is :address(_)) {

@@ -42,7 +42,7 @@ data Options is cli.Cli {
 }
 
 // Each reply comes from one call, so it never mixes old inputs with new ones.
-shared port Live = Server { respond, set_time, spend_explanation, update }
+shared port Live = Server { respond, set_time, wants_explanation, spend_explanation, update }
 
 type Server { zone: Zone, steering: Steering, explanations: Bucket }
 
@@ -56,6 +56,10 @@ fn Server.set_time(edit self, now: Moment) {
   claim @steering.now == now and identical(@steering.inputs, old @steering.inputs)
 
   @steering.set_time(now)
+}
+
+fn Server.wants_explanation(self, request: Request) -> Bool {
+  answer.wants_explanation(@zone, request)
 }
 
 fn Server.spend_explanation(edit self, now: MonotonicTime) -> Bool {
@@ -95,7 +99,7 @@ fn handle_datagram(socket: net.Socket, datagram: Datagram) {
 
   request = query.read(datagram.bytes) else return
   sender = datagram.sender.endpoint() else panic("a UDP sender has an address")
-  may_explain = answer.wants_explanation(request) and Live.spend_explanation(Clock.monotonic())
+  may_explain = Live.wants_explanation(request) and Live.spend_explanation(Clock.monotonic())
   Live.set_time(Clock.now())
   reply = Live.respond(Caller { address: sender.address, may_explain }, request)
 
