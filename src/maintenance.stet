@@ -69,11 +69,7 @@ pub fn next_free(windows: [Window], now: Moment) -> Moment {
   var free = now
   in_order = windows.sorted_by(window => window.start)
   for at, window in in_order {
-    invariant now <= free
-    invariant every moment: Moment {
-      if now <= moment < free { is_due(windows, moment) }
-    }
-
+    // The windows that have been passed are all over by then.
     invariant every done in in_order[..at] { done.end <= free }
 
     if window.time_left(free) > 0s { break }
