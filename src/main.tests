@@ -5,6 +5,7 @@ import server/scenarios {
   checkpoint, kill, move_clock, reload_config, remove_file, run_command, send_sigterm, start,
   udp_connect_to, wait, write_bytes, write_file,
 }
+import ./example
 import ./resolver { Kind, Response, question }
 import ./samples
 
@@ -414,5 +415,43 @@ test "a shutdown is prompt and clean" {
     since = checkpoint()
     send_sigterm()
     expect since.exit_codes() == [0] and checkpoint().at - since.at < 1000
+  })
+}
+
+// The tests from here on begin with the files of example/.
+fn with_example(scene: fn()) {
+  scenarios.run(main, settings: arguments, files: example.files, () => {
+    udp_connect_to("resolver", 8090)
+    scene()
+  })
+}
+
+fn ask_example(kind: Kind, subnet: Str = "203.0.113.0/24") -> Response {
+  resolver.decode(send(resolver.with_edns(question("www.web.agency.example", kind), subnet)))
+}
+
+const kansas: List<Text> = ["www.web.agency.example 60 A 192.0.2.20"]
+const oregon: List<Text> = ["www.web.agency.example 60 A 192.0.2.30"]
+
+test "a name that's in the health report twice doesn't hide a failure, even at the start" {
+  with_example(() => {
+    expect ask_example(:a).answers == oregon
+    supply("health.json", `{"virginia":"up","kansas":"up","oregon":"down","kansas":"up"}`)
+    expect ask_example(:a).answers == kansas
+    kill()
+    start([])
+    expect ask_example(:a).answers == kansas
+  })
+}
+
+test "a site with two entries works only if both are up" {
+  with_example(() => {
+    (entries, expected) = each(
+      (`"oregon":"up","oregon":"down"`, kansas),
+      (`"oregon":"down","oregon":"up"`, kansas),
+      (`"oregon":"up","oregon":"up"`, oregon),
+    )
+    supply("health.json", `{"virginia":"up","kansas":"up",ENTRIES}`.replace("ENTRIES", entries))
+    expect ask_example(:a).answers == expected
   })
 }
