@@ -158,6 +158,33 @@ test "one entry of the health file never changes what another means" (account: A
   })
 }
 
+// The sites are in the order of their distance from the sender. The last isn't in the topology.
+const reported_names: [Str] = ["east", "central", "west", "north"]
+
+type ReportedName = Int where 0 <= it < 4
+
+// An entry with no account says "up". Its name may be spelled with an escape.
+data Entry { name: ReportedName, is_escaped: Bool, account: Account? }
+
+fn Entry.written(self) -> List<u8> {
+  plain = reported_names[@name]
+  spelling: Text = if @is_escaped { plain.replace("t", `\u0074`) } else { plain }
+  concat(["\"{spelling}\": ", @account?.written() else concat([`"up"`])])
+}
+
+test "the sender gets the nearest site that has entries, all of them up" (entries: List<Entry>) {
+  with_server(() => {
+    write_file("in/health.json", concat(["\{", entries.map(each => each.written()).join(","), "}"]))
+    wait(1s)
+    nearest = [0, 1, 2].find_where(site => {
+      own = entries.filter(entry => entry.name == site)
+      not own.is_empty() and own.all(entry => entry.account is none)
+    })
+
+    expect address() == if nearest is some(site) { "192.0.2.{site + 1}" } else { "192.0.2.99" }
+  })
+}
+
 test "a broken health file leaves the last report in force, and its repair is noticed at once" {
   with_server(() => {
     supply("health.json", `{"west": "up"}`)
