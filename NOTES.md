@@ -1,7 +1,7 @@
 # Notes
 
 ## Rules that must always hold
-1. A visitor is never sent to a site that has failed.
+1. A visitor is never sent to a site that has failed. A site has failed if the health report has no entry for it, or any that isn't "up".
 2. A visitor gets the emergency address when no site is open, and only then.
 3. No answer is still alive when its site's planned maintenance begins.
 4. The same network gets the same site while the inputs are unchanged, even after a restart or from a second server.
@@ -23,7 +23,7 @@
 - The emergency address has the usual lifetime.
 - No two sites may share an address, and none may have the emergency site's. Names of sites and regions have 1 to 63 bytes.
 - capacity.json has to give a whole number below 2^32 for every site and region. It and maintenance.json are refused if they name an unknown one, but health.json isn't.
-- health.json is broken only if it isn't one whole object, or has a name twice. It may have NaN, bytes that aren't UTF-8, comments and trailing commas.
+- health.json is broken only if it isn't one whole object. It may have a name twice, NaN, bytes that aren't UTF-8, comments and trailing commas.
 - A missing or broken file's last good contents stay in force, however old. Its stale line comes directly after an explanation's first, in the order health.json, capacity.json, maintenance.json. It gives the time when the file was first found unusable after it was last good, and comes and goes within a second.
 - An answer can't be called back, so rule 3 needs a window to be in force the usual lifetime plus 5 seconds before it starts. One with less notice is still obeyed. It gets a short-notice line in the log, unless it has ended, the previous schedule had a window with its site and start, or the server started with it.
 - The log has a line when a file's new contents come into force, and one when it breaks in a new way. SIGHUP has the three changing files read at once.

@@ -1,28 +1,41 @@
 // Which sites are working, from health.json.
 import json
 
-// Gives each site's name a value. Anything may stand there, so that one odd entry can't get a
-// report of a failure thrown away.
-pub type File = Map<Text, json.RawJson>
+// Any value may stand here, so that one odd entry can't get a report of a failure thrown away.
+pub data Entry { site: Text, value: json.RawJson }
+
+// A site may have several entries.
+pub type File = List<Entry>
 
 // A monitor may write NaN, or pass on a failed site's own bytes, though JSON allows neither.
 pub fn decode(bytes: [u8]) -> File {
-  json.decode<File>(json.make_strict(bytes.utf8_lossy(), :null))
+  options = json.Options { allow_duplicates: true, keep_deeper_raw: true }
+  report = json.parse_with(json.make_strict(bytes.utf8_lossy(), :null), options)
+  report.root().entries().map(member => Entry { site: member.name, value: member.value.raw() })
 }
 
 pub data Health { working: Set<Text> }
 
-pub spec fn says_up(file: File, site: Text) -> Bool {
-  file.get(site) is some(value) and json.try_decode<Text>(value.text()) == "up"
+spec fn Entry.is_up(self) -> Bool { json.try_decode<Text>(@value.text()) == "up" }
+
+// The site has an entry, and all of its entries are "up".
+pub spec fn says_up(file: [Entry], site: Text) -> Bool {
+  file.any(entry => entry.site == site) and file.all(entry => entry.site != site or entry.is_up())
 }
 
 // A site has failed unless the file says that it's "up".
 pub fn new(file: File) -> Health {
   claim every site: Text { result.working.has(site) == says_up(file, site) }
 
-  var working = Set<Text>()
-  for site, value in file {
-    if json.try_decode<Text>(value.text()) == "up" { working.add(site) }
+  var working = Set.of(file.map(entry => Text(entry.site)))
+  for at, entry in file {
+    invariant every site: Text {
+      working.has(site)
+        == (file.any(each => each.site == site)
+          and file[..at].all(done => done.site != site or done.is_up()))
+    }
+
+    if json.try_decode<Text>(entry.value.text()) != "up" { working.swap_remove(entry.site) }
   }
 
   Health { working }
@@ -38,3 +51,5 @@ test "a report that's cut short is refused" {
   expect new(decode(text)).working == Set.of(["a", "c"])
   expect decode(text[..each(0..text.size)]) fails _
 }
+
+expect decode(each("[]", `"up"`, "null", `{"a": "up"} {"a": "down"}`)) fails _

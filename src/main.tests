@@ -189,7 +189,7 @@ test "a broken health file leaves the last report in force, and its repair is no
   with_server(() => {
     supply("health.json", `{"west": "up"}`)
     since = checkpoint()
-    broken: Text? = each("", `{"east": "up", "cen`, `{"east": "failed", "east": "up"}`, none)
+    broken: Text? = each("", `{"east": "up", "cen`, `["east", "up"]`, none)
     if broken is some(text) {
       write_file("in/health.json", text)
     } else {
