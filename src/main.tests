@@ -482,3 +482,18 @@ test "a site with two entries works only if both are up" {
     expect ask_example(:a).answers == expected
   })
 }
+
+test "an IPv4 subnet that's written as IPv6 gets the same site and explanation" {
+  with_example(() => {
+    (subnet, length, tail): (Str, u8, List<u8>) =
+      each(("::ffff:203.0.113.0/120", 120, []), ("::ffff:203.0.113.7/128", 128, [7]))
+    option = concat([
+      [0, 8, 0, u8(19 + tail.size), 0, 2, length, 120],
+      [0, 0, 0, 0, 0, 0, 0, 0, 0, 0, 0xff, 0xff, 203, 0, 113],
+      tail,
+    ])
+    (response, text) = (ask_example(:a, subnet), ask_example(:txt, subnet))
+    expect response.answers == oregon and response.options == option
+    expect text.answers == ask_example(:txt).answers and text.options == option
+  })
+}
