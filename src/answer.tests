@@ -63,6 +63,27 @@ test "an IPv4 subnet that's written as IPv6 is steered as the IPv6 network that 
   expect response.options is some(option) and option[6..8] == [120, 48]
 }
 
+type Ipv4Length = Int where 0 <= it <= 32
+
+// Seattle is in 10.2/16, and the sender is in Boston.
+test "any IPv4 subnet gets the same records whichever way it's written" (
+  number: u32,
+  is_in_seattle: Bool,
+  length: Ipv4Length,
+  kind: Kind,
+) {
+  address: Addr = :v4(if is_in_seattle { 0x0a02_0000 | (number & 0xffff) } else { number })
+  first = Net.new(address, length)?.first else panic("the length fits")
+  asked = question("www.agency.test", kind)
+  plain = exchange(with_edns(asked, "{first}/{length}"))
+  query_bytes = with_edns(asked, "::ffff:{first}/{96 + length}")
+
+  // The subnet comes back as it was sent, with a scope if the records depend on the visitor.
+  var option = copy query_bytes[asked.size + 11..]
+  if kind is :a | :aaaa | :txt | :any_type { option[7] = 120 }
+  expect exchange(query_bytes) == Response { ..plain, options: option }
+}
+
 test "an empty subnet leaves the choice to the sender's address" {
   response = ask_for("0.0.0.0/0")
   expect response.answers == ["www.agency.test 60 A 192.0.2.1"]

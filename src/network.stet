@@ -19,11 +19,11 @@ pub fn of(address: Addr) -> Network {
   Network { block: Net.new(address, prefix_length(address)) else panic("the length fits") }
 }
 
-// Whether two addresses are in one /24, or in one /48.
+// Whether two addresses are in one /24, or in one /48. An IPv4 one may be written as IPv6.
 pub spec fn are_neighbors(a: Addr, b: Addr) -> Bool {
-  match a {
-    :v4(number) => b is :v4(other) and number / 256 == other / 256
-    :v6(high, _) => b is :v6(other, _) and high / 65_536 == other / 65_536
+  match a.unmapped() {
+    :v4(number) => b.unmapped() is :v4(other) and number / 256 == other / 256
+    :v6(high, _) => b.unmapped() is :v6(other, _) and high / 65_536 == other / 65_536
   }
 }
 
