@@ -1,10 +1,13 @@
 # Notes
 
+## Open questions
+- **Should the rest of `::/48` keep a scope of 48?** That block holds `::ffff:0:0/96`. So a resolver that has an answer for a subnet such as `::1/128` may reuse it for IPv4 subnets that it writes as IPv6. No real visitor has such an address, and the scope is left as it was. The alternative is a scope of 128 there.
+
 ## Rules that must always hold
 1. A visitor is never sent to a site that has failed. A site has failed if the health report has no entry for it, or any that isn't "up".
 2. A visitor gets the emergency address when no site is open, and only then.
 3. No answer is still alive when its site's planned maintenance begins.
-4. The same network gets the same site while the inputs are unchanged, even after a restart or from a second server.
+4. The same network gets the same site while the inputs are unchanged, whichever way its subnet is written, and even after a restart or from a second server.
 5. No site is given more than its capacity while the open sites together have enough, and no demand is left out.
 6. A region is sent to a farther site only when every closer one is full or closed.
 7. No datagram, and no broken update of a file, stops the server from answering.
@@ -16,7 +19,7 @@
 - The time is an input. It counts through which sites are in maintenance, or within 5 seconds of it.
 - A network's A and AAAA answers name one site. Some sites may lack IPv6. Their AAAA answer is empty, and has the A answer's lifetime.
 - A listed block can't be smaller than a /24 or a /48. A query's subnet that's larger is treated as its first /24 or /48, and one of length 0 is ignored.
-- An IPv4 subnet that's written as IPv6 (`::ffff:10.2.3.0/120`) is steered as the IPv6 network `::/48`.
+- An IPv4 subnet that's written as IPv6 (`::ffff:10.2.3.0/120`) is steered and explained as the IPv4 one. It's repeated as it was sent, with a scope of 120. So `::ffff:0:0/96` is ignored as `0.0.0.0/0` is, though its scope is 120 too.
 - Distances are whole kilometers. A tie goes to the region, and then the site, that's listed first.
 - A region with no expected demand gets its nearest open site, even if that's full.
 - A change in which sites are open divides the demand afresh, so it may also move networks whose own site is still open.

@@ -58,8 +58,13 @@ pub spec fn visitor_subnet(query: Query) -> Net? {
   }
 }
 
+// Whether it's an IPv4 address that's written as IPv6, within ::ffff:0:0/96.
+pub spec fn is_mapped(address: Addr) -> Bool { address is :v6(0, low) and low >> 32 == 0xffff }
+
+// ::ffff:0:0/96 spells 0.0.0.0/0, so it names nobody either.
 pub spec fn visitor_address(query: Query, caller: Caller) -> Addr {
-  visitor_subnet(query)?.first else caller.address
+  subnet = visitor_subnet(query) else return caller.address
+  if is_mapped(subnet.first) and subnet.prefix_length <= 96 { caller.address } else { subnet.first }
 }
 
 pub fn respond(zone: Zone, steering: Steering, caller: Caller, request: Request) -> Reply {
@@ -97,10 +102,17 @@ pub fn respond(zone: Zone, steering: Steering, caller: Caller, request: Request)
     every record in result.answers + result.authorities { record.ttl == choice.ttl }
   }
 
-  // A resolver that names a subnet is told to reuse the answer only within that /24 or /48.
+  // A resolver that names a subnet is told to reuse the answer only within that /24 or /48, as
+  // it was written.
   claim if request is :ask(query) and wanted_family(zone, query) is not none {
     result.scope == match visitor_subnet(query) {
-      some(subnet) => if subnet.first is :v4(_) { 24 } else { 48 }
+      some(subnet) => if subnet.first is :v4(_) {
+        24
+      } else if is_mapped(subnet.first) {
+        120
+      } else {
+        48
+      }
       none => 0
     }
   }
@@ -155,8 +167,9 @@ fn answer(zone: Zone, steering: Steering, caller: Caller, query: Query) -> Reply
   // This stops a resolver from giving one network's answer to another.
   if is_host
       and wanted is some(:a | :aaaa | :txt | :everything)
-      and named_subnet(query) is not none {
-    reply.scope = u8(visitor.block.prefix_length)
+      and named_subnet(query) is some(subnet) {
+    reply.scope =
+      network.padding_length(subnet.first) + network.prefix_length(subnet.first.unmapped())
   }
 
   // This tells a resolver how long it may remember that there's nothing. A host only lacks an IPv6
@@ -190,7 +203,9 @@ fn refusal(zone: Zone, query: Query, asked: Name) -> Outcome? {
 fn visitor_network(query: Query, caller: Caller) -> Network {
   claim result == network.of(visitor_address(query, caller))
 
-  network.of(named_subnet(query)?.first else caller.address)
+  subnet = named_subnet(query) else return network.of(caller.address)
+  is_all_padding = subnet.prefix_length <= network.padding_length(subnet.first)
+  network.of(if is_all_padding { caller.address } else { subnet.first })
 }
 
 // A subnet with no bits means that the visitor has asked not to be named.

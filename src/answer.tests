@@ -57,10 +57,18 @@ test "a subnet in the query is steered in place of the sender, and comes back wi
     == [0, 8, 0, 11, 0, 2, 56, 48, 0x20, 1, 0x0d, 0xb8, 0, 2, 1]
 }
 
-test "an IPv4 subnet that's written as IPv6 is steered as the IPv6 network that holds it" {
-  response = ask_for("::ffff:10.2.3.0/120")
+test "a subnet outside ::ffff:0:0/96 is IPv6, even if it ends like an IPv4 one" {
+  response = ask_for(
+    each(
+      "::10.2.3.0/120",
+      "::fffe:10.2.3.0/120",
+      "::1:ffff:10.2.3.0/120",
+      "64:ff9b::10.2.3.0/120",
+      "::fffe:0:0/95",
+    )
+  )
   expect response.answers == ["www.agency.test 60 A 192.0.2.2"]
-  expect response.options is some(option) and option[6..8] == [120, 48]
+  expect response.options is some(option) and option[7] == 48
 }
 
 type Ipv4Length = Int where 0 <= it <= 32

@@ -12,11 +12,17 @@ pub fn prefix_length(address: Addr) -> u8 {
   }
 }
 
+// An IPv4 address that's written as IPv6 follows the 96 bits of ::ffff:0:0/96.
+pub fn padding_length(address: Addr) -> u8 {
+  if address.unmapped() == address { 0 } else { 96 }
+}
+
 pub fn of(address: Addr) -> Network {
   claim never panics
-  claim result.block.prefix_length == if address is :v4(_) { 24 } else { 48 }
+  claim result.block.prefix_length == if address.unmapped() is :v4(_) { 24 } else { 48 }
 
-  Network { block: Net.new(address, prefix_length(address)) else panic("the length fits") }
+  plain = address.unmapped()
+  Network { block: Net.new(plain, prefix_length(plain)) else panic("the length fits") }
 }
 
 // Whether two addresses are in one /24, or in one /48. An IPv4 one may be written as IPv6.

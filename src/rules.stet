@@ -3,7 +3,9 @@
 // Nothing calls these lemmas. They join the other modules' claims, so that a gap between two of
 // those can't go unnoticed.
 import addr { Addr }
-import ./answer { Caller, is_safe, respond, visitor_address, visitor_subnet, wanted_family }
+import ./answer {
+  Caller, is_mapped, is_safe, respond, visitor_address, visitor_subnet, wanted_family,
+}
 import ./health
 import ./layout
 import ./maintenance
@@ -140,7 +142,12 @@ pub proof fn a_cached_answer_only_reaches_neighbors(
   claim if visitor_subnet(query) is some(subnet)
       and respond(zone, state, caller, :ask(query)) returns reply {
     addr.shares_prefix(subnet.first, reply.scope, later)
-      == network.are_neighbors(subnet.first, later)
+      == if is_mapped(subnet.first) == is_mapped(later) {
+        network.are_neighbors(subnet.first, later)
+      } else {
+        // Only the scope of ::/48 reaches further, since that block holds ::ffff:0:0/96.
+        is_mapped(later) and network.are_neighbors(subnet.first, :v6(0, 0))
+      }
   }
 }
 
