@@ -1,7 +1,7 @@
 // Says in words why a network gets its site.
 import ./maintenance
 import ./network { Network }
-import ./steering { Choice, Steering }
+import ./steering { Choice, LiveFile, Steering }
 import ./topology { Family }
 import ./zone { Ttl }
 
@@ -13,8 +13,13 @@ pub fn explain(steering: Steering, visitor: Network, usual_ttl: Ttl) -> List<Tex
   region = placement.region
   basis = if placement.block is some(block) { "listed in {block}" } else { "the default" }
 
-  var lines: List<Text> = [
-    describe_site(steering, choice.site),
+  var lines: List<Text> = [describe_site(steering, choice.site)]
+  for file in LiveFile.all {
+    since = steering.stale_since.get(file) else continue
+    lines.push("stale: {file.name}.json has been unusable since {since}")
+  }
+
+  lines += [
     "network {visitor.block} is in region {topology.regions[region]} ({basis})",
     describe_reason(steering, visitor, region, choice.site),
     describe_ttl(steering, choice, usual_ttl),

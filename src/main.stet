@@ -15,7 +15,7 @@ import ./health { Health }
 import ./maintenance { Maintenance }
 import ./query { Request }
 import ./reply { Reply }
-import ./steering { Inputs, Steering, Update }
+import ./steering { Inputs, LiveFile, Steering, Update }
 import ./topology { Topology }
 import ./zone { Zone }
 
@@ -42,7 +42,14 @@ data Options is cli.Cli {
 }
 
 // Each reply comes from one call, so it never mixes old inputs with new ones.
-shared port Live = Server { respond, set_time, wants_explanation, spend_explanation, update }
+shared port Live = Server {
+  respond,
+  set_time,
+  wants_explanation,
+  spend_explanation,
+  update,
+  mark_stale,
+}
 
 type Server { zone: Zone, steering: Steering, explanations: Bucket }
 
@@ -67,6 +74,8 @@ fn Server.spend_explanation(edit self, now: MonotonicTime) -> Bool {
 }
 
 fn Server.update(edit self, take update: Update) { @steering.update(update) }
+
+fn Server.mark_stale(edit self, file: LiveFile, now: Moment) { @steering.mark_stale(file, now) }
 
 data Datagram { sender: net.Peer, bytes: List<u8> }
 
@@ -142,12 +151,14 @@ fn read_inputs(folder: Path) -> Inputs {
 
 // Reads the file at every check, and doesn't wait for it to stop changing, which it may never do.
 // That's safe because JSON that's cut short isn't valid. If the file can't be read, that's logged,
-// and its last good contents stay in force.
-fn follow(file: Path, read: fn(Path) -> Update fails settings.Invalid) {
+// and its last good contents stay in force, marked as stale.
+fn follow(folder: Path, file: LiveFile, places: Topology) {
+  path: Path = "{folder}/{file.name}.json"
   var in_force: Update? = none, problem: Text? = none, hangups = 0
   while wait_for_check(edit hangups) {
-    update = read_again(file, read) catch e {
+    update = read_again(path, file, places) catch e {
       if tasks.is_canceled() { return }
+      Live.mark_stale(file, Clock.now())
       if problem != "{e}" { Log.line("keeping the last good contents: {e}") }
       problem = "{e}"
       continue
@@ -155,15 +166,19 @@ fn follow(file: Path, read: fn(Path) -> Update fails settings.Invalid) {
 
     if update == in_force and problem is none { continue }
     Live.update(update)
-    Log.line("{file} is in force")
+    Log.line("{path} is in force")
     (in_force, problem) = (update, none)
   }
 }
 
-// Reading a pipe could wait forever, and then no later file of that name would be noticed.
-fn read_again(file: Path, read: fn(Path) -> Update fails settings.Invalid) -> Update {
-  if io.stat(file)?.kind == :pipe { fail settings.invalid("--inputs", "{file} is a pipe") }
-  read(file)
+fn read_again(path: Path, file: LiveFile, places: Topology) -> Update {
+  // Reading a pipe could wait forever, and then no later file of that name would be noticed.
+  if io.stat(path)?.kind == :pipe { fail settings.invalid("--inputs", "{path} is a pipe") }
+  match file {
+    :health => :health(read_health(path))
+    :capacity => :capacity(read_capacity(path, places))
+    :maintenance => :maintenance(read_maintenance(path, places))
+  }
 }
 
 // SIGHUP brings a check forward. Returns false if it was canceled.
@@ -177,11 +192,7 @@ fn wait_for_check(edit hangups: Int) -> Bool {
 
 // Each file is followed by itself, so that a mistake in another can't hold up news of a failure.
 fn follow_inputs(folder: Path, places: Topology) {
-  _ = tasks.all(
-    () => follow("{folder}/health.json", file => :health(read_health(file))),
-    () => follow("{folder}/maintenance.json", file => :maintenance(read_maintenance(file, places))),
-    () => follow("{folder}/capacity.json", file => :capacity(read_capacity(file, places))),
-  )
+  _ = tasks.map(LiveFile.all, file => follow(folder, file, places))
 }
 
 // The exit code is 2 for a bad option or input file, and 1 for any other failure.

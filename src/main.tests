@@ -1,6 +1,7 @@
 // These tests run the real main on a simulated network and clock.
 import json
 import tasks
+import time
 import server/scenarios {
   checkpoint, kill, move_clock, reload_config, remove_file, run_command, send_sigterm, start,
   udp_connect_to, wait, write_bytes, write_file,
@@ -72,7 +73,6 @@ test "a failure is noticed while the monitor rewrites its file ten times a secon
   })
 }
 
-type LiveFile = health | maintenance | capacity
 type Pause = Int where 20 <= it <= 600  // in milliseconds
 type Rewrite = opens_east | closes_east | half_written
 type Rewrites = List<(Rewrite, Pause)> where it.size <= 10
@@ -495,5 +495,90 @@ test "an IPv4 subnet that's written as IPv6 gets the same site and explanation" 
     (response, text) = (ask_example(:a, subnet), ask_example(:txt, subnet))
     expect response.answers == oregon and response.options == option
     expect text.answers == ask_example(:txt).answers and text.options == option
+  })
+}
+
+fn explanation_lines() -> List<Text> {
+  [record] = ask_example(:txt).answers else panic("there should be one answer")
+  record.split_text("; |").map(line => Text(line))
+}
+
+fn server_time() -> Moment { Moment.from_ms(checkpoint().at) }
+
+fn stale_time(line: Str, file: Str) -> Moment {
+  written = line.strip_prefix("stale: {file} has been unusable since ")
+    else panic("{line} isn't the stale line of {file}")
+  since = time.parse(written) else panic("{written} isn't a time")
+  expect written == "{since}"
+  since
+}
+
+test "an explanation says which files are stale, until they're repaired" {
+  with_example(() => {
+    usual = explanation_lines()
+    removed_at = server_time()
+    remove_file("in/health.json")
+    wait(1s)
+    expect ask_example(:a).answers == oregon
+    one_stale = explanation_lines()
+    expect removed_at <= stale_time(one_stale[1], "health.json") <= removed_at + 1s
+    expect one_stale[..1] + one_stale[2..] == usual
+
+    supply("health.json", `{"oregon":`)
+    expect explanation_lines() == one_stale
+
+    broken_at = server_time()
+    supply("maintenance.json", "[")
+    two_stale = explanation_lines()
+    expect broken_at <= stale_time(two_stale[2], "maintenance.json") <= broken_at + 1s
+    expect two_stale[..2] + two_stale[3..] == one_stale
+
+    write_file("in/health.json", example.health_json)
+    supply("maintenance.json", example.maintenance_json)
+    expect explanation_lines() == usual
+  })
+}
+
+// Each has a second good version, which changes nothing for the visitor.
+table ExampleFile | text: Str                | part: Str | other_part: Str {
+  health          | example.health_json      | "}"       | `, "nevada": "up" }`
+  capacity        | example.capacity_json    | "5000"    | "5001"
+  maintenance     | example.maintenance_json | "T09"     | "T10"
+}
+
+type Condition = as_at_first | changed | cut_short | empty | missing
+type Conditions = List<(ExampleFile, Condition)> where it.size <= 12
+
+test "the stale lines are for just the files that are unusable, since they last were good" (
+  steps: Conditions,
+) {
+  with_example(() => {
+    usual = explanation_lines()
+    var spoiled_at = Map<ExampleFile, Moment>()
+    for (file, condition) in steps {
+      if condition is :as_at_first | :changed {
+        _ = spoiled_at.swap_remove(file)
+      } else if not spoiled_at.has(file) {
+        spoiled_at[file] = server_time()
+      }
+
+      path = "in/{file.name}.json"
+      match condition {
+        :as_at_first => write_file(path, file.text)
+        :changed => write_file(path, file.text.replace(file.part, file.other_part))
+        :cut_short => write_file(path, file.text[..20])
+        :empty => write_file(path, "")
+        :missing => remove_file(path)
+      }
+
+      wait(1s)
+      var lines = explanation_lines()
+      for each in ExampleFile.all {
+        at = spoiled_at.get(each) else continue
+        expect at <= stale_time(lines.remove(1), "{each.name}.json") < at + 1s
+      }
+
+      expect lines == usual
+    }
   })
 }

@@ -96,19 +96,26 @@ fn plan(km: [List<Int>], demand: [Rate], offers: [Rate]) -> Shares {
   allocation.divide(km, demand, allocation.limits(offers, demand))
 }
 
-// All that a choice depends on, at one moment. `offers` and `shares` are a cache, since dividing
-// the demand takes much longer than answering a query.
+// The files that may change while the server runs, in the order that an explanation lists them.
+pub type LiveFile = health | capacity | maintenance
+
+// All that a choice and its explanation depend on, at one moment. `offers` and `shares` are a
+// cache, since dividing the demand takes much longer than answering a query.
 pub type Steering {
   pub readonly inputs: Inputs,
   pub readonly now: Moment,
   pub readonly offers: List<Rate>,
   pub readonly shares: Shares,
+  // The files whose old contents are standing in for them, and when each was first found unusable.
+  pub readonly stale_since: Map<LiveFile, Moment> = Map(),
 }
   claim @offers == @inputs.offers(@now)
   claim @shares == plan(@inputs.topology.km, @inputs.capacity.demand, @offers)
   claim allocation.is_grid(@shares, @inputs.topology.regions.size, @offers.size)
 
 pub fn new(inputs: Inputs, now: Moment) -> Steering {
+  claim result.stale_since.is_empty()
+
   offers = inputs.offers(now)
   Steering { inputs, now, offers, shares: plan(inputs.topology.km, inputs.capacity.demand, offers) }
 }
@@ -116,7 +123,7 @@ pub fn new(inputs: Inputs, now: Moment) -> Steering {
 // The clock may move either way.
 pub fn Steering.set_time(edit self, now: Moment) {
   claim never panics
-  claim @now == now and identical(@inputs, old @inputs)
+  claim @now == now and identical(@inputs, old @inputs) and @stale_since == old @stale_since
 
   @now = now
   offers = @inputs.offers(now)
@@ -126,8 +133,28 @@ pub fn Steering.set_time(edit self, now: Moment) {
   }
 }
 
-// The new contents of a file that may change while the server runs.
+// Notes that a file is missing or broken. Its last good contents stay in force.
+pub fn Steering.mark_stale(edit self, file: LiveFile, now: Moment) {
+  claim never panics
+  claim identical(self, Steering { ..old self, stale_since: @stale_since })
+  claim every each: LiveFile {
+    since = (old @stale_since).get(each)
+    @stale_since.get(each) == if each == file and since is none { now } else { since }
+  }
+
+  if not @stale_since.has(file) { @stale_since[file] = now }
+}
+
+// The new contents of a live file.
 pub type Update = health(Health) | maintenance(Maintenance) | capacity(Capacity)
+
+fn Update.file(self) -> LiveFile {
+  match self {
+    :health(_) => :health
+    :maintenance(_) => :maintenance
+    :capacity(_) => :capacity
+  }
+}
 
 pub fn Steering.update(edit self, take update: Update) {
   require if update is :capacity(figures) {
@@ -143,6 +170,13 @@ pub fn Steering.update(edit self, take update: Update) {
     :capacity(figures) => Inputs { ..old @inputs, capacity: figures }
   })
 
+  // That file is no longer stale, and the others are as they were.
+  claim every file: LiveFile {
+    @stale_since.get(file)
+      == if file == (old update).file() { none } else { (old @stale_since).get(file) }
+  }
+
+  _ = @stale_since.swap_remove(update.file())
   old_demand = copy @inputs.capacity.demand
   match take update {
     :health(report) => @inputs.health = report
