@@ -32,5 +32,5 @@
 - The log has a line when a file's new contents come into force, and one when it breaks in a new way. SIGHUP has the three changing files read at once.
 - The name servers have to be outside the zone, which has no fixed addresses.
 - Other zones, other classes and zone transfers are refused. There's no TCP and no DNSSEC.
-- Anyone may ask for an explanation, which shows health, demand and maintenance. It's never cached, and loses its last lines if it doesn't fit in the reply. Beyond 200 a second in all, the text is "busy, ask again".
+- Anyone may ask for an explanation, which shows health, demand and maintenance. It's never cached, and loses its last lines if it doesn't fit in the reply. It never loses its first line or a stale one: if those don't fit, which takes very long names and a small reply, the reply is marked as truncated and has no text. Beyond 200 a second in all, the text is "busy, ask again".
 - A datagram of over 4,096 bytes is dropped. A reply has at most 512 bytes, or up to 1,232 if the query allows it.

@@ -233,7 +233,9 @@ fn address_records(
 // moment. A site's or a region's name is short enough that every line fits in a string.
 fn text_record(zone: Zone, steering: Steering, host: Name, visitor: Network, room: Int) -> Record {
   whole = explanation.separated(explanation.explain(steering, visitor, zone.ttl))
-  lines = explanation.shorten(whole, room)
+
+  // Without its stale lines it would look as if all were well, so a truncated reply is better.
+  lines = explanation.shorten(whole, 1 + steering.stale_since.size, room)
   Record { owner: host, ttl: 0, value: :text(lines.map(line => Line(line))) }
 }
 

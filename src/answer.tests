@@ -1,5 +1,6 @@
 import ./resolver { Kind, Response, question, with_edns }
 import ./samples { address_of, noon, read_zone, sample_inputs, zone_json }
+import ./steering { LiveFile }
 
 const soa = "agency.test 60 SOA ns1.example hostmaster.example 60"
 
@@ -124,7 +125,8 @@ test "a text query explains the choice for the visitor's subnet" {
   expect response.options == [0, 8, 0, 7, 0, 1, 24, 24, 10, 2, 3]
 }
 
-test "an explanation is shortened and not truncated, even with the longest names" {
+// The datagram that explains a choice with the longest names, to a client that takes `size` bytes.
+fn longest_explanation(size: u16, stale: [LiveFile] = []) -> List<u8> {
   host = "{"a.".repeat(121)}agency.test"
   long = "e".repeat(63)
   var inputs = sample_inputs()
@@ -132,14 +134,40 @@ test "an explanation is shortened and not truncated, even with the longest names
     samples.read_topology(samples.topology_json.replace("central", long).replace("seattle", long))
   inputs.health.working = Set.of([long])
 
-  size = u16(each(512..700))
+  var state = steering.new(inputs, noon)
+  for file in stale { state.mark_stale(file, noon) }
+
   bytes = with_edns(question(host, :txt), "2001:db8:2:ffff:ffff:ffff:ffff:ffff/128", size)
   request = query.read(bytes) else panic("the query was ignored")
   zone = read_zone(zone_json.replace("www.agency.test", host))
-  reply = respond(zone, steering.new(inputs, noon), Caller { address: address_of("::1") }, request)
-    .encode()
+  respond(zone, state, Caller { address: address_of("::1") }, request).encode()
+}
+
+test "an explanation is shortened and not truncated, even with the longest names" {
+  size = u16(each(512..700))
+  reply = longest_explanation(size)
   expect reply.size <= size
-  expect resolver.decode(reply).answers is [text] and text.contains("TXT site {long}: 192.0.2.2")
+  expect resolver.decode(reply).answers is [text]
+    and text.contains("TXT site {"e".repeat(63)}: 192.0.2.2")
+}
+
+test "a shortened explanation keeps its stale lines, or the reply is truncated" {
+  size = u16(each(512..700))
+  reply = longest_explanation(size, stale: [:maintenance, :capacity, :health])
+  response = resolver.decode(reply)
+  expect reply.size <= size
+
+  // The first four lines take 311 bytes, and the rest of the reply takes 318.
+  expect response.is_truncated == (size < 629)
+  if response.is_truncated {
+    expect response.answers.is_empty()
+  } else {
+    expect response.answers[0].split('|').list()[1..4] == [
+      "stale: health.json has been unusable since 2027-03-01T12:00:00.000Z; ",
+      "stale: capacity.json has been unusable since 2027-03-01T12:00:00.000Z; ",
+      "stale: maintenance.json has been unusable since 2027-03-01T12:00:00.000Z; ",
+    ]
+  }
 }
 
 test "the origin has an SOA record" {

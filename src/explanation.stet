@@ -43,12 +43,15 @@ pub fn separated(lines: [Text]) -> List<Text> {
 }
 
 // Drops lines from the end until they fit in `room` bytes, where each takes one more than its size.
-pub fn shorten(take lines: List<Text>, room: Int) -> List<Text> {
+// The first `kept` of them stay, even if they leave no room for a note or don't fit at all.
+pub fn shorten(take lines: List<Text>, kept: Size, room: Int) -> List<Text> {
+  claim (old lines).first_items(kept).is_prefix_of(result)
+
   var used = lines.sum(line => line.size + 1)
   if used <= room { return lines }
 
   count = lines.size
-  while lines.pop() is some(dropped) {
+  while lines.size > kept and lines.pop() is some(dropped) {
     used -= dropped.size + 1
     note = "and {(count - lines.size).with_noun("more line", "more lines")}"
     if used + note.size + 1 <= room { return lines + [note] }

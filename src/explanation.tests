@@ -74,9 +74,10 @@ test "an overload, and a region with no expected demand" {
 
 test "a long explanation loses its end, and says so" {
   lines: List<Text> = ["a".repeat(19), "b".repeat(19), "c".repeat(19)]
-  expect shorten(lines, 60) == lines
-  expect shorten(lines, 59) == [lines[0], lines[1], "and 1 more line"]
-  expect shorten(lines, 55) == [lines[0], "and 2 more lines"]
+  expect shorten(lines, 1, 60) == lines
+  expect shorten(lines, 1, 59) == [lines[0], lines[1], "and 1 more line"]
+  expect shorten(lines, 1, 55) == [lines[0], "and 2 more lines"]
+  expect shorten(lines, 2, each(55, 39)) == lines[..2]
 }
 
 expect separated(["a", "b", "c"]).join("") == "a; b; c"
