@@ -12,7 +12,7 @@ import tasks
 import ./answer { Caller }
 import ./capacity { Capacity }
 import ./health { Health }
-import ./maintenance { Maintenance }
+import ./maintenance { Maintenance, ShortNotice }
 import ./query { Request }
 import ./reply { Reply }
 import ./steering { Inputs, LiveFile, Steering, Update }
@@ -73,7 +73,19 @@ fn Server.spend_explanation(edit self, now: MonotonicTime) -> Bool {
   @explanations.try_take(explanation_quota, now) is :allowed
 }
 
-fn Server.update(edit self, take update: Update) { @steering.update(update) }
+// Returns the warnings about a new schedule, as against the one that was in force.
+fn Server.update(edit self, take update: Update, now: Moment) -> List<ShortNotice> {
+  var notices = List<ShortNotice>()
+  if update is :maintenance(schedule) {
+    for site, windows in schedule.by_site {
+      previous = @steering.inputs.maintenance.windows(site)
+      notices.append(maintenance.short_notices(windows, previous, now, @zone.ttl))
+    }
+  }
+
+  @steering.update(update)
+  notices
+}
 
 fn Server.mark_stale(edit self, file: LiveFile, now: Moment) { @steering.mark_stale(file, now) }
 
@@ -165,10 +177,16 @@ fn follow(folder: Path, file: LiveFile, places: Topology) {
     }
 
     if update == in_force and problem is none { continue }
-    Live.update(update)
+    notices = Live.update(update, Clock.now())
     Log.line("{path} is in force")
+    for notice in notices { log_short_notice(notice) }
     (in_force, problem) = (update, none)
   }
+}
+
+fn log_short_notice(notice: ShortNotice) {
+  ShortNotice { site, start, clear } = notice
+  Log.line("short notice: {site} starts maintenance at {start}, but answers may live until {clear}")
 }
 
 fn read_again(path: Path, file: LiveFile, places: Topology) -> Update {

@@ -8,7 +8,7 @@ import server/scenarios {
 }
 import ./example
 import ./resolver { Kind, Response, question }
-import ./samples
+import ./samples { noon }
 
 with scenarios
 
@@ -580,5 +580,63 @@ test "the stale lines are for just the files that are unusable, since they last 
 
       expect lines == usual
     }
+  })
+}
+
+fn window(site: Str, start: Duration, end: Duration) -> maintenance.Window {
+  maintenance.Window { site, start: noon + start, end: noon + end }
+}
+
+// Has the server take in a schedule in the 10 ms up to `now`, since reading takes a few. Checks how
+// each short-notice line ends, and returns the rest of it.
+fn schedule_at(now: Moment, windows: List<maintenance.Window>) -> List<Text> {
+  since = checkpoint()
+  move_clock(now - 10ms - server_time())
+  reload_config([("in/maintenance.json", json.encode(windows))])
+  wait(now + 990ms - server_time())
+  since.log_lines().filter(line => line.contains("short notice")).map(line => {
+    (warning, ending) = line.cut_text(", but answers may live until ")
+    expect ending is some(written)
+      and time.parse(written) is some(clear)
+      and now + 65s - 10ms <= clear <= now + 65s
+    Text(warning)
+  })
+}
+
+fn short_notice(site: Str, start: Str) -> Text {
+  "short notice: {site} starts maintenance at 2027-03-01T{start}.000Z"
+}
+
+test "a window with too little notice is logged once, and obeyed" {
+  with_example(() => {
+    expect schedule_at(noon, [window("oregon", 20s, 1h)]) == [short_notice("oregon", "12:00:20")]
+    expect ask_example(:a).answers == ["www.web.agency.example 14 A 192.0.2.30"]
+    expect schedule_at(noon + 2s, [window("oregon", 20s, 2h)]).is_empty()
+  })
+}
+
+test "a window that has ended, has enough notice or was there at the start isn't logged" {
+  with_example(() => {
+    windows = [window("virginia", -1m, 1h), window("kansas", 65s, 1h), window("oregon", -2h, -1h)]
+    expect schedule_at(noon, windows) == [short_notice("virginia", "11:59:00")]
+
+    kill()
+    since = checkpoint()
+    start([])
+    wait(1s)
+    expect since.was_logged("maintenance.json") and not since.was_logged("short notice")
+  })
+}
+
+test "a window is new by its site and start, as against the last schedule that was in force" {
+  with_example(() => {
+    first = window("oregon", 20s, 1h)
+    expect schedule_at(noon, [first]).size == 1
+    supply("maintenance.json", "[")
+    expect schedule_at(noon + 5s, [first, window("kansas", 20s, 1h), window("oregon", 21s, 1h)])
+      == [short_notice("kansas", "12:00:20"), short_notice("oregon", "12:00:21")]
+
+    expect schedule_at(noon + 7s, []).is_empty()
+    expect schedule_at(noon + 9s, [first]) == [short_notice("oregon", "12:00:20")]
   })
 }

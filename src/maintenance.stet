@@ -104,3 +104,30 @@ pub spec fn is_clear(windows: [Window], now: Moment, seconds: Int) -> Bool {
       or now.micros() + seconds * 1_000_000 + promised_micros <= window.start.micros()
   }
 }
+
+// A new window that starts before `clear`, until when answers that were already given may live.
+pub data ShortNotice { site: Text, start: Moment, clear: Moment }
+
+// Returns the warnings for these windows of one site, which take the place of `previous` at `now`.
+pub fn short_notices(
+  windows: [Window],
+  previous: [Window],
+  now: Moment,
+  usual: Ttl,
+) -> List<ShortNotice> {
+  // There's one for each window with a new start that an answer of the usual lifetime would touch.
+  claim result.map(notice => (notice.site, notice.start))
+    == windows
+      .filter(
+        window => not previous.any(old_one => old_one.start == window.start)
+          and not is_clear([window], now, usual)
+      )
+      .map(window => (window.site, window.start))
+  claim every notice in result { notice.clear == now + (1s * usual + 1us * promised_micros) }
+
+  clear = now + 1s * usual + margin
+  known = Set.of(previous.map(window => window.start))
+  windows
+    .filter(window => not known.has(window.start) and now < window.end and window.start < clear)
+    .map(window => ShortNotice { site: window.site, start: window.start, clear })
+}

@@ -56,3 +56,9 @@ test "the last of a long schedule counts as much as the first" {
   planned = new(List.filled_by(1000, i => window(9000 - i, 9001 - i)), read_topology())
   expect lifetime(planned.windows("east"), at(7990), 60) == 6
 }
+
+test "notice is short until the usual lifetime and five seconds from now, for each window" {
+  windows = [window(125, 200), window(124, 200), window(0, 100), window(0, 101), window(124, 300)]
+  expect short_notices(windows, [window(1, 101)], at(100), 20)
+    == [124, 0, 124].map(start => ShortNotice { site: "east", start: at(start), clear: at(125) })
+}
