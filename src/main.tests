@@ -640,3 +640,20 @@ test "a window is new by its site and start, as against the last schedule that w
     expect schedule_at(noon + 9s, [first]) == [short_notice("oregon", "12:00:20")]
   })
 }
+
+fn restart_with_zone(from: Str, to: Str) {
+  kill()
+  write_file("in/zone.json", example.zone_json.replace(from, to))
+  start([])
+}
+
+test "a third host is served too" {
+  with_example(() => {
+    restart_with_zone(
+      `tax.web.agency.example"`,
+      `tax.web.agency.example", "pay.web.agency.example"`,
+    )
+    asked = resolver.with_edns(question("pay.web.agency.example", :a), "203.0.113.0/24")
+    expect resolver.decode(send(asked)).answers == ["pay.web.agency.example 60 A 192.0.2.30"]
+  })
+}

@@ -30,9 +30,20 @@ pub type Zone {
 pub fn Zone.has(self, wanted: Name) -> Bool { @existing.has(wanted) }
 
 pub fn new(file: File) -> Zone fails settings.Invalid {
+  // The hosts are all of the listed ones, and no others.
+  claim if succeeds {
+    every host: Name {
+      result.hosts.has(host) == file.hosts.any(text => name.parse(text) == host)
+    }
+  }
+
   origin = parse_name(file.origin)
   var hosts = Set<Name>(), existing = Set.of([origin]), name_servers = List<Name>()
-  for text in file.hosts {
+  for at, text in file.hosts {
+    invariant every known: Name {
+      hosts.has(known) == file.hosts[..at].any(done => name.parse(done) == known)
+    }
+
     invariant every known in hosts { known.is_within(origin) and existing.has(known) }
 
     var host = parse_name(text)
