@@ -589,7 +589,11 @@ fn window(site: Str, start: Duration, end: Duration) -> maintenance.Window {
 
 // Has the server take in a schedule in the 10 ms up to `now`, since reading takes a few. Checks how
 // each short-notice line ends, and returns the rest of it.
-fn schedule_at(now: Moment, windows: List<maintenance.Window>) -> List<Text> {
+fn schedule_at(
+  now: Moment,
+  windows: List<maintenance.Window>,
+  needed: Duration = 65s,
+) -> List<Text> {
   since = checkpoint()
   move_clock(now - 10ms - server_time())
   reload_config([("in/maintenance.json", json.encode(windows))])
@@ -598,7 +602,7 @@ fn schedule_at(now: Moment, windows: List<maintenance.Window>) -> List<Text> {
     (warning, ending) = line.cut_text(", but answers may live until ")
     expect ending is some(written)
       and time.parse(written) is some(clear)
-      and now + 65s - 10ms <= clear <= now + 65s
+      and now + needed - 10ms <= clear <= now + needed
     Text(warning)
   })
 }
@@ -655,5 +659,14 @@ test "a third host is served too" {
     )
     asked = resolver.with_edns(question("pay.web.agency.example", :a), "203.0.113.0/24")
     expect resolver.decode(send(asked)).answers == ["pay.web.agency.example 60 A 192.0.2.30"]
+  })
+}
+
+test "the lifetime in zone.json is that of answers, and sets the notice that maintenance needs" {
+  with_example(() => {
+    restart_with_zone(`"ttl_seconds": 60`, `"ttl_seconds": 20`)
+    expect ask_example(:a).answers == ["www.web.agency.example 20 A 192.0.2.30"]
+    windows = [window("kansas", 24s, 1h), window("oregon", 25s, 1h)]
+    expect schedule_at(noon, windows, needed: 25s) == [short_notice("kansas", "12:00:24")]
   })
 }

@@ -37,6 +37,8 @@ pub fn new(file: File) -> Zone fails settings.Invalid {
     }
   }
 
+  claim if succeeds { result.ttl == file.ttl_seconds }
+
   origin = parse_name(file.origin)
   var hosts = Set<Name>(), existing = Set.of([origin]), name_servers = List<Name>()
   for at, text in file.hosts {
