@@ -170,19 +170,22 @@ fn follow(folder: Path, file: LiveFile, places: Topology) {
   while wait_for_check(edit hangups) {
     update = read_again(path, file, places) catch e {
       if tasks.is_canceled() { return }
-      Live.mark_stale(file, Clock.now())
+      Live.mark_stale(file, time_to_report())
       if problem != "{e}" { Log.line("keeping the last good contents: {e}") }
       problem = "{e}"
       continue
     }
 
     if update == in_force and problem is none { continue }
-    notices = Live.update(update, Clock.now())
+    notices = Live.update(update, time_to_report())
     Log.line("{path} is in force")
     for notice in notices { log_short_notice(notice) }
     (in_force, problem) = (update, none)
   }
 }
+
+// The clock has microseconds, which would be written as three more digits than other times have.
+fn time_to_report() -> Moment { Moment.from_ms(Clock.now().ms()) }
 
 fn log_short_notice(notice: ShortNotice) {
   ShortNotice { site, start, clear } = notice

@@ -505,12 +505,16 @@ fn explanation_lines() -> List<Text> {
 
 fn server_time() -> Moment { Moment.from_ms(checkpoint().at) }
 
+fn read_time(written: Str) -> Moment {
+  moment = time.parse(written) else panic("{written} isn't a time")
+  expect written == "{moment}" and written.size == "{noon}".size
+  moment
+}
+
 fn stale_time(line: Str, file: Str) -> Moment {
   written = line.strip_prefix("stale: {file} has been unusable since ")
     else panic("{line} isn't the stale line of {file}")
-  since = time.parse(written) else panic("{written} isn't a time")
-  expect written == "{since}"
-  since
+  read_time(written)
 }
 
 test "an explanation says which files are stale, until they're repaired" {
@@ -600,9 +604,7 @@ fn schedule_at(
   wait(now + 990ms - server_time())
   since.log_lines().filter(line => line.contains("short notice")).map(line => {
     (warning, ending) = line.cut_text(", but answers may live until ")
-    expect ending is some(written)
-      and time.parse(written) is some(clear)
-      and now + needed - 10ms <= clear <= now + needed
+    expect ending is some(clear) and now + needed - 10ms <= read_time(clear) <= now + needed
     Text(warning)
   })
 }
