@@ -139,23 +139,39 @@ def check_pipe(client):
     os.replace("pipe", "inputs/health.json")
     time.sleep(1)
     assert site_of(client, 0) == site
+    assert b"stale: health.json has been unusable since" in ask(client, 0, TXT)[1]
 
     report_up([])
     wait_until(lambda: site_of(client, 0) == EMERGENCY)
+    assert b"stale" not in ask(client, 0, TXT)[1]
     report_up(range(SITES))
     wait_until(lambda: site_of(client, 0) == site)
 
 
+def window(site, start):
+    times = [datetime.datetime.fromtimestamp(start + n, datetime.timezone.utc) for n in (0, 60)]
+    return {"site": f"s{site}", "start": times[0].isoformat(), "end": times[1].isoformat()}
+
+
 def check_maintenance(client):
     site, start = site_of(client, 0), int(time.time()) + 300
-    times = [datetime.datetime.fromtimestamp(start + n, datetime.timezone.utc) for n in (0, 60)]
-    supply("maintenance", [
-        {"site": f"s{site}", "start": times[0].isoformat(), "end": times[1].isoformat()},
-    ])
+    supply("maintenance", [window(site, start)])
     wait_until(lambda: ask(client, 0)[0] < 600)
     before = time.time()
     ttl, _ = ask(client, 0)
     assert before + ttl <= start - 5 < time.time() + ttl + 1
+
+
+def check_short_notices():
+    """Each window of a long schedule gets one line, and the earlier one got its own."""
+    def count():
+        with open("log") as log:
+            return sum(line.startswith("short notice: ") for line in log)
+
+    start = int(time.time()) + 400
+    supply("maintenance", [window(site, start + n) for site in range(SITES) for n in range(200)])
+    wait_until(lambda: count() == 1 + SITES * 200)
+    supply("maintenance", [])
 
 
 def check_noise(client):
@@ -168,13 +184,17 @@ def check_noise(client):
 def main():
     write_inputs()
     command = [os.environ["PROGRAM"], "--listen", "%s:%d" % SERVER, "--inputs", "inputs"]
-    with subprocess.Popen(command, stdout=subprocess.PIPE) as server, connect() as client:
+    with open("log", "w") as log:
+        server = subprocess.Popen(command, stdout=subprocess.PIPE, stderr=log)
+
+    with server, connect() as client:
         try:
             assert server.stdout.readline().startswith(b"listening on")
             sites = check_division()
             check_failures(client)
             check_pipe(client)
             check_maintenance(client)
+            check_short_notices()
             check_noise(client)
             server.send_signal(signal.SIGHUP)
             assert survey() == sites
