@@ -115,6 +115,8 @@ pub fn short_notices(
   now: Moment,
   usual: Ttl,
 ) -> List<ShortNotice> {
+  claim never panics
+
   // There's one for each window with a new start that an answer of the usual lifetime would touch.
   claim result.map(notice => (notice.site, notice.start))
     == windows
