@@ -103,13 +103,15 @@ pub fn respond(zone: Zone, steering: Steering, caller: Caller, request: Request)
   }
 
   // A resolver that names a subnet is told to reuse the answer only within that /24 or /48, as
-  // it was written.
+  // it was written. In the rest of ::/48, it may not reuse it for any other address.
   claim if request is :ask(query) and wanted_family(zone, query) is not none {
     result.scope == match visitor_subnet(query) {
       some(subnet) => if subnet.first is :v4(_) {
         24
       } else if is_mapped(subnet.first) {
         120
+      } else if network.are_neighbors(subnet.first, :v6(0, 0)) {
+        128
       } else {
         48
       }
@@ -168,8 +170,7 @@ fn answer(zone: Zone, steering: Steering, caller: Caller, query: Query) -> Reply
   if is_host
       and wanted is some(:a | :aaaa | :txt | :everything)
       and named_subnet(query) is some(subnet) {
-    reply.scope =
-      network.padding_length(subnet.first) + network.prefix_length(subnet.first.unmapped())
+    reply.scope = network.scope(subnet.first)
   }
 
   // This tells a resolver how long it may remember that there's nothing. A host only lacks an IPv6

@@ -59,17 +59,18 @@ test "a subnet in the query is steered in place of the sender, and comes back wi
 }
 
 test "a subnet outside ::ffff:0:0/96 is IPv6, even if it ends like an IPv4 one" {
-  response = ask_for(
-    each(
-      "::10.2.3.0/120",
-      "::fffe:10.2.3.0/120",
-      "::1:ffff:10.2.3.0/120",
-      "64:ff9b::10.2.3.0/120",
-      "::fffe:0:0/95",
-    )
+  (subnet, scope) = each(
+    ("::10.2.3.0/120", 128),
+    ("::fffe:10.2.3.0/120", 128),
+    ("::1:ffff:10.2.3.0/120", 128),
+    ("::fffe:0:0/95", 128),
+    ("0:0:0:ffff::/64", 128),
+    ("0:0:1::ffff:10.2.3.0/120", 48),
+    ("64:ff9b::10.2.3.0/120", 48),
   )
+  response = ask_for(subnet)
   expect response.answers == ["www.agency.test 60 A 192.0.2.2"]
-  expect response.options is some(option) and option[7] == 48
+  expect response.options is some(option) and option[7] == scope
 }
 
 type Ipv4Length = Int where 0 <= it <= 32
@@ -97,6 +98,7 @@ test "an empty subnet leaves the choice to the sender's address" {
   response = ask_for("0.0.0.0/0")
   expect response.answers == ["www.agency.test 60 A 192.0.2.1"]
   expect response.options == [0, 8, 0, 4, 0, 1, 0, 0]
+  expect ask_for("::/0") == Response { ..response, options: [0, 8, 0, 4, 0, 2, 0, 0] }
 }
 
 test "an answer that's the same for everyone has no scope" {

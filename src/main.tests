@@ -498,6 +498,20 @@ test "an IPv4 subnet that's written as IPv6 gets the same site and explanation" 
   })
 }
 
+test "a subnet that's steered as ::/48 gets a scope of 128, and others keep theirs" {
+  with_example(() => {
+    (subnet, expected, scope) = each(
+      ("::1/128", kansas, 128),
+      ("::/32", kansas, 128),
+      ("::ffff:203.0.113.0/120", oregon, 120),
+      ("2001:db8:3000::/48", oregon, 48),
+    )
+    response = ask_example(:a, subnet)
+    expect response.answers == expected
+    expect response.options is some(option) and option[7] == scope
+  })
+}
+
 fn explanation_lines() -> List<Text> {
   [record] = ask_example(:txt).answers else panic("there should be one answer")
   record.split_text("; |").map(line => Text(line))

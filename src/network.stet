@@ -25,6 +25,13 @@ pub fn of(address: Addr) -> Network {
   Network { block: Net.new(plain, prefix_length(plain)) else panic("the length fits") }
 }
 
+// How many bits of a subnet, as it was written, a resolver has to match before it reuses an answer.
+pub fn scope(first: Addr) -> u8 {
+  // ::/48 holds ::ffff:0:0/96, whose addresses are in other networks.
+  if of(first) == of(:v6(0, 0)) { return 128 }
+  padding_length(first) + prefix_length(first.unmapped())
+}
+
 // Whether two addresses are in one /24, or in one /48. An IPv4 one may be written as IPv6.
 pub spec fn are_neighbors(a: Addr, b: Addr) -> Bool {
   match a.unmapped() {

@@ -142,11 +142,10 @@ pub proof fn a_cached_answer_only_reaches_neighbors(
   claim if visitor_subnet(query) is some(subnet)
       and respond(zone, state, caller, :ask(query)) returns reply {
     addr.shares_prefix(subnet.first, reply.scope, later)
-      == if is_mapped(subnet.first) == is_mapped(later) {
-        network.are_neighbors(subnet.first, later)
+      == if network.are_neighbors(subnet.first, :v6(0, 0)) {
+        later == subnet.first
       } else {
-        // Only the scope of ::/48 reaches further, since that block holds ::ffff:0:0/96.
-        is_mapped(later) and network.are_neighbors(subnet.first, :v6(0, 0))
+        is_mapped(subnet.first) == is_mapped(later) and network.are_neighbors(subnet.first, later)
       }
   }
 }
