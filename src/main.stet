@@ -151,8 +151,8 @@ fn read_capacity(file: Path, places: Topology) -> Capacity {
   capacity.new(settings.json_file<capacity.File>(file), places)
 }
 
-fn read_inputs(folder: Path) -> Inputs {
-  places = topology.new(settings.json_file<topology.File>("{folder}/topology.json"))
+fn read_inputs(folder: Path, served: Zone) -> Inputs {
+  places = topology.new(settings.json_file<topology.File>("{folder}/topology.json"), served)
   Inputs {
     topology: places,
     health: read_health("{folder}/health.json"),
@@ -221,7 +221,7 @@ fn main() -> u8 {
   options = cli.read<Options>("steer") catch e { return cli.report(e) }
   folder = options.inputs.path()
   served = zone.new(settings.json_file<zone.File>("{folder}/zone.json"))
-  inputs = read_inputs(folder)
+  inputs = read_inputs(folder, served)
   server = Server {
     zone: served,
     steering: steering.new(inputs, Clock.now()),

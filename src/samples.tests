@@ -42,7 +42,26 @@ pub const topology_json = `
   `
 
 pub fn read_topology(text: Str = topology_json) -> Topology {
-  topology.new(json.decode_strict<topology.File>(text))
+  topology.new(json.decode_strict<topology.File>(text), read_zone())
+}
+
+// Adds a member to a file that's a JSON object.
+pub fn with_services(file: Str, services: Str) -> Text {
+  "{file.trim_end().trim_suffix("}")}, \"services\": {services}}"
+}
+
+// Its sites aren't in the topology's order.
+pub const tax_json = `
+  {
+    "name": "tax",
+    "hosts": ["forms.tax.agency.test"],
+    "sites": ["west", "central"],
+    "emergency": {"ipv4": "192.0.2.98"}
+  }
+  `
+
+pub fn tax_topology(service: Str = tax_json) -> Topology {
+  read_topology(with_services(topology_json, "[{service}]"))
 }
 
 pub const health_json = `{"east": "up", "central": "up", "west": "up"}`

@@ -1,13 +1,20 @@
-// Where the sites and the visitors are, from topology.json.
+// Where the sites, the services and the visitors are, from topology.json.
 import addr { Addr, Net }
 import json { Json }
 import settings
+import ./name { Name }
 import ./network { Network }
+import ./zone { Zone }
 
 const earth_radius_km = 6371.0
+const service_characters = ascii_set_where(c => c is 'a'..='z' | 'A'..='Z' | '0'..='9' | '-')
 
 // This size lets an explanation fit in a datagram.
 pub type Label = Text where 1 <= it.size <= 63
+
+pub type ServiceName = Text
+  where 1 <= it.size <= 63 and it.bytes.all(c => service_characters.has(c)),
+    "must be 1 to 63 ASCII letters, digits and hyphens"
 
 pub type Family = ipv4 | ipv6
 pub type Ipv4 = Addr where it is :v4(_), "must be an IPv4 address"
@@ -19,19 +26,30 @@ pub data Emergency { ipv4: Ipv4, ipv6: Ipv6? }
 pub data Site { name: Label, ipv4: Ipv4, ipv6: Ipv6?, latitude: Latitude, longitude: Longitude }
 pub data RegionEntry { name: Label, latitude: Latitude, longitude: Longitude, networks: List<Net> }
 
+pub data Service { name: ServiceName, hosts: List<Text>, sites: List<Text>, emergency: Emergency? }
+
 pub data File is Json {
   emergency: Emergency,
   sites: List<Site>,
   regions: List<RegionEntry>,
   default_region: Text,
+  services: List<Service> = [],
 }
 
-// Elsewhere, a site or a region is known by its position in these lists.
+// Hosts that are steered together. They're one service's, or else all those that are in no service.
+pub data Group { service: ServiceName?, sites: Set<Text>, emergency: Emergency }
+
+// The position of the group that has no service. The services follow it.
+pub const common_group: Size = 0
+
+// Elsewhere, a site, a region or a group is known by its position in these lists.
 pub type Topology {
   pub readonly emergency: Emergency,
   pub readonly sites: List<Site>,
   pub readonly regions: List<Text>,
   pub readonly km: List<List<Int>>,  // by region, and then by site
+  pub readonly groups: List<Group>,
+  service_hosts: Map<Name, Size>,
   blocks: addr.Table<Size>,
   default_region: Size,
 }
@@ -39,6 +57,8 @@ pub type Topology {
   claim every row in @km { row.size == @sites.size }
   claim @default_region < @regions.size
   claim every _, region in @blocks.all { region < @regions.size }
+  claim common_group < @groups.size
+  claim every _, group in @service_hosts { group < @groups.size }
 
   // If two entries shared an address, a failed site could be returned under the other's name.
   claim are_apart(@emergency, @sites)
@@ -74,6 +94,12 @@ pub fn Topology.address(self, site: Size?, family: Family) -> Addr? {
   }
 }
 
+pub fn Topology.group_of(self, host: Name) -> Size {
+  claim result < @groups.size
+
+  @service_hosts.get(host) else common_group
+}
+
 // `block` is the entry that matched, or none for a network that's in the default region.
 pub data Placement { region: Size, block: Net? }
 
@@ -87,7 +113,7 @@ pub fn Topology.place(self, visitor: Network) -> Placement {
   Placement { region: @blocks.get(block) else panic("supernets lists the table's keys"), block }
 }
 
-pub fn new(file: File) -> Topology fails settings.Invalid {
+pub fn new(file: File, served: Zone) -> Topology fails settings.Invalid {
   claim if succeeds {
     result.emergency == file.emergency and identical(result.sites, file.sites)
   }
@@ -104,9 +130,63 @@ pub fn new(file: File) -> Topology fails settings.Invalid {
     sites: file.sites,
     regions,
     km: file.regions.map(region => file.sites.map(site => distance_km(region, site))),
+    groups: list_groups(file),
+    service_hosts: index_hosts(file.services, served),
     blocks: index_blocks(file.regions),
     default_region,
   }
+}
+
+fn list_groups(file: File) -> List<Group> {
+  check_unique("service", file.services.map(service => Text(service.name)))
+
+  // Its name could be taken for a service's entry in the health report.
+  if not file.services.is_empty()
+      and file.sites.first_where(site => site.name.has('/')) is some(site) {
+    fail invalid("there are services, so the site {site.name} can't have a slash in its name")
+  }
+
+  sites = Set.of(file.sites.map(site => Text(site.name)))
+  common = Group { service: none, sites, emergency: file.emergency }
+  [common] + file.services.map(service => service_group(service, common, file.sites))
+}
+
+fn service_group(service: Service, common: Group, all_sites: [Site]) -> Group {
+  subject: LogLine = "the service {service.name}"
+  if service.sites.is_empty() { fail invalid("{subject} has no sites") }
+
+  var sites = Set<Text>()
+  for site in service.sites {
+    if not common.sites.has(site) { fail invalid("{subject} has the unknown site {site}") }
+    if not sites.add(site) { fail invalid("{subject} has the site {site} twice") }
+  }
+
+  emergency = service.emergency else common.emergency
+  for site in all_sites {
+    if site.has(emergency.ipv4) or emergency.ipv6 is some(second) and site.has(second) {
+      fail invalid("{subject} has an emergency address that belongs to the site {site.name}")
+    }
+  }
+
+  Group { service: service.name, sites, emergency }
+}
+
+fn Site.has(self, address: Addr) -> Bool {
+  address.unmapped() == @ipv4 or address.unmapped() == @ipv6?.unmapped()
+}
+
+fn index_hosts(services: [Service], served: Zone) -> Map<Name, Size> {
+  var groups = Map<Name, Size>()
+  for at, service in services {
+    if service.hosts.is_empty() { fail invalid("the service {service.name} has no hosts") }
+    for text in service.hosts {
+      host = name.parse(text) else fail invalid("{text} isn't a domain name")
+      if not served.hosts.has(host) { fail invalid("the host {text} isn't in zone.json") }
+      if groups.put(host, at + 1) is not none { fail invalid("the host {text} is listed twice") }
+    }
+  }
+
+  groups
 }
 
 fn check_addresses(emergency: Emergency, sites: [Site]) {

@@ -1,4 +1,6 @@
-import ./samples { network_of, read_topology, topology_json }
+import ./samples {
+  network_of, read_topology, read_zone, tax_json, tax_topology, topology_json, with_services,
+}
 
 fn region_of(address: Str) -> Text {
   sample = read_topology()
@@ -57,7 +59,7 @@ test "a network's region is that of the longest listed prefix, in any order" (
     }
   }
 
-  expect new(file).place(network.of(visitor.address())).region == expected.1
+  expect new(file, read_zone()).place(network.of(visitor.address())).region == expected.1
 }
 
 test "each region has its own distance to each site" {
@@ -87,4 +89,66 @@ test "a topology that couldn't keep the rules is refused, with the reason" {
     ("42.4", "92.4", "latitude"),
   )
   expect read_topology(topology_json.replace(from, to)) fails e and "{e}".contains(reason)
+}
+
+fn Topology.service_of(self, host: Str) -> ServiceName? {
+  @groups[@group_of(name.parse(host) else panic("{host} isn't a name"))].service
+}
+
+const pay_json = `{"name": "pay", "hosts": ["www.agency.test"], "sites": ["east"]}`
+
+test "a host is in the service that lists it, however it's spelled, or else in none" {
+  one = tax_topology(tax_json.replace("forms.tax.agency.test", "Forms.TAX.agency.test."))
+  expect one.service_of("forms.tax.agency.test") == "tax"
+  expect one.service_of("www.agency.test") is none
+
+  two = tax_topology("{pay_json}, {tax_json}")
+  expect two.service_of("forms.tax.agency.test") == "tax"
+  expect two.service_of("www.agency.test") == "pay"
+}
+
+test "a service that couldn't keep the rules is refused, with the reason" {
+  (from, to, reason): (Str, Text, Str) = each(
+    (`"pay"`, `"tax"`, "the service tax is listed twice"),
+    (`"pay"`, `""`, "1 to 63 ASCII letters"),
+    (`"pay"`, "\"{"p".repeat(64)}\"", "1 to 63 ASCII letters"),
+    (`"pay"`, `"p_y"`, "1 to 63 ASCII letters"),
+    (`"pay"`, `"p/y"`, "1 to 63 ASCII letters"),
+    (`"pay"`, `"páy"`, "1 to 63 ASCII letters"),
+    (`["www.agency.test"]`, "[]", "the service pay has no hosts"),
+    (
+      `"www.agency.test"`,
+      `"www.agency.test", "WWW.agency.test"`,
+      "WWW.agency.test is listed twice",
+    ),
+    (
+      "www.agency.test",
+      "FORMS.tax.agency.test.",
+      "the host FORMS.tax.agency.test. is listed twice",
+    ),
+    ("www.agency.test", "tax.agency.test", "the host tax.agency.test isn't in zone.json"),
+    ("www.agency.test", "www..test", "isn't a domain name"),
+    (`["east"]`, "[]", "the service pay has no sites"),
+    (`"east"`, `"east", "east"`, "the service pay has the site east twice"),
+    (`"east"`, `"East"`, "the service pay has the unknown site East"),
+    ("192.0.2.98", "192.0.2.3", "belongs to the site west"),
+    ("192.0.2.98", "192.0.2.1", "belongs to the site east"),
+    (`.98"`, `.98", "ipv6": "2001:db8:0::2"`, "belongs to the site central"),
+    (`.98"`, `.98", "ipv6": "::ffff:192.0.2.3"`, "belongs to the site west"),
+  )
+  expect tax_topology("{tax_json}, {pay_json}".replace(from, to)) fails e and "{e}".contains(reason)
+}
+
+test "services may have long names, and may share an emergency address" {
+  long = "Z-9".repeat(21)
+  address = each("192.0.2.98", "192.0.2.99")
+  other = pay_json.replace(`"pay"`, "\"{long}\", \"emergency\": \{\"ipv4\": \"{address}\"}")
+  expect tax_topology("{tax_json}, {other}").service_of("www.agency.test") == long
+}
+
+test "a site's name may have a slash only if there are no services" {
+  text = topology_json.replace(`"east"`, `"us/east"`)
+  expect read_topology(each(text, with_services(text, "[]"))).sites[0].name == "us/east"
+  expect read_topology(with_services(text, "[{tax_json}]")) fails e
+    and "{e}".contains("the site us/east can't have a slash")
 }
