@@ -2,7 +2,7 @@
 import ./maintenance
 import ./network { Network }
 import ./steering { Choice, LiveFile, Steering }
-import ./topology { Family }
+import ./topology { Family, common_group }
 import ./zone { Ttl }
 
 // The most important lines come first, since a long explanation loses its end.
@@ -73,7 +73,7 @@ fn describe_site(steering: Steering, site: Size?) -> Text {
 fn describe_reason(steering: Steering, visitor: Network, region: Size, choice: Size?) -> Text {
   site = choice else return "no site is open"
   km = steering.inputs.topology.km[region][site]
-  demand = steering.inputs.capacity.demand[region]
+  demand = steering.inputs.capacity.groups[common_group].demand[region]
   if demand == 0 {
     return "at {km} km it's the closest open site, and the region has no expected demand"
   }
@@ -94,7 +94,7 @@ fn describe_ttl(steering: Steering, choice: Choice, usual_ttl: Ttl) -> Text {
 }
 
 fn overload(steering: Steering) -> Text? {
-  demand = steering.inputs.capacity.demand.sum(rate => Int(rate))
+  demand = steering.inputs.capacity.groups[common_group].demand.sum(rate => Int(rate))
   supply = steering.offers.sum(rate => Int(rate))
   if demand <= supply { return none }
   "overloaded: the open sites share a demand of {demand} in proportion to their capacity of {supply}"

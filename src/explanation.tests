@@ -1,7 +1,6 @@
-import ./capacity { Capacity }
 import ./health { Health }
 import ./maintenance { Window }
-import ./samples { network_of, noon, sample_inputs }
+import ./samples { common_capacity, network_of, noon, sample_inputs }
 import ./steering { Inputs }
 
 fn why(inputs: Inputs, address: Str = "10.1.0.1") -> Text {
@@ -19,7 +18,7 @@ test "the usual choice" {
 
 test "a spill past a full site and a failed one, shortly before maintenance" {
   var inputs = sample_inputs()
-  inputs.capacity.sites[0] = 10
+  inputs.capacity.groups[common_group].sites[0] = 10
   inputs.health = Health { working: Set.of(["east", "west"]) }
   windows = [
     Window { site: "west", start: noon + 50s, end: noon + 1h },
@@ -39,7 +38,7 @@ test "a spill past a full site and a failed one, shortly before maintenance" {
 
 test "the emergency site, with what's wrong at each of the others" {
   var inputs = sample_inputs()
-  inputs.capacity.sites[0] = 0
+  inputs.capacity.groups[common_group].sites[0] = 0
   inputs.health = Health { working: Set.of(["east", "west"]) }
   inputs.maintenance =
     maintenance.new([Window { site: "west", start: noon, end: noon + 1h }], inputs.topology)
@@ -66,8 +65,7 @@ test "a site is out until the last of the windows that follow one another" {
 }
 
 test "an overload, and a region with no expected demand" {
-  text =
-    why(Inputs { ..sample_inputs(), capacity: Capacity { sites: [1, 2, 3], demand: [0, 7, 0] } })
+  text = why(Inputs { ..sample_inputs(), capacity: common_capacity([1, 2, 3], [0, 7, 0]) })
   expect text.contains("it's the closest open site, and the region has no expected demand")
   expect text.contains("share a demand of 7 in proportion to their capacity of 6")
 }

@@ -1,11 +1,10 @@
 // Tries the rules in NOTES.md on the bytes that go out, after any series of changes to the inputs.
 import ./answer { Caller }
-import ./capacity { Capacity }
 import ./health { Health }
 import ./maintenance { Window }
 import ./query
 import ./resolver { Response, question, with_edns }
-import ./samples { address_of, noon, read_zone, sample_inputs }
+import ./samples { address_of, common_capacity, noon, read_zone, sample_inputs }
 import ./steering { Steering }
 
 const site_names: List<Text> = ["east", "central", "west"]
@@ -58,10 +57,7 @@ fn take_step(edit model: Model, edit state: Steering, step: Step) {
     }
     :forecast(capacity, demand) => {
       model.capacity = capacity
-      state.update(:capacity(Capacity {
-        sites: capacity.map(n => u32(n)),
-        demand: demand.map(n => u32(n)),
-      }))
+      state.update(:capacity(common_capacity(capacity.map(n => u32(n)), demand.map(n => u32(n)))))
     }
     :move_clock(seconds, ms) => {
       model.now += 1s * seconds + 1ms * ms

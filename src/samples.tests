@@ -1,7 +1,7 @@
 // Input files that several modules' tests share.
 import addr
 import json
-import ./capacity { Capacity }
+import ./capacity { Capacity, Figures }
 import ./health { Health }
 import ./maintenance { Maintenance }
 import ./network { Network }
@@ -74,8 +74,22 @@ pub const capacity_json = `
   }
   `
 
-pub fn read_capacity(text: Str = capacity_json) -> Capacity {
-  capacity.new(json.decode_strict<capacity.File>(text), read_topology())
+pub const tax_figures_json = `
+  {
+    "tax": {
+      "capacity": {"west": 50, "central": 70},
+      "demand": {"boston": 40, "chicago": 30, "seattle": 20}
+    }
+  }
+  `
+
+pub fn read_capacity(text: Str = capacity_json, places: Topology = read_topology()) -> Capacity {
+  capacity.new(json.decode_strict<capacity.File>(text), places)
+}
+
+// For a topology that has no services.
+pub fn common_capacity(sites: List<u32>, demand: List<u32>) -> Capacity {
+  Capacity { groups: [Figures { sites, demand }] }
 }
 
 pub fn sample_inputs() -> Inputs {

@@ -4,14 +4,11 @@ import ./capacity { Capacity }
 import ./health { Health }
 import ./maintenance { Maintenance, Window }
 import ./network { Network }
-import ./topology { Topology }
+import ./topology { Topology, common_group }
 import ./zone { Ttl }
 
 pub data Inputs { topology: Topology, health: Health, maintenance: Maintenance, capacity: Capacity }
-  where capacity.sites.size == topology.sites.size,
-    capacity.demand.size == topology.regions.size,
-    capacity.sites.size <= max_rates,
-    capacity.demand.size <= max_rates
+  where capacity.fits(topology)
 
 // Only an open site is given to anyone. A drained one has a capacity of zero.
 pub type Status = open | failed | in_maintenance | drained
@@ -19,7 +16,7 @@ pub type Status = open | failed | in_maintenance | drained
 pub fn Inputs.status(self, site: Size, now: Moment) -> Status {
   if not @health.working.has(@topology.sites[site].name) { return :failed }
   if maintenance.is_due(@windows(site), now) { return :in_maintenance }
-  if @capacity.sites[site] == 0 { :drained } else { :open }
+  if @capacity.groups[common_group].sites[site] == 0 { :drained } else { :open }
 }
 
 pub fn Inputs.windows(self, site: Size) -> [Window] {
@@ -30,7 +27,7 @@ pub fn Inputs.windows(self, site: Size) -> [Window] {
 pub spec fn is_open(inputs: Inputs, site: Int, now: Moment) -> Bool {
   0 <= site < inputs.topology.sites.size
     and inputs.health.working.has(inputs.topology.sites[site].name)
-    and inputs.capacity.sites.get(site) is some(rate)
+    and inputs.capacity.groups[common_group].sites.get(site) is some(rate)
     and rate > 0
     and every window in planned(inputs, site) {
       now.micros() < window.start.micros() - maintenance.promised_micros or window.end <= now
@@ -46,11 +43,15 @@ pub spec fn planned(inputs: Inputs, site: Int) -> [Window] {
 fn Inputs.offers(self, now: Moment) -> List<Rate> {
   claim result.size == @topology.sites.size
   claim every site, offer in result {
-    if is_open(self, site, now) { offer == @capacity.sites[site] } else { offer == 0 }
+    if is_open(self, site, now) {
+      offer == @capacity.groups[common_group].sites[site]
+    } else {
+      offer == 0
+    }
   }
 
   List.filled_by(@topology.sites.size, site => {
-    if @status(site, now) is :open { @capacity.sites[site] } else { Rate(0) }
+    if @status(site, now) is :open { @capacity.groups[common_group].sites[site] } else { Rate(0) }
   })
 }
 
@@ -110,14 +111,19 @@ pub type Steering {
   pub readonly stale_since: Map<LiveFile, Moment> = Map(),
 }
   claim @offers == @inputs.offers(@now)
-  claim @shares == plan(@inputs.topology.km, @inputs.capacity.demand, @offers)
+  claim @shares == plan(@inputs.topology.km, @inputs.capacity.groups[common_group].demand, @offers)
   claim allocation.is_grid(@shares, @inputs.topology.regions.size, @offers.size)
 
 pub fn new(inputs: Inputs, now: Moment) -> Steering {
   claim result.stale_since.is_empty()
 
   offers = inputs.offers(now)
-  Steering { inputs, now, offers, shares: plan(inputs.topology.km, inputs.capacity.demand, offers) }
+  Steering {
+    inputs,
+    now,
+    offers,
+    shares: plan(inputs.topology.km, inputs.capacity.groups[common_group].demand, offers),
+  }
 }
 
 // The clock may move either way.
@@ -128,7 +134,7 @@ pub fn Steering.set_time(edit self, now: Moment) {
   @now = now
   offers = @inputs.offers(now)
   if offers != @offers {
-    @shares = plan(@inputs.topology.km, @inputs.capacity.demand, offers)
+    @shares = plan(@inputs.topology.km, @inputs.capacity.groups[common_group].demand, offers)
     @offers = offers
   }
 }
@@ -157,10 +163,7 @@ fn Update.file(self) -> LiveFile {
 }
 
 pub fn Steering.update(edit self, take update: Update) {
-  require if update is :capacity(figures) {
-    figures.sites.size == @inputs.topology.sites.size
-      and figures.demand.size == @inputs.topology.regions.size
-  }
+  require if update is :capacity(figures) { figures.fits(@inputs.topology) }
 
   claim never panics
   claim @now == old @now
@@ -177,7 +180,7 @@ pub fn Steering.update(edit self, take update: Update) {
   }
 
   _ = @stale_since.swap_remove(update.file())
-  old_demand = copy @inputs.capacity.demand
+  old_demand = copy @inputs.capacity.groups[common_group].demand
   match take update {
     :health(report) => @inputs.health = report
     :maintenance(schedule) => @inputs.maintenance = schedule
@@ -186,8 +189,8 @@ pub fn Steering.update(edit self, take update: Update) {
 
   // A monitor may rewrite its file every second, and seldom has news.
   offers = @inputs.offers(@now)
-  if offers != @offers or @inputs.capacity.demand != old_demand {
-    @shares = plan(@inputs.topology.km, @inputs.capacity.demand, offers)
+  if offers != @offers or @inputs.capacity.groups[common_group].demand != old_demand {
+    @shares = plan(@inputs.topology.km, @inputs.capacity.groups[common_group].demand, offers)
     @offers = offers
   }
 }
@@ -216,7 +219,7 @@ pub fn Steering.choose(self, visitor: Network, usual_ttl: Ttl) -> Choice {
   // is given to the holders of just as many tickets as its share.
   claim if result.site is some(site) {
     region = @inputs.topology.place(visitor).region
-    (demand, row) = (@inputs.capacity.demand[region], @shares[region])
+    (demand, row) = (@inputs.capacity.groups[common_group].demand[region], @shares[region])
     demand == 0 or row[..site].sum() <= visitor.ticket(demand) < row[..site].sum() + row[site]
   }
 
@@ -224,7 +227,7 @@ pub fn Steering.choose(self, visitor: Network, usual_ttl: Ttl) -> Choice {
   claim if result.site is some(site) {
     region = @inputs.topology.place(visitor).region
     km = @inputs.topology.km[region]
-    @inputs.capacity.demand[region] > 0
+    @inputs.capacity.groups[common_group].demand[region] > 0
       or every near in 0..km.size { km[near] >= km[site] or not is_open(@inputs, near, @now) }
   }
 
@@ -243,7 +246,7 @@ pub fn Steering.choose(self, visitor: Network, usual_ttl: Ttl) -> Choice {
 // A region that was expected to have no demand has no shares, and gets its nearest open site.
 fn Steering.site_for(self, visitor: Network) -> Size? {
   region = @inputs.topology.place(visitor).region
-  ticket = visitor.ticket(@inputs.capacity.demand[region])
+  ticket = visitor.ticket(@inputs.capacity.groups[common_group].demand[region])
   allocation.holder(@shares[region], ticket) else nearest_open(@inputs.topology.km[region], @offers)
 }
 

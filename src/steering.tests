@@ -1,4 +1,4 @@
-import ./samples { network_of, noon, sample_inputs }
+import ./samples { common_capacity, network_of, noon, sample_inputs }
 
 fn Steering.site_name(self, address: Str) -> Text {
   site = @choose(network_of(address), 60).site else return "emergency"
@@ -10,7 +10,7 @@ fn with_working(sites: [Text]) -> Steering {
 }
 
 fn with_capacity(sites: List<Rate>, demand: List<Rate>) -> Steering {
-  new(Inputs { ..sample_inputs(), capacity: Capacity { sites, demand } }, noon)
+  new(Inputs { ..sample_inputs(), capacity: common_capacity(sites, demand) }, noon)
 }
 
 // The sites of 10,000 neighboring networks, all in Boston.
