@@ -20,19 +20,20 @@ pub fn wants_explanation(zone: Zone, request: Request) -> Bool {
   zone.hosts.has(asked) and refusal(zone, query, asked) is none
 }
 
-// An address is an open site's, and expires before that site's maintenance. Or else it's the
-// emergency site's, and no site is open.
+// An address is that of a site that's open for the host's group, and expires before its maintenance
+// there. Or else it's the group's emergency address, and no site is open for it.
 pub spec fn is_safe(state: Steering, record: Record) -> Bool {
   :address(address) = record.value else return true
   (inputs, now) = (state.inputs, state.now)
-  (sites, emergency) = (inputs.topology.sites, inputs.topology.emergency)
-  if every site in 0..sites.size { not is_open(inputs, site, now) } {
+  group = inputs.topology.group_of(record.owner)
+  (sites, emergency) = (inputs.topology.sites, inputs.topology.groups[group].emergency)
+  if every site in 0..sites.size { not is_open(inputs, group, site, now) } {
     return address == emergency.ipv4 or address == emergency.ipv6
   }
 
   any site in 0..sites.size {
     (address == sites[site].ipv4 or address == sites[site].ipv6)
-      and is_open(inputs, site, now)
+      and is_open(inputs, group, site, now)
       and maintenance.is_clear(planned(inputs, site), now, record.ttl)
   }
 }
@@ -67,16 +68,24 @@ pub spec fn visitor_address(query: Query, caller: Caller) -> Addr {
   if is_mapped(subnet.first) and subnet.prefix_length <= 96 { caller.address } else { subnet.first }
 }
 
+// The position of the group that the query's host is in.
+pub spec fn asked_group(state: Steering, query: Query) -> Size {
+  state.inputs.topology.group_of(query.question.name())
+}
+
 pub fn respond(zone: Zone, steering: Steering, caller: Caller, request: Request) -> Reply {
   claim every record in result.answers { is_safe(steering, record) }
   claim every record in result.authorities { record.value is not :address(_) }
 
-  // Every address is the one that was chosen for the visitor's network, with its lifetime.
+  // Every address is the one that was chosen for the host's group and the visitor's network, with
+  // its lifetime.
   claim every record in result.answers {
     if record.value is :address(address) and request is :ask(query) {
-      choice = steering.choose(visitor_network(query, caller), zone.ttl)
+      choice =
+        steering.choose(asked_group(steering, query), visitor_network(query, caller), zone.ttl)
       family: Family = if address is :v4(_) { :ipv4 } else { :ipv6 }
-      address == steering.inputs.topology.address(choice.site, family) and record.ttl == choice.ttl
+      address == steering.inputs.topology.address(asked_group(steering, query), choice.site, family)
+        and record.ttl == choice.ttl
     }
   }
 
@@ -87,18 +96,23 @@ pub fn respond(zone: Zone, steering: Steering, caller: Caller, request: Request)
 
   // An address query succeeds. It gets the chosen site's address of that kind, if there's one.
   claim if request is :ask(query) and wanted_family(zone, query) is some(family) {
-    choice = steering.choose(visitor_network(query, caller), zone.ttl)
-    result.outcome == :no_error and match steering.inputs.topology.address(choice.site, family) {
-      some(address) => result.authorities.is_empty()
-        and result.answers
-          == [Record { owner: query.question.name(), ttl: choice.ttl, value: :address(address) }]
-      none => result.answers.is_empty()
-    }
+    choice = steering.choose(asked_group(steering, query), visitor_network(query, caller), zone.ttl)
+    result.outcome == :no_error
+      and match steering.inputs.topology.address(
+        asked_group(steering, query),
+        choice.site,
+        family,
+      ) {
+        some(address) => result.authorities.is_empty()
+          and result.answers
+            == [Record { owner: query.question.name(), ttl: choice.ttl, value: :address(address) }]
+        none => result.answers.is_empty()
+      }
   }
 
   // Nothing in the reply outlasts the choice. An empty answer is kept as long as its SOA record.
   claim if request is :ask(query) and wanted_family(zone, query) is not none {
-    choice = steering.choose(visitor_network(query, caller), zone.ttl)
+    choice = steering.choose(asked_group(steering, query), visitor_network(query, caller), zone.ttl)
     every record in result.answers + result.authorities { record.ttl == choice.ttl }
   }
 
@@ -177,7 +191,7 @@ fn answer(zone: Zone, steering: Steering, caller: Caller, query: Query) -> Reply
   // address while the visitor keeps its site.
   if reply.answers.is_empty() {
     ttl = if is_host and wanted is some(:aaaa) {
-      steering.choose(visitor, zone.ttl).ttl
+      steering.choose(steering.inputs.topology.group_of(asked), visitor, zone.ttl).ttl
     } else {
       zone.ttl
     }
@@ -225,15 +239,17 @@ fn address_records(
 ) -> List<Record> {
   claim never panics
 
-  choice = steering.choose(visitor, zone.ttl)
-  address = steering.inputs.topology.address(choice.site, family) else return []
+  group = steering.inputs.topology.group_of(host)
+  choice = steering.choose(group, visitor, zone.ttl)
+  address = steering.inputs.topology.address(group, choice.site, family) else return []
   [Record { owner: host, ttl: choice.ttl, value: :address(address) }]
 }
 
 // It's one record, since a resolver may reorder several. It's never cached, as it's about this
 // moment. A site's or a region's name is short enough that every line fits in a string.
 fn text_record(zone: Zone, steering: Steering, host: Name, visitor: Network, room: Int) -> Record {
-  whole = explanation.separated(explanation.explain(steering, visitor, zone.ttl))
+  group = steering.inputs.topology.group_of(host)
+  whole = explanation.separated(explanation.explain(steering, group, visitor, zone.ttl))
 
   // Without its stale lines it would look as if all were well, so a truncated reply is better.
   lines = explanation.shorten(whole, 1 + steering.stale_since.size, room)

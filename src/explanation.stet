@@ -2,18 +2,18 @@
 import ./maintenance
 import ./network { Network }
 import ./steering { Choice, LiveFile, Steering }
-import ./topology { Family, common_group }
+import ./topology { Family }
 import ./zone { Ttl }
 
 // The most important lines come first, since a long explanation loses its end.
-pub fn explain(steering: Steering, visitor: Network, usual_ttl: Ttl) -> List<Text> {
+pub fn explain(steering: Steering, group: Size, visitor: Network, usual_ttl: Ttl) -> List<Text> {
   topology = steering.inputs.topology
-  choice = steering.choose(visitor, usual_ttl)
+  choice = steering.choose(group, visitor, usual_ttl)
   placement = topology.place(visitor)
   region = placement.region
   basis = if placement.block is some(block) { "listed in {block}" } else { "the default" }
 
-  var lines: List<Text> = [describe_site(steering, choice.site)]
+  var lines: List<Text> = [describe_site(steering, group, choice.site)]
   for file in LiveFile.all {
     since = steering.stale_since.get(file) else continue
     lines.push("stale: {file.name}.json has been unusable since {since}")
@@ -21,16 +21,16 @@ pub fn explain(steering: Steering, visitor: Network, usual_ttl: Ttl) -> List<Tex
 
   lines += [
     "network {visitor.block} is in region {topology.regions[region]} ({basis})",
-    describe_reason(steering, visitor, region, choice.site),
+    describe_reason(steering, group, visitor, region, choice.site),
     describe_ttl(steering, choice, usual_ttl),
   ]
-  if choice.site is not none and overload(steering) is some(line) { lines.push(line) }
+  if choice.site is not none and overload(steering, group) is some(line) { lines.push(line) }
 
   km = topology.km[region]
   for site in List.filled_by(km.size, site => Size(site)).sorted_by(site => km[site]) {
     if site == choice.site { break }
     lines.push(
-      "closer: {topology.sites[site].name}, {km[site]} km, {obstacle(steering, region, site)}"
+      "closer: {topology.sites[site].name}, {km[site]} km, {obstacle(steering, group, region, site)}"
     )
   }
 
@@ -60,25 +60,31 @@ pub fn shorten(take lines: List<Text>, kept: Size, room: Int) -> List<Text> {
   lines
 }
 
-fn describe_site(steering: Steering, site: Size?) -> Text {
+fn describe_site(steering: Steering, group: Size, site: Size?) -> Text {
   topology = steering.inputs.topology
   var line = if site is some(at) { "site {topology.sites[at].name}:" } else { "emergency site:" }
   for family in Family.all {
-    if topology.address(site, family) is some(address) { line.add(" {address}") }
+    if topology.address(group, site, family) is some(address) { line.add(" {address}") }
   }
 
   line
 }
 
-fn describe_reason(steering: Steering, visitor: Network, region: Size, choice: Size?) -> Text {
+fn describe_reason(
+  steering: Steering,
+  group: Size,
+  visitor: Network,
+  region: Size,
+  choice: Size?,
+) -> Text {
   site = choice else return "no site is open"
   km = steering.inputs.topology.km[region][site]
-  demand = steering.inputs.capacity.groups[common_group].demand[region]
+  demand = steering.inputs.capacity.groups[group].demand[region]
   if demand == 0 {
     return "at {km} km it's the closest open site, and the region has no expected demand"
   }
 
-  shares = steering.shares[region]
+  shares = steering.divisions[group].shares[region]
   first = shares[..site].sum(share => Int(share)) + 1
   "at {km} km it takes units {first} to {first + shares[site] - 1} of the region's {demand}, "
     + "and the network hashes to {visitor.ticket(demand) + 1}"
@@ -93,22 +99,28 @@ fn describe_ttl(steering: Steering, choice: Choice, usual_ttl: Ttl) -> Text {
   "ttl {choice.ttl}, down from {usual_ttl} for maintenance at {next.start}"
 }
 
-fn overload(steering: Steering) -> Text? {
-  demand = steering.inputs.capacity.groups[common_group].demand.sum(rate => Int(rate))
-  supply = steering.offers.sum(rate => Int(rate))
+fn overload(steering: Steering, group: Size) -> Text? {
+  demand = steering.inputs.capacity.groups[group].demand.sum(rate => Int(rate))
+  supply = steering.divisions[group].offers.sum(rate => Int(rate))
   if demand <= supply { return none }
   "overloaded: the open sites share a demand of {demand} in proportion to their capacity of {supply}"
 }
 
 // Why a site that's closer than the chosen one was passed over.
-fn obstacle(steering: Steering, region: Size, site: Size) -> Text {
-  match steering.inputs.status(site, steering.now) {
+fn obstacle(steering: Steering, group: Size, region: Size, site: Size) -> Text {
+  match steering.inputs.status(group, site, steering.now) {
+    :absent => "doesn't run {service_name(steering, group)}"
     :failed => "has failed"
+    :failed_for_service => "has failed for {service_name(steering, group)}"
     :drained => "has no capacity"
-    :open => "is full, with {steering.shares[region][site]} from this region"
+    :open => "is full, with {steering.divisions[group].shares[region][site]} from this region"
     :in_maintenance => {
       end = maintenance.next_free(steering.inputs.windows(site), steering.now)
       "is out for maintenance until {end}"
     }
   }
+}
+
+fn service_name(steering: Steering, group: Size) -> Str {
+  steering.inputs.topology.groups[group].service else panic("only a service has this obstacle")
 }

@@ -2,9 +2,10 @@ import ./health { Health }
 import ./maintenance { Window }
 import ./samples { common_capacity, network_of, noon, sample_inputs }
 import ./steering { Inputs }
+import ./topology { common_group }
 
 fn why(inputs: Inputs, address: Str = "10.1.0.1") -> Text {
-  explain(steering.new(inputs, noon), network_of(address), 60).join("\n")
+  explain(steering.new(inputs, noon), common_group, network_of(address), 60).join("\n")
 }
 
 test "the usual choice" {

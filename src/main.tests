@@ -686,3 +686,104 @@ test "the lifetime in zone.json is that of answers, and sets the notice that mai
     expect schedule_at(noon, windows, needed: 25s) == [short_notice("kansas", "12:00:24")]
   })
 }
+
+// The tests from here on add the service tax, which runs in virginia and kansas.
+fn with_tax(scene: fn()) {
+  scenarios.run(main, settings: arguments, files: example.tax_files, () => {
+    udp_connect_to("resolver", 8090)
+    scene()
+  })
+}
+
+const www = "www.web.agency.example"
+const forms = "forms.tax.web.agency.example"
+
+const east = "198.51.100.0/24"
+const west = "203.0.113.0/24"
+
+fn ask_from(subnet: Str, host: Str, kind: Kind) -> Response {
+  resolver.decode(send(resolver.with_edns(question(host, kind), subnet)))
+}
+
+// Returns the one answer without its name, such as "60 A 192.0.2.10".
+fn given(subnet: Str, host: Str, kind: Kind = :a) -> Text {
+  [record] = ask_from(subnet, host, kind).answers else panic("there should be one answer")
+  record.strip_prefix("{host} ") else panic("{record} is about another host")
+}
+
+fn explained(subnet: Str, host: Str) -> List<Text> {
+  given(subnet, host, :txt).trim_prefix("0 TXT ").split_text("; |").map(line => Text(line))
+}
+
+// Replaces the entry `"name": "up"` of the usual report.
+fn report_with(name: Str, entries: Str) {
+  supply("health.json", example.tax_health_json.replace("\"{name}\": \"up\"", entries))
+}
+
+test "a service's hosts only get its own sites" {
+  with_tax(() => {
+    expect given(west, www) == "60 A 192.0.2.30"
+    expect given(west, each(forms, "FORMS.Tax.web.agency.example")) == "60 A 192.0.2.20"
+    expect given(west, forms, :aaaa) == "60 AAAA 2001:db8::20"
+  })
+}
+
+test "a service that fails at a site leaves it alone, and a site that fails takes all with it" {
+  with_tax(() => {
+    expect given(east, forms) == "60 A 192.0.2.10" and given(east, www) == "60 A 192.0.2.10"
+    report_with(
+      "virginia/tax",
+      each(`"virginia/tax": "down"`, `"nevada": "up"`, `"virginia/tax": 0, "virginia/tax": "up"`),
+    )
+    expect given(east, forms) == "60 A 192.0.2.20" and given(east, www) == "60 A 192.0.2.10"
+    expect explained(east, forms).last() == "closer: virginia, 350 km, has failed for tax"
+
+    report_with("virginia", `"virginia": "down"`)
+    for host in [forms, www] {
+      expect given(east, host) == "60 A 192.0.2.20"
+      expect explained(east, host).last() == "closer: virginia, 350 km, has failed"
+    }
+  })
+}
+
+test "a service with no open site gets its own emergency address, or else the common one" {
+  with_tax(() => {
+    supply(
+      "health.json",
+      example.tax_health_json
+        .replace(`/tax": "up"`, `/tax": "down"`)
+        .replace("}", `, "oregon/tax": "up"}`),
+    )
+    expect given(west, forms) == "60 A 192.0.2.98" and given(west, www) == "60 A 192.0.2.30"
+    no_address = ask_from(west, forms, :aaaa)
+    expect no_address.code == 0 and no_address.answers.is_empty()
+
+    kill()
+    write_file(
+      "in/topology.json",
+      example.tax_topology_json.replace(`, "emergency": {"ipv4": "192.0.2.98"}`, ""),
+    )
+    start([])
+    expect given(west, forms) == "60 A 192.0.2.99"
+    expect given(west, forms, :aaaa) == "60 AAAA 2001:db8::99"
+  })
+}
+
+test "a service's figures count for it alone, and the common ones don't count for it" {
+  with_tax(() => {
+    usual = explained(east, www)
+    supply(
+      "capacity.json",
+      example.tax_capacity_json.replace(`"northeast": 1000`, `"northeast": 8500`),
+    )
+    expect given(east, forms) == "60 A 192.0.2.20"
+    expect explained(east, forms).last_items(2) == [
+      "overloaded: the open sites share a demand of 10000 in proportion to their capacity of 5000",
+      "closer: virginia, 350 km, is full, with 4000 from this region",
+    ]
+    expect given(east, www) == "60 A 192.0.2.10" and explained(east, www) == usual
+
+    supply("capacity.json", example.tax_capacity_json.replace(`"virginia": 6000`, `"virginia": 0`))
+    expect given(east, forms) == "60 A 192.0.2.10" and given(east, www) == "60 A 192.0.2.20"
+  })
+}

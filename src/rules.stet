@@ -4,7 +4,7 @@
 // those can't go unnoticed.
 import addr { Addr }
 import ./answer {
-  Caller, is_mapped, is_safe, respond, visitor_address, visitor_subnet, wanted_family,
+  Caller, asked_group, is_mapped, is_safe, respond, visitor_address, visitor_subnet, wanted_family,
 }
 import ./health
 import ./layout
@@ -67,9 +67,9 @@ pub proof fn the_emergency_address_is_given_just_when_no_site_is_open(
   require wanted_family(zone, query) == :ipv4
 
   claim if respond(zone, state, caller, :ask(query)) returns reply {
-    topology = state.inputs.topology
-    (reply.answers is [record] and record.value == :address(topology.emergency.ipv4))
-      == every site in 0..topology.sites.size { not is_open(state.inputs, site, state.now) }
+    (topology, group) = (state.inputs.topology, asked_group(state, query))
+    (reply.answers is [record] and record.value == :address(topology.groups[group].emergency.ipv4))
+      == every site in 0..topology.sites.size { not is_open(state.inputs, group, site, state.now) }
   }
 }
 
@@ -92,17 +92,21 @@ pub proof fn no_answer_lasts_into_maintenance(
   only_the_chosen_site_has_the_address(state, record, site)
 }
 
-// The two may ask about different hosts, through different resolvers, and of different servers.
+// The two may ask about different hosts of one group, through different resolvers, and of different
+// servers.
 pub proof fn neighbors_get_the_same_address(
   zone: Zone,
   a: Steering,
   b: Steering,
   first: (Caller, Query),
   second: (Caller, Query),
+  group: Size,
 ) {
-  require identical(a.inputs.topology, b.inputs.topology), a.inputs.capacity == b.inputs.capacity
+  require identical(a.inputs.topology, b.inputs.topology)
+  require asked_group(a, first.1) == group, asked_group(b, second.1) == group
+  require a.inputs.capacity.groups[group] == b.inputs.capacity.groups[group]
   require every site in 0..a.inputs.topology.sites.size {
-    is_open(a.inputs, site, a.now) == is_open(b.inputs, site, b.now)
+    is_open(a.inputs, group, site, a.now) == is_open(b.inputs, group, site, b.now)
   }
 
   require wanted_family(zone, first.1) is some(family) and wanted_family(zone, second.1) == family
@@ -124,6 +128,7 @@ pub proof fn neighbors_get_the_same_address(
   steering.same_inputs_give_the_same_site(
     a,
     b,
+    group,
     network.of(visitor_address(first.1, first.0)),
     zone.ttl,
   )
@@ -153,6 +158,6 @@ pub proof fn a_cached_answer_only_reaches_neighbors(
 proof fn only_the_chosen_site_has_the_address(state: Steering, record: Record, site: Size) {
   require is_safe(state, record), sends_to(state, record, site)
 
-  claim is_open(state.inputs, site, state.now)
+  claim is_open(state.inputs, state.inputs.topology.group_of(record.owner), site, state.now)
   claim maintenance.is_clear(planned(state.inputs, site), state.now, record.ttl)
 }

@@ -42,9 +42,11 @@ pub data Group { service: ServiceName?, sites: Set<Text>, emergency: Emergency }
 // The position of the group that has no service. The services follow it.
 pub const common_group: Size = 0
 
+// The name of a service at one site, in the health report and in the log.
+pub fn service_at(site: Label, service: ServiceName) -> Text { "{site}/{service}" }
+
 // Elsewhere, a site, a region or a group is known by its position in these lists.
 pub type Topology {
-  pub readonly emergency: Emergency,
   pub readonly sites: List<Site>,
   pub readonly regions: List<Text>,
   pub readonly km: List<List<Int>>,  // by region, and then by site
@@ -61,7 +63,7 @@ pub type Topology {
   claim every _, group in @service_hosts { group < @groups.size }
 
   // If two entries shared an address, a failed site could be returned under the other's name.
-  claim are_apart(@emergency, @sites)
+  claim every group in @groups { are_apart(group.emergency, @sites) }
 
 // Whether a visitor who's given this address ends up at the site. An IPv4 address may be written as
 // an IPv6 one.
@@ -80,17 +82,18 @@ spec fn misses(ipv4: Ipv4, ipv6: Ipv6?, site: Site) -> Bool {
   not leads_to(ipv4, site) and not (ipv6 is some(second) and leads_to(second, site))
 }
 
-// Returns a site's address, or the emergency site's for none. Not every site has one for IPv6.
-pub fn Topology.address(self, site: Size?, family: Family) -> Addr? {
+// Returns a site's address, or the group's emergency one for none. Not all have one for IPv6.
+pub fn Topology.address(self, group: Size, site: Size?, family: Family) -> Addr? {
   claim if site is some(at) {
     if family == :ipv4 { result == @sites[at].ipv4 } else { result == @sites[at].ipv6 }
   } else {
-    if family == :ipv4 { result == @emergency.ipv4 } else { result == @emergency.ipv6 }
+    emergency = @groups[group].emergency
+    if family == :ipv4 { result == emergency.ipv4 } else { result == emergency.ipv6 }
   }
 
   match family {
-    :ipv4 => if site is some(at) { @sites[at].ipv4 } else { @emergency.ipv4 }
-    :ipv6 => if site is some(at) { @sites[at].ipv6 } else { @emergency.ipv6 }
+    :ipv4 => if site is some(at) { @sites[at].ipv4 } else { @groups[group].emergency.ipv4 }
+    :ipv6 => if site is some(at) { @sites[at].ipv6 } else { @groups[group].emergency.ipv6 }
   }
 }
 
@@ -115,7 +118,7 @@ pub fn Topology.place(self, visitor: Network) -> Placement {
 
 pub fn new(file: File, served: Zone) -> Topology fails settings.Invalid {
   claim if succeeds {
-    result.emergency == file.emergency and identical(result.sites, file.sites)
+    result.groups[common_group].emergency == file.emergency and identical(result.sites, file.sites)
   }
 
   check_unique("site", file.sites.map(site => site.name))
@@ -126,7 +129,6 @@ pub fn new(file: File, served: Zone) -> Topology fails settings.Invalid {
   default_region = regions.find(file.default_region)
     else fail invalid("the default region {file.default_region} isn't listed")
   Topology {
-    emergency: file.emergency,
     sites: file.sites,
     regions,
     km: file.regions.map(region => file.sites.map(site => distance_km(region, site))),
