@@ -1,12 +1,11 @@
 // Decides what to reply to each request.
 import addr { Addr, Net }
 import ./explanation
-import ./maintenance
 import ./name { Name }
 import ./network { Network }
 import ./query { Query, RecordType, Request, internet_class }
 import ./reply { Line, Outcome, Record, Reply }
-import ./steering { Steering, is_open, planned }
+import ./steering { Steering, is_clear, is_open }
 import ./topology { Family }
 import ./zone { Ttl, Zone }
 
@@ -34,7 +33,7 @@ pub spec fn is_safe(state: Steering, record: Record) -> Bool {
   any site in 0..sites.size {
     (address == sites[site].ipv4 or address == sites[site].ipv6)
       and is_open(inputs, group, site, now)
-      and maintenance.is_clear(planned(inputs, site), now, record.ttl)
+      and is_clear(inputs, group, site, now, record.ttl)
   }
 }
 

@@ -22,7 +22,7 @@ pub fn explain(steering: Steering, group: Size, visitor: Network, usual_ttl: Ttl
   lines += [
     "network {visitor.block} is in region {topology.regions[region]} ({basis})",
     describe_reason(steering, group, visitor, region, choice.site),
-    describe_ttl(steering, choice, usual_ttl),
+    describe_ttl(steering, group, choice, usual_ttl),
   ]
   if choice.site is not none and overload(steering, group) is some(line) { lines.push(line) }
 
@@ -90,11 +90,13 @@ fn describe_reason(
     + "and the network hashes to {visitor.ticket(demand) + 1}"
 }
 
-fn describe_ttl(steering: Steering, choice: Choice, usual_ttl: Ttl) -> Text {
+fn describe_ttl(steering: Steering, group: Size, choice: Choice, usual_ttl: Ttl) -> Text {
   site = choice.site else return "ttl {choice.ttl}"
   if choice.ttl == usual_ttl { return "ttl {choice.ttl}" }
 
-  coming = steering.inputs.windows(site).filter(window => steering.now < window.end)
+  service = steering.inputs.topology.groups[group].service
+  coming = steering.inputs.windows(site)
+    .filter(window => steering.now < window.end and window.covers(service))
   next = coming.min_by(window => window.start) else panic("only maintenance shortens an answer")
   "ttl {choice.ttl}, down from {usual_ttl} for maintenance at {next.start}"
 }
@@ -115,7 +117,8 @@ fn obstacle(steering: Steering, group: Size, region: Size, site: Size) -> Text {
     :drained => "has no capacity"
     :open => "is full, with {steering.divisions[group].shares[region][site]} from this region"
     :in_maintenance => {
-      end = maintenance.next_free(steering.inputs.windows(site), steering.now)
+      service = steering.inputs.topology.groups[group].service
+      end = maintenance.next_free(steering.inputs.windows(site), service, steering.now)
       "is out for maintenance until {end}"
     }
   }

@@ -188,8 +188,9 @@ fn follow(folder: Path, file: LiveFile, places: Topology) {
 fn time_to_report() -> Moment { Moment.from_ms(Clock.now().ms()) }
 
 fn log_short_notice(notice: ShortNotice) {
-  ShortNotice { site, start, clear } = notice
-  Log.line("short notice: {site} starts maintenance at {start}, but answers may live until {clear}")
+  ShortNotice { site, service, start, clear } = notice
+  what = if service is some(name) { topology.service_at(site, name) } else { site }
+  Log.line("short notice: {what} starts maintenance at {start}, but answers may live until {clear}")
 }
 
 fn read_again(path: Path, file: LiveFile, places: Topology) -> Update {

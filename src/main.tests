@@ -699,6 +699,7 @@ const www = "www.web.agency.example"
 const forms = "forms.tax.web.agency.example"
 
 const east = "198.51.100.0/24"
+const middle = "198.18.0.0/24"
 const west = "203.0.113.0/24"
 
 fn ask_from(subnet: Str, host: Str, kind: Kind) -> Response {
@@ -785,5 +786,37 @@ test "a service's figures count for it alone, and the common ones don't count fo
 
     supply("capacity.json", example.tax_capacity_json.replace(`"virginia": 6000`, `"virginia": 0`))
     expect given(east, forms) == "60 A 192.0.2.10" and given(east, www) == "60 A 192.0.2.20"
+  })
+}
+
+fn tax_window(site: Str, start: Duration, end: Duration) -> maintenance.Window {
+  maintenance.Window { ..window(site, start, end), service: "tax" }
+}
+
+test "a service's window shortens its answers and closes the site for it alone" {
+  with_tax(() => {
+    expect schedule_at(noon, [tax_window("kansas", 30s, 1h)])
+      == [short_notice("kansas/tax", "12:00:30")]
+    expect given(middle, forms) == "24 A 192.0.2.20"
+    expect given(middle, www) == "60 A 192.0.2.20"
+
+    wait(noon + 25s - server_time())
+    expect given(middle, forms) == "60 A 192.0.2.10"
+    expect given(middle, www) == "60 A 192.0.2.20"
+
+    wait(1h)
+    expect given(middle, forms) == "60 A 192.0.2.20"
+  })
+}
+
+test "a window that's widened to the whole site is new, and one that's narrowed isn't" {
+  with_tax(() => {
+    narrow = tax_window("kansas", 30s, 1h)
+    expect schedule_at(noon, [narrow]).size == 1
+    expect schedule_at(noon + 2s, [window("kansas", 30s, 1h)])
+      == [short_notice("kansas", "12:00:30")]
+    expect given(middle, each(forms, www)) == "22 A 192.0.2.20"
+    expect schedule_at(noon + 4s, [narrow]).is_empty()
+    expect given(middle, www) == "60 A 192.0.2.20"
   })
 }

@@ -1,7 +1,7 @@
-// When each site is planned to be down, from maintenance.json.
+// When each site, or a service at a site, is planned to be down, from maintenance.json.
 import json { Json }
 import settings
-import ./topology { Topology }
+import ./topology { ServiceName, Topology }
 import ./zone { Ttl }
 
 // A resolver counts an answer's lifetime from when it arrives, and clocks differ a little. So every
@@ -12,8 +12,13 @@ const margin = 5s
 // code's.
 pub const promised_micros = 5_000_000
 
-pub data Window is Json { site: Text, start: Moment, end: Moment }
+pub data Window is Json { site: Text, service: ServiceName? = none, start: Moment, end: Moment }
   where start < end, "must end after it starts"
+
+// A window for the whole site covers every host. `service` is none for the hosts in no service.
+pub fn Window.covers(self, service: ServiceName?) -> Bool {
+  @service is none or @service == service
+}
 
 pub type File = List<Window>
 
@@ -21,8 +26,14 @@ pub type File = List<Window>
 pub data Maintenance { by_site: Map<Text, List<Window>> = Map() }
 
 pub fn new(file: File, topology: Topology) -> Maintenance fails settings.Invalid {
-  // Only a window for an unknown site gets the file refused.
-  claim succeeds == every window in file { topology.sites.any(site => site.name == window.site) }
+  // Only a window for an unknown site, or for a service that doesn't run there, gets it refused.
+  claim succeeds == every window in file {
+    topology.sites.any(site => site.name == window.site)
+      and (window.service is none
+        or topology.groups.any(
+          group => group.service == window.service and group.sites.has(window.site)
+        ))
+  }
 
   // Each site has all of the file's windows that name it, and no others.
   claim if succeeds {
@@ -38,8 +49,11 @@ pub fn new(file: File, topology: Topology) -> Maintenance fails settings.Invalid
       by_site.get(site.name) == file[..at].filter(each => each.site == site.name)
     }
 
-    edit windows = by_site.get(window.site)
-      else fail settings.invalid("maintenance.json", "there's no site named {window.site}")
+    edit windows = by_site.get(window.site) else fail invalid("there's no site named {window.site}")
+    if window.service is some(service) and not topology.runs(service, window.site) {
+      fail invalid("there's no service named {service} at the site {window.site}")
+    }
+
     windows.push(window)
   }
 
@@ -51,62 +65,69 @@ pub fn Maintenance.windows(self, site: Str) -> [Window] { @by_site.get(site) els
 // How long its site may still be used, which is zero or less once the site has to be left alone.
 fn Window.time_left(self, now: Moment) -> Duration { @start - now - margin }
 
-pub fn is_due(windows: [Window], now: Moment) -> Bool {
+fn Window.is_due(self, now: Moment) -> Bool { now < @end and @time_left(now) <= 0s }
+
+pub fn is_due(windows: [Window], service: ServiceName?, now: Moment) -> Bool {
   claim result == any window in windows {
-    window.start.micros() - promised_micros <= now.micros() < window.end.micros()
+    window.covers(service)
+      and window.start.micros() - promised_micros <= now.micros() < window.end.micros()
   }
 
-  windows.any(window => now < window.end and window.time_left(now) <= 0s)
+  windows.any(window => window.is_due(now) and window.covers(service))
 }
 
-// Returns the first moment from `now` on at which these windows let their site be used.
-pub fn next_free(windows: [Window], now: Moment) -> Moment {
-  claim now <= result and not is_due(windows, result)
+// Returns the first moment from `now` on at which these windows let the service use their site.
+pub fn next_free(windows: [Window], service: ServiceName?, now: Moment) -> Moment {
+  claim now <= result and not is_due(windows, service, result)
   claim every moment: Moment {
-    if now <= moment < result { is_due(windows, moment) }
+    if now <= moment < result { is_due(windows, service, moment) }
   }
 
   var free = now
   in_order = windows.sorted_by(window => window.start)
   for at, window in in_order {
     // The windows that have been passed are all over by then.
-    invariant every done in in_order[..at] { done.end <= free }
+    invariant every done in in_order[..at] { done.end <= free or not done.covers(service) }
 
     if window.time_left(free) > 0s { break }
-    free = max(free, window.end)
+    if window.covers(service) { free = max(free, window.end) }
   }
 
   free
 }
 
 // Returns the lifetime of an answer that's given now, for a site with these windows.
-pub fn lifetime(windows: [Window], now: Moment, usual: Ttl) -> Ttl {
-  require not is_due(windows, now)
+pub fn lifetime(windows: [Window], service: ServiceName?, now: Moment, usual: Ttl) -> Ttl {
+  require not is_due(windows, service, now)
 
   claim result <= usual
-  claim is_clear(windows, now, result)
+  claim is_clear(windows, service, now, result)
 
   // It's no shorter than it has to be.
-  claim result == usual or not is_clear(windows, now, result + 1)
+  claim result == usual or not is_clear(windows, service, now, result + 1)
 
   var seconds = usual
   for window in windows {
-    if now < window.end { seconds = min(seconds, window.time_left(now).seconds()) }
+    if now < window.end and window.covers(service) {
+      seconds = min(seconds, window.time_left(now).seconds())
+    }
   }
 
   seconds
 }
 
-// No window touches the time from `now` until `seconds` and the margin have passed.
-pub spec fn is_clear(windows: [Window], now: Moment, seconds: Int) -> Bool {
+// No window that covers the service touches the time from `now` until `seconds` and the margin have
+// passed.
+pub spec fn is_clear(windows: [Window], service: ServiceName?, now: Moment, seconds: Int) -> Bool {
   every window in windows {
-    window.end <= now
+    not window.covers(service)
+      or window.end <= now
       or now.micros() + seconds * 1_000_000 + promised_micros <= window.start.micros()
   }
 }
 
 // A new window that starts before `clear`, until when answers that were already given may live.
-pub data ShortNotice { site: Text, start: Moment, clear: Moment }
+pub data ShortNotice { site: Text, service: ServiceName? = none, start: Moment, clear: Moment }
 
 // Returns the warnings for these windows of one site, which take the place of `previous` at `now`.
 pub fn short_notices(
@@ -117,19 +138,33 @@ pub fn short_notices(
 ) -> List<ShortNotice> {
   claim never panics
 
-  // There's one for each window with a new start that an answer of the usual lifetime would touch.
-  claim result.map(notice => (notice.site, notice.start))
+  // There's one for each new window that an answer of the usual lifetime would touch. It's new
+  // unless a previous one with its start was for the whole site or for the same service.
+  claim result.map(notice => (notice.site, notice.service, notice.start))
     == windows
       .filter(
-        window => not previous.any(old_one => old_one.start == window.start)
-          and not is_clear([window], now, usual)
+        window => not previous.any(
+          old_one => old_one.start == window.start and old_one.covers(window.service)
+        ) and not is_clear([window], window.service, now, usual)
       )
-      .map(window => (window.site, window.start))
+      .map(window => (window.site, window.service, window.start))
   claim every notice in result { notice.clear == now + (1s * usual + 1us * promised_micros) }
 
   clear = now + 1s * usual + margin
-  known = Set.of(previous.map(window => window.start))
+  known = Set.of(previous.map(window => (window.start, window.service)))
   windows
-    .filter(window => not known.has(window.start) and now < window.end and window.start < clear)
-    .map(window => ShortNotice { site: window.site, start: window.start, clear })
+    .filter(
+      window => now < window.end
+        and window.start < clear
+        and not known.has((window.start, none))
+        and not known.has((window.start, window.service))
+    )
+    .map(window => ShortNotice {
+      site: window.site,
+      service: window.service,
+      start: window.start,
+      clear,
+    })
 }
+
+fn invalid(reason: LogLine) -> settings.Invalid { settings.invalid("maintenance.json", reason) }

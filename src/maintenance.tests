@@ -1,4 +1,4 @@
-import ./samples { read_topology }
+import ./samples { read_topology, tax_topology }
 
 fn at(seconds: Int) -> Moment { Moment.from_seconds(seconds) }
 
@@ -10,18 +10,18 @@ fn read(text: Str) -> Maintenance { new(json.decode_strict<File>(text), read_top
 
 test "answers expire sooner as maintenance approaches" {
   windows = [window(1000, 2000)]
-  expect lifetime(windows, at(935), 60) == 60
-  expect lifetime(windows, at(935) + 1us, 60) == 59
-  expect lifetime(windows, at(994), 60) == 1
-  expect lifetime(windows, at(995) - 1us, 60) == 0
-  expect lifetime(windows, at(2000), 60) == 60
+  expect lifetime(windows, none, at(935), 60) == 60
+  expect lifetime(windows, none, at(935) + 1us, 60) == 59
+  expect lifetime(windows, none, at(994), 60) == 1
+  expect lifetime(windows, none, at(995) - 1us, 60) == 0
+  expect lifetime(windows, none, at(2000), 60) == 60
 }
 
 test "a site is out from five seconds before a window until its end" {
   windows = [window(1000, 2000)]
-  expect not is_due(windows, at(995) - 1us)
-  expect is_due(windows, each(at(995), at(1000), at(2000) - 1us))
-  expect not is_due(windows, at(2000))
+  expect not is_due(windows, none, at(995) - 1us)
+  expect is_due(windows, none, each(at(995), at(1000), at(2000) - 1us))
+  expect not is_due(windows, none, at(2000))
 }
 
 test "windows may be unsorted, overlapping, long past or far in the future" {
@@ -31,9 +31,9 @@ test "windows may be unsorted, overlapping, long past or far in the future" {
     window(120, 160),
     window(-9, 3),
   ]
-  expect lifetime(windows, at(100), 60) == 15
-  expect is_due(windows, at(200))
-  expect lifetime(windows, at(400), (1 << 31) - 1) == (1 << 31) - 1
+  expect lifetime(windows, none, at(100), 60) == 15
+  expect is_due(windows, none, at(200))
+  expect lifetime(windows, none, at(400), (1 << 31) - 1) == (1 << 31) - 1
 }
 
 test "a window belongs to the site that it names, and its times may have an offset" {
@@ -54,11 +54,49 @@ test "a window for an unknown site, or one that runs backward, is refused" {
 
 test "the last of a long schedule counts as much as the first" {
   planned = new(List.filled_by(1000, i => window(9000 - i, 9001 - i)), read_topology())
-  expect lifetime(planned.windows("east"), at(7990), 60) == 6
+  expect lifetime(planned.windows("east"), none, at(7990), 60) == 6
 }
 
 test "notice is short until the usual lifetime and five seconds from now, for each window" {
   windows = [window(125, 200), window(124, 200), window(0, 100), window(0, 101), window(124, 300)]
   expect short_notices(windows, [window(1, 101)], at(100), 20)
     == [124, 0, 124].map(start => ShortNotice { site: "east", start: at(start), clear: at(125) })
+}
+
+fn for_service(service: ServiceName?, start: Int, end: Int) -> Window {
+  Window { ..window(start, end), service }
+}
+
+test "a service's window counts for it alone, and a whole site's counts for all" {
+  windows = [for_service("tax", 100, 200), window(200, 300), for_service("pay", 300, 400)]
+  expect lifetime(windows, "tax", at(90), 600) == 5
+  expect lifetime(windows, "pay", at(90), 600) == 105
+  expect lifetime(windows, none, at(90), 600) == 105
+  expect next_free(windows, "tax", at(150)) == at(300)
+  expect next_free(windows, "pay", at(150)) == at(150)
+  expect next_free(windows, "pay", at(250)) == at(400)
+  expect next_free(windows, none, at(250)) == at(300)
+}
+
+test "a window for a service that's unknown, or doesn't run at its site, is refused" {
+  good = Window { ..for_service("tax", 0, 1), site: "west" }
+  expect new([good], tax_topology()).windows("west") == [good]
+  expect new(
+    [each(Window { ..good, site: "east" }, Window { ..good, service: "pay" })],
+    tax_topology(),
+  ) fails e and "{e}".contains("there's no service named")
+  expect new([good], read_topology()) fails _
+}
+
+test "a window is new unless its start was there for the whole site or for its service" {
+  (before, after, is_new): (ServiceName?, ServiceName?, Bool) = each(
+    (none, none, false),
+    (none, "tax", false),
+    ("tax", "tax", false),
+    ("tax", none, true),
+    ("pay", "tax", true),
+  )
+  notices =
+    short_notices([for_service(after, 110, 200)], [for_service(before, 110, 300)], at(100), 20)
+  expect notices.map(notice => notice.service) == if is_new { [after] } else { [] }
 }

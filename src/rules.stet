@@ -12,8 +12,8 @@ import ./maintenance
 import ./network
 import ./query { Query }
 import ./reply { Record }
-import ./steering { Steering, is_open, planned }
-import ./topology { leads_to }
+import ./steering { Steering, is_clear, is_open }
+import ./topology { Group, leads_to }
 import ./zone { Zone }
 
 // Whether a visitor who gets this record ends up at the site, whichever site the server meant.
@@ -21,6 +21,10 @@ spec fn sends_to(state: Steering, record: Record, site: Int) -> Bool {
   record.value is :address(address)
     and state.inputs.topology.sites.get(site) is some(entry)
     and leads_to(address, entry)
+}
+
+spec fn group_for(state: Steering, record: Record) -> Group {
+  state.inputs.topology.groups[state.inputs.topology.group_of(record.owner)]
 }
 
 // So what the rules below say of a reply's records is true of its bytes.
@@ -84,7 +88,9 @@ pub proof fn no_answer_lasts_into_maintenance(
     and grouped == state.inputs.maintenance
 
   claim every window in schedule {
-    if window.site == state.inputs.topology.sites[site].name and state.now < window.end {
+    if window.site == state.inputs.topology.sites[site].name
+        and (window.service is none or window.service == group_for(state, record).service)
+        and state.now < window.end {
       state.now.micros() + (record.ttl + 5) * 1_000_000 <= window.start.micros()
     }
   }
@@ -158,6 +164,7 @@ pub proof fn a_cached_answer_only_reaches_neighbors(
 proof fn only_the_chosen_site_has_the_address(state: Steering, record: Record, site: Size) {
   require is_safe(state, record), sends_to(state, record, site)
 
-  claim is_open(state.inputs, state.inputs.topology.group_of(record.owner), site, state.now)
-  claim maintenance.is_clear(planned(state.inputs, site), state.now, record.ttl)
+  spec group = state.inputs.topology.group_of(record.owner)
+  claim is_open(state.inputs, group, site, state.now)
+  claim is_clear(state.inputs, group, site, state.now, record.ttl)
 }

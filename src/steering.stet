@@ -23,7 +23,10 @@ pub fn Inputs.status(self, group: Size, site: Size, now: Moment) -> Status {
     return :failed_for_service
   }
 
-  if maintenance.is_due(@windows(site), now) { return :in_maintenance }
+  if maintenance.is_due(@windows(site), @topology.groups[group].service, now) {
+    return :in_maintenance
+  }
+
   if @capacity.groups[group].sites[site] == 0 { :drained } else { :open }
 }
 
@@ -44,11 +47,19 @@ pub spec fn is_open(inputs: Inputs, group: Int, site: Int, now: Moment) -> Bool 
     and figures.sites.get(site) is some(rate)
     and rate > 0
     and every window in planned(inputs, site) {
-      now.micros() < window.start.micros() - maintenance.promised_micros or window.end <= now
+      not window.covers(hosts.service)
+        or now.micros() < window.start.micros() - maintenance.promised_micros
+        or window.end <= now
     }
 }
 
-pub spec fn planned(inputs: Inputs, site: Int) -> [Window] {
+// No maintenance that covers the group touches an answer that lives this long.
+pub spec fn is_clear(inputs: Inputs, group: Int, site: Int, now: Moment, seconds: Int) -> Bool {
+  inputs.topology.groups.get(group) is some(hosts)
+    and maintenance.is_clear(planned(inputs, site), hosts.service, now, seconds)
+}
+
+spec fn planned(inputs: Inputs, site: Int) -> [Window] {
   entry = inputs.topology.sites.get(site) else return []
   inputs.maintenance.by_site.get(entry.name) else []
 }
@@ -243,8 +254,7 @@ pub fn Steering.choose(self, group: Size, visitor: Network, usual_ttl: Ttl) -> C
   claim never panics
   claim terminates
   claim if result.site is some(site) {
-    is_open(@inputs, group, site, @now)
-      and maintenance.is_clear(planned(@inputs, site), @now, result.ttl)
+    is_open(@inputs, group, site, @now) and is_clear(@inputs, group, site, @now, result.ttl)
   }
 
   claim if result.site is none {
@@ -255,7 +265,7 @@ pub fn Steering.choose(self, group: Size, visitor: Network, usual_ttl: Ttl) -> C
   claim result.ttl == usual_ttl
     or result.ttl < usual_ttl
       and result.site is some(site)
-      and not maintenance.is_clear(planned(@inputs, site), @now, result.ttl + 1)
+      and not is_clear(@inputs, group, site, @now, result.ttl + 1)
 
   // The answer follows the shares. A region has a ticket for each unit of its demand, and each site
   // is given to the holders of just as many tickets as its share.
@@ -284,7 +294,8 @@ pub fn Steering.choose(self, group: Size, visitor: Network, usual_ttl: Ttl) -> C
   }
 
   site = @site_for(group, visitor) else return Choice { site: none, ttl: usual_ttl }
-  Choice { site, ttl: maintenance.lifetime(@inputs.windows(site), @now, usual_ttl) }
+  service = @inputs.topology.groups[group].service
+  Choice { site, ttl: maintenance.lifetime(@inputs.windows(site), service, @now, usual_ttl) }
 }
 
 // A region that was expected to have no demand has no shares, and gets its nearest open site.

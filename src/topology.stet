@@ -43,7 +43,7 @@ pub data Group { service: ServiceName?, sites: Set<Text>, emergency: Emergency }
 pub const common_group: Size = 0
 
 // The name of a service at one site, in the health report and in the log.
-pub fn service_at(site: Label, service: ServiceName) -> Text { "{site}/{service}" }
+pub fn service_at(site: Str, service: ServiceName) -> Text { "{site}/{service}" }
 
 // Elsewhere, a site, a region or a group is known by its position in these lists.
 pub type Topology {
@@ -101,6 +101,10 @@ pub fn Topology.group_of(self, host: Name) -> Size {
   claim result < @groups.size
 
   @service_hosts.get(host) else common_group
+}
+
+pub fn Topology.runs(self, service: ServiceName, site: Str) -> Bool {
+  @groups.any(group => group.service == service and group.sites.has(site))
 }
 
 // `block` is the entry that matched, or none for a network that's in the default region.
