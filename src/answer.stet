@@ -245,13 +245,13 @@ fn address_records(
 }
 
 // It's one record, since a resolver may reorder several. It's never cached, as it's about this
-// moment. A site's or a region's name is short enough that every line fits in a string.
+// moment. The names in the topology are short enough that every line fits in a string.
 fn text_record(zone: Zone, steering: Steering, host: Name, visitor: Network, room: Int) -> Record {
   group = steering.inputs.topology.group_of(host)
   whole = explanation.separated(explanation.explain(steering, group, visitor, zone.ttl))
 
-  // Without its stale lines it would look as if all were well, so a truncated reply is better.
-  lines = explanation.shorten(whole, 1 + steering.stale_since.size, room)
+  // If even the essential lines don't fit, the reply is truncated.
+  lines = explanation.shorten(whole, explanation.essential_count(steering, group), room)
   Record { owner: host, ttl: 0, value: :text(lines.map(line => Line(line))) }
 }
 

@@ -1,6 +1,7 @@
+import json
 import ./resolver { Kind, Response, question, with_edns }
 import ./samples { address_of, noon, read_zone, sample_inputs, zone_json }
-import ./steering { LiveFile }
+import ./steering { Inputs, LiveFile }
 
 const soa = "agency.test 60 SOA ns1.example hostmaster.example 60"
 
@@ -169,6 +170,31 @@ test "a shortened explanation keeps its stale lines, or the reply is truncated" 
       "stale: capacity.json has been unusable since 2027-03-01T12:00:00.000Z; ",
       "stale: maintenance.json has been unusable since 2027-03-01T12:00:00.000Z; ",
     ]
+  }
+}
+
+test "a shortened explanation keeps its service, or the reply is truncated" {
+  (host, service) = ("{"a.".repeat(121)}agency.test", "t".repeat(63))
+  zone = read_zone(zone_json.replace("forms.tax.agency.test", host))
+  entry = samples.tax_json.replace("forms.tax.agency.test", host).replace("tax", service)
+  file =
+    json.decode_strict<topology.File>(samples.with_services(samples.topology_json, "[{entry}]"))
+  var state =
+    steering.new(Inputs { ..samples.tax_inputs(), topology: topology.new(file, zone) }, noon)
+  for stale in LiveFile.all { state.mark_stale(stale, noon) }
+
+  size = u16(each(560..700))
+  request = query.read(with_edns(question(host, :txt), size: size)) else panic("it was ignored")
+  reply = respond(zone, state, Caller { address: address_of("::1") }, request).encode()
+  response = resolver.decode(reply)
+  expect reply.size <= size
+
+  // The first five lines take 320 bytes, and the rest of the reply takes 294.
+  expect response.is_truncated == (size < 614)
+  if response.is_truncated {
+    expect response.answers.is_empty()
+  } else {
+    expect response.answers[0].split('|').get(4) == "service {service}; "
   }
 }
 

@@ -19,6 +19,7 @@ pub fn explain(steering: Steering, group: Size, visitor: Network, usual_ttl: Ttl
     lines.push("stale: {file.name}.json has been unusable since {since}")
   }
 
+  if topology.groups[group].service is some(service) { lines.push("service {service}") }
   lines += [
     "network {visitor.block} is in region {topology.regions[region]} ({basis})",
     describe_reason(steering, group, visitor, region, choice.site),
@@ -35,6 +36,13 @@ pub fn explain(steering: Steering, group: Size, visitor: Network, usual_ttl: Ttl
   }
 
   lines
+}
+
+// How many of the first lines are never dropped. Without its stale lines an explanation would look
+// as if all were well, and without its service as if it were about the whole site.
+pub fn essential_count(steering: Steering, group: Size) -> Size {
+  has_service = steering.inputs.topology.groups[group].service is not none
+  1 + steering.stale_since.size + if has_service { 1 } else { 0 }
 }
 
 // Some clients join a record's strings with nothing between them.

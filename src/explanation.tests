@@ -1,6 +1,6 @@
 import ./health { Health }
 import ./maintenance { Window }
-import ./samples { common_capacity, network_of, noon, sample_inputs }
+import ./samples { common_capacity, network_of, noon, sample_inputs, tax_inputs }
 import ./steering { Inputs }
 import ./topology { common_group }
 
@@ -69,6 +69,46 @@ test "an overload, and a region with no expected demand" {
   text = why(Inputs { ..sample_inputs(), capacity: common_capacity([1, 2, 3], [0, 7, 0]) })
   expect text.contains("it's the closest open site, and the region has no expected demand")
   expect text.contains("share a demand of 7 in proportion to their capacity of 6")
+}
+
+fn why_for_tax(inputs: Inputs) -> List<Text> {
+  explain(steering.new(inputs, noon), 1, network_of("10.1.0.1"), 60)
+}
+
+test "a closer site is passed for the first reason that applies to the service" {
+  var inputs = tax_inputs()
+  window = Window { site: "central", service: "tax", start: noon, end: noon + 1h }
+  inputs.capacity.groups[1].sites[1] = 0
+  expect why_for_tax(inputs).last() == "closer: central, 2043 km, has no capacity"
+  inputs.maintenance = maintenance.new([window], inputs.topology)
+  expect why_for_tax(inputs).last()
+    == "closer: central, 2043 km, is out for maintenance until 2027-03-01T13:00:00.000Z"
+  _ = inputs.health.working.swap_remove("central/tax")
+  expect why_for_tax(inputs).last() == "closer: central, 2043 km, has failed for tax"
+
+  inputs.health.working = Set.of(["east/tax", "west/tax"])
+  expect why_for_tax(inputs).join("\n") == """
+    emergency site: 192.0.2.98
+    service tax
+    network 10.1.0.0/24 is in region boston (listed in 10.1.0.0/16)
+    no site is open
+    ttl 60
+    closer: east, 624 km, doesn't run tax
+    closer: central, 2043 km, has failed
+    closer: west, 3857 km, has failed
+    """
+}
+
+test "an explanation only names a window that covers its host" {
+  var inputs = tax_inputs()
+  windows = [
+    Window { site: "central", start: noon + 40s, end: noon + 1h },
+    Window { site: "central", service: "tax", start: noon + 20s, end: noon + 1h },
+  ]
+  inputs.maintenance = maintenance.new(windows, inputs.topology)
+  expect why_for_tax(inputs).has("ttl 15, down from 60 for maintenance at 2027-03-01T12:00:20.000Z")
+  expect why(inputs, "10.9.0.1")
+    .ends_with("ttl 35, down from 60 for maintenance at 2027-03-01T12:00:40.000Z")
 }
 
 test "a long explanation loses its end, and says so" {

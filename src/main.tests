@@ -820,3 +820,67 @@ test "a window that's widened to the whole site is new, and one that's narrowed 
     expect given(middle, www) == "60 A 192.0.2.20"
   })
 }
+
+test "a service's explanation names it, and another host's is as it is without services" {
+  with_tax(() => {
+    expect explained(west, forms) == [
+      "site kansas: 192.0.2.20 2001:db8::20",
+      "service tax",
+      "network 203.0.113.0/24 is in region west (listed in 203.0.113.0/24)",
+      "at 2416 km it takes units 1 to 500 of the region's 500, and the network hashes to 176",
+      "ttl 60",
+      "closer: oregon, 925 km, doesn't run tax",
+    ]
+
+    beside_tax = explained(west, www)
+    kill()
+    for (path, contents) in example.files { write_file(path, contents) }
+    start([])
+    expect explained(west, www) == beside_tax
+  })
+}
+
+// Tax doesn't run in oregon.
+fn bad_tax_schedule() -> Text { json.encode([tax_window("oregon", 0s, 1h)]) }
+
+fn bad_tax_figures() -> Text {
+  example.tax_capacity_json.replace(`"kansas": 3000`, `"kansas": 3000, "oregon": 1000`)
+}
+
+test "figures or a window for a service at a site where it doesn't run are stale, and change nothing" {
+  with_tax(() => {
+    move_clock(noon - server_time())
+    usual = explained(west, forms)
+    write_file("in/maintenance.json", bad_tax_schedule())
+    supply("capacity.json", bad_tax_figures())
+    expect given(west, forms) == "60 A 192.0.2.20" and given(west, www) == "60 A 192.0.2.30"
+
+    lines = explained(west, forms)
+    expect noon <= stale_time(lines[1], "capacity.json") <= noon + 1s
+    expect noon <= stale_time(lines[2], "maintenance.json") <= noon + 1s
+    expect lines[3] == "service tax" and lines[..1] + lines[3..] == usual
+  })
+}
+
+test "the server doesn't start with a mistake about a service" {
+  scenarios.run(main, autostart: false, files: example.tax_files, () => {
+    second = `{"name": "pay", "hosts": ["FORMS.tax.web.agency.example"], "sites": ["kansas"]}`
+    (file, text, reason): (Str, Text, Str) = each(
+      ("maintenance.json", bad_tax_schedule(), "no service named tax at the site oregon"),
+      ("capacity.json", bad_tax_figures(), "for the service tax, there's no site named oregon"),
+      (
+        "topology.json",
+        samples.with_services(example.topology_json, "[{example.tax_json}, {second}]"),
+        "the host FORMS.tax.web.agency.example is listed twice",
+      ),
+      (
+        "topology.json",
+        example.tax_topology_json.replace("192.0.2.98", "192.0.2.30"),
+        "an emergency address that belongs to the site oregon",
+      ),
+    )
+    write_file("in/{file}", text)
+    ended = run_command(arguments.join(" "))
+    expect ended.exit_code == 2 and ended.stderr.contains(file) and ended.stderr.contains(reason)
+  })
+}

@@ -101,6 +101,18 @@ pub fn sample_inputs() -> Inputs {
   }
 }
 
+// Tax runs in central and west, and has room for every region at the nearer one.
+pub fn tax_inputs() -> Inputs {
+  places = tax_topology()
+  report = health_json.replace("}", `, "central/tax": "up", "west/tax": "up"}`)
+  Inputs {
+    topology: places,
+    health: health.new(health.decode(report)),
+    maintenance: Maintenance {},
+    capacity: read_capacity(with_services(capacity_json, tax_figures_json), places),
+  }
+}
+
 pub const noon = Moment.from_seconds(1_803_902_400)  // on 2027-03-01, in UTC
 
 pub fn address_of(text: Str) -> addr.Addr { addr.parse(text) else panic("{text} isn't an address") }
