@@ -5,6 +5,7 @@ It starts in an empty folder, with the program's path in PROGRAM and a free port
 """
 import collections
 import concurrent.futures
+import contextlib
 import datetime
 import json
 import os
@@ -16,6 +17,7 @@ import subprocess
 import time
 
 SITES, REGIONS, BLOCKS_PER_REGION = 50, 1000, 200
+SERVICES = [f"service{n}" for n in range(20)]
 SERVER = ("127.0.0.1", int(os.environ["PORT"]))
 EMERGENCY = 250  # A site is known by the last byte of its address.
 A, TXT = 1, 16
@@ -74,9 +76,9 @@ def connect():
     return client
 
 
-def ask(client, number, kind=A):
+def ask(client, number, kind=A, host="www"):
     """Returns the lifetime and the data of the one answer for a block."""
-    question = b"\3www\6agency\4test\0" + struct.pack(">HH", kind, 1)
+    question = bytes([len(host)]) + host.encode() + b"\6agency\4test\0" + struct.pack(">HH", kind, 1)
     subnet = struct.pack(">BHHIHHHHBB", 0, 41, 1232, 0, 11, 8, 7, 1, 24, 0) + block(number)
     client.send(struct.pack(">6H", number % 65536, 0, 1, 0, 0, 1) + question + subnet)
     reply = client.recv(4096)
@@ -88,8 +90,8 @@ def ask(client, number, kind=A):
     return ttl, reply[at + 12:at + 12 + size]
 
 
-def site_of(client, number):
-    return ask(client, number)[1][3]
+def site_of(client, number, host="www"):
+    return ask(client, number, A, host)[1][3]
 
 
 def survey():
@@ -181,8 +183,56 @@ def check_noise(client):
             site_of(client, 0)
 
 
-def main():
-    write_inputs()
+def supplied(name):
+    with open(f"inputs/{name}.json") as file:
+        return json.load(file)
+
+
+def add_services():
+    """Each runs at every site, which makes the most work, and has the common figures."""
+    hosts = {name: f"{name}.agency.test" for name in SERVICES}
+    sites = [f"s{n}" for n in reversed(range(SITES))]
+    zone, figures = supplied("zone"), supplied("capacity")
+    supply("zone", {**zone, "hosts": zone["hosts"] + list(hosts.values())})
+    supply("topology", {**supplied("topology"), "services": [
+        {"name": name, "hosts": [host], "sites": sites} for name, host in hosts.items()
+    ]})
+    supply("capacity", {**figures, "services": {name: figures for name in SERVICES}})
+    supply("health", {
+        **supplied("health"), **{f"{site}/{name}": "up" for site in sites for name in SERVICES}
+    })
+
+
+def check_services(client):
+    """A change to any file takes effect within a second, even if it moves every service."""
+    hosts = ["www"] + SERVICES
+    site = site_of(client, 0)
+
+    def moved():
+        return [host for host in hosts if site_of(client, 0, host) != site]
+
+    def check_change(name, contents, expected):
+        usual = supplied(name)
+        for version, outcome in [(contents, expected), (usual, [])]:
+            supply(name, version)
+            began = time.monotonic()
+            wait_until(lambda: moved() == outcome)
+            assert time.monotonic() - began < 1, name
+
+    assert moved() == []
+    report, figures, now = supplied("health"), supplied("capacity"), int(time.time())
+    check_change("health", {**report, f"s{site}": "down"}, hosts)
+    check_change("health", {**report, f"s{site}/service7": "down"}, ["service7"])
+    check_change("maintenance", [window(site, now)], hosts)
+    check_change("maintenance", [{**window(site, now), "service": "service19"}], ["service19"])
+
+    drained = {"capacity": {**figures["capacity"], f"s{site}": 0}, "demand": figures["demand"]}
+    check_change("capacity", {**figures, **drained}, ["www"])
+    check_change("capacity", {**drained, "services": {name: drained for name in SERVICES}}, hosts)
+
+
+@contextlib.contextmanager
+def running():
     command = [os.environ["PROGRAM"], "--listen", "%s:%d" % SERVER, "--inputs", "inputs"]
     with open("log", "w") as log:
         server = subprocess.Popen(command, stdout=subprocess.PIPE, stderr=log)
@@ -190,18 +240,29 @@ def main():
     with server, connect() as client:
         try:
             assert server.stdout.readline().startswith(b"listening on")
-            sites = check_division()
-            check_failures(client)
-            check_pipe(client)
-            check_maintenance(client)
-            check_short_notices()
-            check_noise(client)
-            server.send_signal(signal.SIGHUP)
-            assert survey() == sites
+            yield server, client
             server.terminate()
             assert server.wait(10) == 0
         finally:
             server.kill()
+
+
+def main():
+    write_inputs()
+    with running() as (server, client):
+        sites = check_division()
+        check_failures(client)
+        check_pipe(client)
+        check_maintenance(client)
+        check_short_notices()
+        check_noise(client)
+        server.send_signal(signal.SIGHUP)
+        assert survey() == sites
+
+    add_services()
+    with running() as (_, client):
+        check_services(client)
+        assert survey() == sites
 
 
 main()
