@@ -83,6 +83,7 @@ fn Server.update(edit self, take update: Update, now: Moment) -> List<ShortNotic
     }
   }
 
+  // allow(slow-guard): It compares two sizes for each group, and only when a file has changed.
   @steering.update(update)
   notices
 }

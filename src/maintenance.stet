@@ -62,10 +62,17 @@ pub fn new(file: File, topology: Topology) -> Maintenance fails settings.Invalid
 
 pub fn Maintenance.windows(self, site: Str) -> [Window] { @by_site.get(site) else [] }
 
+// Whether no window becomes due or ends between these moments, which may be in either order.
+pub fn Maintenance.is_steady(self, from: Moment, to: Moment) -> Bool {
+  (early, late) = (min(from, to).micros(), max(from, to).micros())
+  @by_site.all((_, windows) => windows.all(window => {
+    due = window.start.micros() - margin.micros()
+    not (early < due <= late or early < window.end.micros() <= late)
+  }))
+}
+
 // How long its site may still be used, which is zero or less once the site has to be left alone.
 fn Window.time_left(self, now: Moment) -> Duration { @start - now - margin }
-
-fn Window.is_due(self, now: Moment) -> Bool { now < @end and @time_left(now) <= 0s }
 
 pub fn is_due(windows: [Window], service: ServiceName?, now: Moment) -> Bool {
   claim result == any window in windows {
@@ -73,7 +80,7 @@ pub fn is_due(windows: [Window], service: ServiceName?, now: Moment) -> Bool {
       and window.start.micros() - promised_micros <= now.micros() < window.end.micros()
   }
 
-  windows.any(window => window.is_due(now) and window.covers(service))
+  windows.any(window => now < window.end and window.time_left(now) <= 0s and window.covers(service))
 }
 
 // Returns the first moment from `now` on at which these windows let the service use their site.

@@ -191,8 +191,9 @@ pub fn Steering.set_time(edit self, now: Moment) {
   claim never panics
   claim @now == now and identical(@inputs, old @inputs) and @stale_since == old @stale_since
 
+  // This runs for every query, so it doesn't go through the groups unless it has to.
+  if not @inputs.maintenance.is_steady(@now, now) { refresh(edit @divisions, @inputs, now) }
   @now = now
-  refresh(edit @divisions, @inputs, now)
 }
 
 // Notes that a file is missing or broken. Its last good contents stay in force.
