@@ -13,7 +13,7 @@ import ./network
 import ./query { Query }
 import ./reply { Record }
 import ./steering { Steering, is_clear, is_open }
-import ./topology { Group, leads_to }
+import ./topology { Group, leads_to, service_at }
 import ./zone { Zone }
 
 // Whether a visitor who gets this record ends up at the site, whichever site the server meant.
@@ -57,7 +57,12 @@ pub proof fn a_failed_site_is_never_returned(
   require is_safe(state, record), sends_to(state, record, site)
   require state.inputs.health == health.new(report)
 
-  claim health.says_up(report, state.inputs.topology.sites[site].name)
+  spec (name, group) = (state.inputs.topology.sites[site].name, group_for(state, record))
+  claim health.says_up(report, name)
+
+  // Nor is one where the host's service doesn't run, or has failed.
+  claim group.sites.has(name)
+  claim if group.service is some(service) { health.says_up(report, service_at(name, service)) }
 
   only_the_chosen_site_has_the_address(state, record, site)
 }

@@ -120,9 +120,37 @@ pub fn Topology.place(self, visitor: Network) -> Placement {
   Placement { region: @blocks.get(block) else panic("supernets lists the table's keys"), block }
 }
 
+spec fn Service.lists(self, host: Name) -> Bool { @hosts.any(text => name.parse(text) == host) }
+
+// The group has the service's name, just its sites, and its emergency address or else the common
+// one.
+spec fn Group.follows(self, service: Service, common: Emergency) -> Bool {
+  @service == service.name
+    and @emergency == (service.emergency else common)
+    and every site: Text { @sites.has(site) == service.sites.has(site) }
+}
+
+// The hosts in no service come first, and have every site.
+spec fn are_groups_of(groups: [Group], file: File) -> Bool {
+  groups.size == 1 + file.services.size
+    and groups[0].service is none
+    and groups[0].emergency == file.emergency
+    and (every site in file.sites { groups[0].sites.has(site.name) })
+    and every at, service in file.services { groups[at + 1].follows(service, file.emergency) }
+}
+
 pub fn new(file: File, served: Zone) -> Topology fails settings.Invalid {
   claim if succeeds {
-    result.groups[common_group].emergency == file.emergency and identical(result.sites, file.sites)
+    identical(result.sites, file.sites) and are_groups_of(result.groups, file)
+  }
+
+  // A host is in a service's group just if that service lists it.
+  claim if succeeds {
+    every host: Name {
+      every at, service in file.services {
+        (result.group_of(host) == at + 1) == service.lists(host)
+      }
+    }
   }
 
   check_unique("site", file.sites.map(site => site.name))
@@ -144,6 +172,11 @@ pub fn new(file: File, served: Zone) -> Topology fails settings.Invalid {
 }
 
 fn list_groups(file: File) -> List<Group> {
+  claim if succeeds { are_groups_of(result, file) }
+  claim if succeeds and are_apart(file.emergency, file.sites) {
+    every group in result { are_apart(group.emergency, file.sites) }
+  }
+
   check_unique("service", file.services.map(service => Text(service.name)))
 
   // Its name could be taken for a service's entry in the health report.
@@ -158,6 +191,11 @@ fn list_groups(file: File) -> List<Group> {
 }
 
 fn service_group(service: Service, common: Group, all_sites: [Site]) -> Group {
+  claim if succeeds { result.follows(service, common.emergency) }
+  claim if succeeds {
+    every site in all_sites { misses(result.emergency.ipv4, result.emergency.ipv6, site) }
+  }
+
   subject: LogLine = "the service {service.name}"
   if service.sites.is_empty() { fail invalid("{subject} has no sites") }
 
@@ -182,17 +220,56 @@ fn Site.has(self, address: Addr) -> Bool {
 }
 
 fn index_hosts(services: [Service], served: Zone) -> Map<Name, Size> {
-  var groups = Map<Name, Size>()
-  for at, service in services {
-    if service.hosts.is_empty() { fail invalid("the service {service.name} has no hosts") }
-    for text in service.hosts {
-      host = name.parse(text) else fail invalid("{text} isn't a domain name")
-      if not served.hosts.has(host) { fail invalid("the host {text} isn't in zone.json") }
-      if groups.put(host, at + 1) is not none { fail invalid("the host {text} is listed twice") }
+  claim if succeeds {
+    every _, group in result { 1 <= group <= services.size }
+  }
+
+  claim if succeeds {
+    every host: Name {
+      every at, service in services { (result.get(host) == at + 1) == service.lists(host) }
     }
   }
 
+  var groups = Map<Name, Size>()
+  for at, service in services {
+    invariant every _, group in groups { 1 <= group <= at }
+    invariant every host: Name {
+      every done in 0..at { (groups.get(host) == done + 1) == services[done].lists(host) }
+    }
+
+    add_hosts(edit groups, service, at + 1, served)
+  }
+
   groups
+}
+
+fn add_hosts(edit groups: Map<Name, Size>, service: Service, group: Size, served: Zone) {
+  claim if succeeds {
+    every host: Name {
+      before = (old groups).get(host)
+      if service.lists(host) {
+        before is none and groups.get(host) == group
+      } else {
+        groups.get(host) == before
+      }
+    }
+  }
+
+  if service.hosts.is_empty() { fail invalid("the service {service.name} has no hosts") }
+  for at, text in service.hosts {
+    invariant every known: Name {
+      before = (old groups).get(known)
+      if service.hosts[..at].any(done => name.parse(done) == known) {
+        before is none and groups.get(known) == group
+      } else {
+        groups.get(known) == before
+      }
+    }
+
+    host = name.parse(text) else fail invalid("{text} isn't a domain name")
+    if not served.hosts.has(host) { fail invalid("the host {text} isn't in zone.json") }
+    if groups.put(host, group) is not none { fail invalid("the host {text} is listed twice") }
+  }
 }
 
 fn check_addresses(emergency: Emergency, sites: [Site]) {
@@ -230,6 +307,10 @@ fn check_unique(kind: Str, names: [Text]) {
 }
 
 fn index_blocks(regions: [RegionEntry]) -> addr.Table<Size> {
+  claim if succeeds {
+    every _, region in result.all { region < regions.size }
+  }
+
   var blocks = addr.Table<Size>.new()
   for position, region in regions {
     for block in region.networks {
