@@ -1,4 +1,4 @@
-// The spec's three rules, each proved from the input files to the bytes that go out.
+// The spec's rules, and those for services, proved from the input files to the bytes that go out.
 //
 // Nothing calls these lemmas. They join the other modules' claims, so that a gap between two of
 // those can't go unnoticed.
@@ -9,12 +9,12 @@ import ./answer {
 import ./health
 import ./layout
 import ./maintenance
-import ./network
+import ./network { Network }
 import ./query { Query }
 import ./reply { Record }
-import ./steering { Steering, is_clear, is_open }
-import ./topology { Group, leads_to, service_at }
-import ./zone { Zone }
+import ./steering { Inputs, Steering, is_clear, is_open, planned }
+import ./topology { Group, Label, ServiceName, leads_to, service_at }
+import ./zone { Ttl, Zone }
 
 // Whether a visitor who gets this record ends up at the site, whichever site the server meant.
 spec fn sends_to(state: Steering, record: Record, site: Int) -> Bool {
@@ -143,6 +143,117 @@ pub proof fn neighbors_get_the_same_address(
     network.of(visitor_address(first.1, first.0)),
     zone.ttl,
   )
+}
+
+// The inputs are the same, apart from this service's health entries, figures and windows.
+spec fn differ_only_for(service: ServiceName, a: Inputs, b: Inputs) -> Bool {
+  identical(a.topology, b.topology)
+    and a.topology.groups.any(group => group.service == service)
+    and (every name: Text {
+      a.health.working.has(name) == b.health.working.has(name)
+        or a.topology.sites.any(site => name.bytes == site.name.bytes + ['/'] + service.bytes)
+    })
+    and (every at, group in a.topology.groups {
+      group.service == service or a.capacity.groups[at] == b.capacity.groups[at]
+    })
+    and every site in 0..a.topology.sites.size {
+      (every window in planned(a, site) {
+        window.service == service or planned(b, site).has(window)
+      })
+        and every window in planned(b, site) {
+          window.service == service or planned(a, site).has(window)
+        }
+    }
+}
+
+// An outside host gets the same records, with the same lifetimes, even if its answer is empty.
+pub proof fn a_service_never_affects_an_outside_host(
+  zone: Zone,
+  service: ServiceName,
+  a: Steering,
+  b: Steering,
+  caller: Caller,
+  query: Query,
+) {
+  require differ_only_for(service, a.inputs, b.inputs), a.now == b.now
+  require wanted_family(zone, query) is not none
+  require a.inputs.topology.groups[asked_group(a, query)].service != service
+
+  claim if respond(zone, a, caller, :ask(query)) returns one {
+    if respond(zone, b, caller, :ask(query)) returns other {
+      one.answers == other.answers and every first in one.authorities {
+        every second in other.authorities { first.ttl == second.ttl }
+      }
+    }
+  }
+
+  an_outside_group_gets_the_same_choice(
+    service,
+    a,
+    b,
+    asked_group(a, query),
+    network.of(visitor_address(query, caller)),
+    zone.ttl,
+  )
+}
+
+proof fn an_outside_group_gets_the_same_choice(
+  service: ServiceName,
+  a: Steering,
+  b: Steering,
+  group: Size,
+  visitor: Network,
+  ttl: Ttl,
+) {
+  require differ_only_for(service, a.inputs, b.inputs), a.now == b.now
+  require group < a.inputs.topology.groups.size, a.inputs.topology.groups[group].service != service
+
+  claim if a.choose(group, visitor, ttl) returns first {
+    if b.choose(group, visitor, ttl) returns second { first == second }
+  }
+
+  prove every site in 0..a.inputs.topology.sites.size {
+    is_open(a.inputs, group, site, a.now) == is_open(b.inputs, group, site, b.now)
+  } by {
+    an_outside_group_finds_a_site_the_same(service, a.inputs, b.inputs, group, site, a.now)
+  }
+
+  steering.same_inputs_give_the_same_site(a, b, group, visitor, ttl)
+}
+
+proof fn an_outside_group_finds_a_site_the_same(
+  service: ServiceName,
+  a: Inputs,
+  b: Inputs,
+  group: Size,
+  site: Size,
+  now: Moment,
+) {
+  require differ_only_for(service, a, b), site < a.topology.sites.size
+  require group < a.topology.groups.size, a.topology.groups[group].service != service
+
+  claim is_open(a, group, site, now) == is_open(b, group, site, now)
+
+  spec name = a.topology.sites[site].name
+  prove every other in a.topology.sites { name.bytes != other.name.bytes + ['/'] + service.bytes }
+  if a.topology.groups[group].service is some(own) {
+    prove every other in a.topology.sites {
+      name.bytes + ['/'] + own.bytes != other.name.bytes + ['/'] + service.bytes
+    } by {
+      an_entry_names_one_service(name, own, other.name, service)
+    }
+  }
+}
+
+proof fn an_entry_names_one_service(
+  site: Label,
+  service: ServiceName,
+  other_site: Label,
+  other_service: ServiceName,
+) {
+  require not site.bytes.has('/'), not other_site.bytes.has('/'), service != other_service
+
+  claim site.bytes + ['/'] + service.bytes != other_site.bytes + ['/'] + other_service.bytes
 }
 
 // A resolver may reuse an answer for any address that shares the scope's bits with its subnet.

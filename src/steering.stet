@@ -59,7 +59,7 @@ pub spec fn is_clear(inputs: Inputs, group: Int, site: Int, now: Moment, seconds
     and maintenance.is_clear(planned(inputs, site), hosts.service, now, seconds)
 }
 
-spec fn planned(inputs: Inputs, site: Int) -> [Window] {
+pub spec fn planned(inputs: Inputs, site: Int) -> [Window] {
   entry = inputs.topology.sites.get(site) else return []
   inputs.maintenance.by_site.get(entry.name) else []
 }

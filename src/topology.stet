@@ -43,7 +43,11 @@ pub data Group { service: ServiceName?, sites: Set<Text>, emergency: Emergency }
 pub const common_group: Size = 0
 
 // The name of a service at one site, in the health report and in the log.
-pub fn service_at(site: Str, service: ServiceName) -> Text { "{site}/{service}" }
+pub fn service_at(site: Str, service: ServiceName) -> Text {
+  claim result.bytes == site.bytes + ['/'] + service.bytes
+
+  "{site}/{service}"
+}
 
 // Elsewhere, a site, a region or a group is known by its position in these lists.
 pub type Topology {
@@ -64,6 +68,13 @@ pub type Topology {
 
   // If two entries shared an address, a failed site could be returned under the other's name.
   claim every group in @groups { are_apart(group.emergency, @sites) }
+
+  // So no entry in the health report is about two things.
+  claim every group in @groups { group.service is none or have_no_slash(@sites) }
+
+spec fn have_no_slash(sites: [Site]) -> Bool {
+  every site in sites { not site.name.bytes.has('/') }
+}
 
 // Whether a visitor who's given this address ends up at the site. An IPv4 address may be written as
 // an IPv6 one.
@@ -173,6 +184,10 @@ pub fn new(file: File, served: Zone) -> Topology fails settings.Invalid {
 
 fn list_groups(file: File) -> List<Group> {
   claim if succeeds { are_groups_of(result, file) }
+  claim if succeeds {
+    every group in result { group.service is none or have_no_slash(file.sites) }
+  }
+
   claim if succeeds and are_apart(file.emergency, file.sites) {
     every group in result { are_apart(group.emergency, file.sites) }
   }
