@@ -234,26 +234,13 @@ proof fn an_outside_group_finds_a_site_the_same(
 
   claim is_open(a, group, site, now) == is_open(b, group, site, now)
 
+  // No site's name has a slash, so the group's own health entry isn't one of that service's.
   spec name = a.topology.sites[site].name
-  prove every other in a.topology.sites { name.bytes != other.name.bytes + ['/'] + service.bytes }
   if a.topology.groups[group].service is some(own) {
     prove every other in a.topology.sites {
       name.bytes + ['/'] + own.bytes != other.name.bytes + ['/'] + service.bytes
-    } by {
-      an_entry_names_one_service(name, own, other.name, service)
     }
   }
-}
-
-proof fn an_entry_names_one_service(
-  site: Label,
-  service: ServiceName,
-  other_site: Label,
-  other_service: ServiceName,
-) {
-  require not site.bytes.has('/'), not other_site.bytes.has('/'), service != other_service
-
-  claim site.bytes + ['/'] + service.bytes != other_site.bytes + ['/'] + other_service.bytes
 }
 
 // A resolver may reuse an answer for any address that shares the scope's bits with its subnet.

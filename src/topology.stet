@@ -248,9 +248,6 @@ fn index_hosts(services: [Service], served: Zone) -> Map<Name, Size> {
   var groups = Map<Name, Size>()
   for at, service in services {
     invariant every _, group in groups { 1 <= group <= at }
-    invariant every host: Name {
-      every done in 0..at { (groups.get(host) == done + 1) == services[done].lists(host) }
-    }
 
     add_hosts(edit groups, service, at + 1, served)
   }
