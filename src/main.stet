@@ -190,8 +190,15 @@ fn time_to_report() -> Moment { Moment.from_ms(Clock.now().ms()) }
 
 fn log_short_notice(notice: ShortNotice) {
   ShortNotice { site, service, start, clear } = notice
-  what = if service is some(name) { topology.service_at(site, name) } else { site }
-  Log.line("short notice: {what} starts maintenance at {start}, but answers may live until {clear}")
+
+  // The two names are logged apart, since the log quotes any one value of over 63 bytes.
+  subject: LogLine = if service is some(name) {
+    "short notice: {site}/{name}"
+  } else {
+    "short notice: {site}"
+  }
+
+  Log.line("{subject} starts maintenance at {start}, but answers may live until {clear}")
 }
 
 fn read_again(path: Path, file: LiveFile, places: Topology) -> Update {

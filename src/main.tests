@@ -809,6 +809,18 @@ test "a service's window shortens its answers and closes the site for it alone" 
   })
 }
 
+test "a service with the longest name is logged like any other" {
+  with_tax(() => {
+    long = "t".repeat(63)
+    kill()
+    write_file("in/topology.json", example.tax_topology_json.replace(`"tax"`, "\"{long}\""))
+    write_file("in/capacity.json", example.tax_capacity_json.replace("tax", long))
+    start([])
+    expect schedule_at(noon, [maintenance.Window { ..window("kansas", 30s, 1h), service: long }])
+      == [short_notice("kansas/{long}", "12:00:30")]
+  })
+}
+
 test "a window that's widened to the whole site is new, and one that's narrowed isn't" {
   with_tax(() => {
     narrow = tax_window("kansas", 30s, 1h)

@@ -42,8 +42,8 @@ pub data Group { service: ServiceName?, sites: Set<Text>, emergency: Emergency }
 // The position of the group that has no service. The services follow it.
 pub const common_group: Size = 0
 
-// The name of a service at one site, in the health report and in the log.
-pub fn service_at(site: Str, service: ServiceName) -> Text {
+// The name of a service at one site, in the health report.
+pub fn service_at(site: Label, service: ServiceName) -> Text {
   claim result.bytes == site.bytes + ['/'] + service.bytes
 
   "{site}/{service}"
