@@ -896,3 +896,38 @@ test "the server doesn't start with a mistake about a service" {
     expect ended.exit_code == 2 and ended.stderr.contains(file) and ended.stderr.contains(reason)
   })
 }
+
+// The tests from here on are about the minimum lifetime.
+fn zone_with_minimum(minimum: Str, usual: Int = 60) -> Text {
+  example.zone_json.replace(": 60", ": {usual}, \"min_ttl_seconds\": {minimum}")
+}
+
+fn restart_with_minimum(minimum: Int, usual: Int = 60) {
+  kill()
+  write_file("in/zone.json", zone_with_minimum("{minimum}", usual))
+  start([])
+}
+
+test "the server doesn't start unless the minimum is a whole number from 0 to the usual lifetime" {
+  scenarios.run(main, autostart: false, files: example.files, () => {
+    (minimum, usual): (Str, Int) = each(
+      ("61", 60),
+      ("-1", 60),
+      ("2.5", 60),
+      (`"20"`, 60),
+      ("null", 60),
+      ("100000000000000000000", 60),
+      ("1", 0),
+    )
+    write_file("in/zone.json", zone_with_minimum(minimum, usual))
+    ended = run_command(arguments.join(" "))
+    expect ended.exit_code == 2 and ended.stderr.contains("min_ttl_seconds")
+  })
+}
+
+test "the minimum and the usual lifetime may both be 0" {
+  with_example(() => {
+    restart_with_minimum(0, usual: 0)
+    expect given(west, www) == "0 A 192.0.2.30"
+  })
+}

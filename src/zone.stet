@@ -12,6 +12,7 @@ pub data File is Json {
   name_servers: List<Text>,
   contact: Text,
   ttl_seconds: Ttl,
+  min_ttl_seconds: Ttl = 0,
 }
 
 pub type Zone {
@@ -20,12 +21,14 @@ pub type Zone {
   pub readonly name_servers: List<Name>,
   pub readonly contact: Name,
   pub readonly ttl: Ttl,
+  pub readonly min_ttl: Ttl,
   // The hosts, the origin and the names between them. A resolver that's told that one of these
   // doesn't exist may take it that nothing below it does (RFC 8020).
   existing: Set<Name>,
 } where not name_servers.is_empty()
   // So a query for a host is neither refused nor told that there's no such name.
   claim every host in @hosts { host.is_within(@origin) and @existing.has(host) }
+  claim @min_ttl <= @ttl
 
 pub fn Zone.has(self, wanted: Name) -> Bool { @existing.has(wanted) }
 
@@ -37,7 +40,14 @@ pub fn new(file: File) -> Zone fails settings.Invalid {
     }
   }
 
-  claim if succeeds { result.ttl == file.ttl_seconds }
+  claim if succeeds {
+    result.ttl == file.ttl_seconds and result.min_ttl == file.min_ttl_seconds
+  }
+
+  (ttl, min_ttl) = (file.ttl_seconds, file.min_ttl_seconds)
+  if min_ttl > ttl {
+    fail invalid("min_ttl_seconds can't be more than ttl_seconds, which is {ttl}")
+  }
 
   origin = parse_name(file.origin)
   var hosts = Set<Name>(), existing = Set.of([origin]), name_servers = List<Name>()
@@ -68,7 +78,7 @@ pub fn new(file: File) -> Zone fails settings.Invalid {
 
   if name_servers.is_empty() { fail invalid("there has to be a name server") }
   contact = parse_name(file.contact)
-  Zone { origin, hosts, name_servers, contact, ttl: file.ttl_seconds, existing }
+  Zone { origin, hosts, name_servers, contact, ttl, min_ttl, existing }
 }
 
 fn parse_name(text: Str) -> Name {
