@@ -126,7 +126,12 @@ fn obstacle(steering: Steering, group: Size, region: Size, site: Size) -> Text {
     :open => "is full, with {steering.divisions[group].shares[region][site]} from this region"
     :in_maintenance => {
       service = steering.inputs.topology.groups[group].service
-      end = maintenance.next_free(steering.inputs.windows(site), service, steering.now)
+      end = maintenance.next_free(
+        steering.inputs.windows(site),
+        service,
+        steering.now,
+        steering.inputs.min_ttl,
+      )
       "is out for maintenance until {end}"
     }
   }

@@ -159,6 +159,7 @@ fn read_inputs(folder: Path, served: Zone) -> Inputs {
     health: read_health("{folder}/health.json"),
     maintenance: read_maintenance("{folder}/maintenance.json", places),
     capacity: read_capacity("{folder}/capacity.json", places),
+    min_ttl: served.min_ttl,
   }
 }
 

@@ -931,3 +931,57 @@ test "the minimum and the usual lifetime may both be 0" {
     expect given(west, www) == "0 A 192.0.2.30"
   })
 }
+
+test "a site closes when its answers would fall below the minimum, and comes back after its window" {
+  with_example(() => {
+    restart_with_minimum(20)
+    expect schedule_at(noon, [window("oregon", 50s, 1h)]) == [short_notice("oregon", "12:00:50")]
+    expect given(west, www) == "44 A 192.0.2.30"
+    wait(noon + 24500ms - server_time())
+    expect given(west, www) == "20 A 192.0.2.30"
+    wait(noon + 25001ms - server_time())
+    expect given(west, www, each(Kind.a, Kind.any_type)) == "60 A 192.0.2.20"
+    expect given(west, www, :aaaa) == "60 AAAA 2001:db8::20"
+    expect explained(west, www)
+      .has("closer: oregon, 925 km, is out for maintenance until 2027-03-01T13:00:00.000Z")
+
+    wait(noon + 1h - server_time())
+    expect given(west, www) == "60 A 192.0.2.30"
+  })
+}
+
+test "the last working site closes early too, for the emergency address" {
+  with_example(() => {
+    restart_with_minimum(20)
+    supply("health.json", `{"oregon": "up"}`)
+    _ = schedule_at(noon, [window("oregon", 20s, 1h), window("oregon", 1h + 24s, 2h)])
+    expect given(west, www) == "60 A 192.0.2.99"
+    expect explained(west, www)
+      .has("closer: oregon, 925 km, is out for maintenance until 2027-03-01T14:00:00.000Z")
+  })
+}
+
+test "an AAAA reply with no address keeps to the minimum too" {
+  with_example(() => {
+    write_file("in/topology.json", example.topology_json.replace(`"ipv6": "2001:db8::30", `, ""))
+    restart_with_minimum(20)
+    soa = "web.agency.example N SOA ns1.agency.example hostmaster.agency.example N"
+    response = ask_example(:aaaa)
+    expect response.answers.is_empty() and response.authorities == [soa.replace("N", "60")]
+
+    _ = schedule_at(noon, [window("oregon", 26500ms, 1h)])
+    expect ask_example(:aaaa).authorities == [soa.replace("N", "20")]
+    wait(1s)
+    expect given(west, www, :aaaa) == "60 AAAA 2001:db8::20"
+  })
+}
+
+test "a service's window closes the site early for it alone" {
+  with_tax(() => {
+    restart_with_minimum(20)
+    _ = schedule_at(noon, [tax_window("kansas", 26500ms, 1h)])
+    expect given(middle, forms) == "20 A 192.0.2.20"
+    wait(1s)
+    expect given(middle, forms) == "60 A 192.0.2.10" and given(middle, www) == "60 A 192.0.2.20"
+  })
+}

@@ -8,6 +8,12 @@ import ./zone { Ttl }
 // answer runs out this long before maintenance starts, and from then on the site isn't given.
 const margin = 5s
 
+// How long before a window starts its site closes. An answer needs more than no time, and exactly
+// the minimum lifetime is enough, so the site closes at the clock's next tick after that.
+fn closing_lead(min_ttl: Ttl) -> Duration {
+  if min_ttl == 0 { margin } else { margin + 1s * min_ttl - 1us }
+}
+
 // The margin that README.md promises. Claims use this one, so that they'd notice a change to the
 // code's.
 pub const promised_micros = 5_000_000
@@ -63,31 +69,34 @@ pub fn new(file: File, topology: Topology) -> Maintenance fails settings.Invalid
 pub fn Maintenance.windows(self, site: Str) -> [Window] { @by_site.get(site) else [] }
 
 // Whether no window becomes due or ends between these moments, which may be in either order.
-pub fn Maintenance.is_steady(self, from: Moment, to: Moment) -> Bool {
+pub fn Maintenance.is_steady(self, from: Moment, to: Moment, min_ttl: Ttl) -> Bool {
   (early, late) = (min(from, to).micros(), max(from, to).micros())
+  lead = closing_lead(min_ttl).micros()
   @by_site.all((_, windows) => windows.all(window => {
-    due = window.start.micros() - margin.micros()
+    due = window.start.micros() - lead
     not (early < due <= late or early < window.end.micros() <= late)
   }))
 }
 
-// How long its site may still be used, which is zero or less once the site has to be left alone.
+// How long an answer for its site may still live.
 fn Window.time_left(self, now: Moment) -> Duration { @start - now - margin }
 
-pub fn is_due(windows: [Window], service: ServiceName?, now: Moment) -> Bool {
-  claim result == any window in windows {
-    window.covers(service)
-      and window.start.micros() - promised_micros <= now.micros() < window.end.micros()
-  }
+pub fn is_due(windows: [Window], service: ServiceName?, now: Moment, min_ttl: Ttl) -> Bool {
+  claim result
+    == (not is_clear(windows, service, now, min_ttl) or any window in windows {
+      window.covers(service)
+        and window.start.micros() - promised_micros <= now.micros() < window.end.micros()
+    })
 
-  windows.any(window => now < window.end and window.time_left(now) <= 0s and window.covers(service))
+  lead = closing_lead(min_ttl)
+  windows.any(window => now < window.end and window.start - now <= lead and window.covers(service))
 }
 
 // Returns the first moment from `now` on at which these windows let the service use their site.
-pub fn next_free(windows: [Window], service: ServiceName?, now: Moment) -> Moment {
-  claim now <= result and not is_due(windows, service, result)
+pub fn next_free(windows: [Window], service: ServiceName?, now: Moment, min_ttl: Ttl) -> Moment {
+  claim now <= result and not is_due(windows, service, result, min_ttl)
   claim every moment: Moment {
-    if now <= moment < result { is_due(windows, service, moment) }
+    if now <= moment < result { is_due(windows, service, moment, min_ttl) }
   }
 
   var free = now
@@ -96,7 +105,7 @@ pub fn next_free(windows: [Window], service: ServiceName?, now: Moment) -> Momen
     // The windows that have been passed are all over by then.
     invariant every done in in_order[..at] { done.end <= free or not done.covers(service) }
 
-    if window.time_left(free) > 0s { break }
+    if window.start - free > closing_lead(min_ttl) { break }
     if window.covers(service) { free = max(free, window.end) }
   }
 
@@ -105,7 +114,7 @@ pub fn next_free(windows: [Window], service: ServiceName?, now: Moment) -> Momen
 
 // Returns the lifetime of an answer that's given now, for a site with these windows.
 pub fn lifetime(windows: [Window], service: ServiceName?, now: Moment, usual: Ttl) -> Ttl {
-  require not is_due(windows, service, now)
+  require not is_due(windows, service, now, min_ttl: 0)
 
   claim result <= usual
   claim is_clear(windows, service, now, result)

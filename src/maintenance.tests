@@ -19,9 +19,22 @@ test "answers expire sooner as maintenance approaches" {
 
 test "a site is out from five seconds before a window until its end" {
   windows = [window(1000, 2000)]
-  expect not is_due(windows, none, at(995) - 1us)
-  expect is_due(windows, none, each(at(995), at(1000), at(2000) - 1us))
-  expect not is_due(windows, none, at(2000))
+  expect not is_due(windows, none, at(995) - 1us, 0)
+  expect is_due(windows, none, each(at(995), at(1000), at(2000) - 1us), 0)
+  expect not is_due(windows, none, at(2000), 0)
+}
+
+test "with a minimum, a site is out as soon as an answer would have to be shorter" {
+  (windows, minimum) = ([window(1000, 2000)], each(1, 20, 60))
+  last = at(995 - minimum)
+  expect not is_due(windows, none, last, minimum) and lifetime(windows, none, last, 60) == minimum
+  expect is_due(windows, none, each(last + 1us, at(995), at(2000) - 1us), minimum)
+  expect not is_due(windows, none, at(2000), minimum)
+}
+
+test "a site stays out between windows that have no room for the minimum" {
+  expect next_free([window(224, 300), window(100, 200)], none, at(90), 20) == at(300)
+  expect next_free([window(225, 300), window(100, 200)], none, at(90), 20) == at(200)
 }
 
 test "windows may be unsorted, overlapping, long past or far in the future" {
@@ -32,8 +45,9 @@ test "windows may be unsorted, overlapping, long past or far in the future" {
     window(-9, 3),
   ]
   expect lifetime(windows, none, at(100), 60) == 15
-  expect is_due(windows, none, at(200))
+  expect is_due(windows, none, at(200), 0)
   expect lifetime(windows, none, at(400), (1 << 31) - 1) == (1 << 31) - 1
+  expect not is_due(windows, none, at(400), (1 << 31) - 1)
 }
 
 test "a window belongs to the site that it names, and its times may have an offset" {
@@ -72,10 +86,10 @@ test "a service's window counts for it alone, and a whole site's counts for all"
   expect lifetime(windows, "tax", at(90), 600) == 5
   expect lifetime(windows, "pay", at(90), 600) == 105
   expect lifetime(windows, none, at(90), 600) == 105
-  expect next_free(windows, "tax", at(150)) == at(300)
-  expect next_free(windows, "pay", at(150)) == at(150)
-  expect next_free(windows, "pay", at(250)) == at(400)
-  expect next_free(windows, none, at(250)) == at(300)
+  expect next_free(windows, "tax", at(150), 0) == at(300)
+  expect next_free(windows, "pay", at(150), 0) == at(150)
+  expect next_free(windows, "pay", at(250), 0) == at(400)
+  expect next_free(windows, none, at(250), 0) == at(300)
 }
 
 test "a window for a service that's unknown, or doesn't run at its site, is refused" {

@@ -148,6 +148,7 @@ pub proof fn neighbors_get_the_same_address(
 // The inputs are the same, apart from this service's health entries, figures and windows.
 spec fn differ_only_for(service: ServiceName, a: Inputs, b: Inputs) -> Bool {
   identical(a.topology, b.topology)
+    and a.min_ttl == b.min_ttl
     and a.topology.groups.any(group => group.service == service)
     and (every name: Text {
       a.health.working.has(name) == b.health.working.has(name)

@@ -5,7 +5,7 @@ import ./maintenance { Window }
 import ./query
 import ./resolver { Response, question, with_edns }
 import ./samples { address_of, common_capacity, noon, read_zone, sample_inputs }
-import ./steering { Steering }
+import ./steering { Inputs, Steering }
 
 const site_names: List<Text> = ["east", "central", "west"]
 const emergency = "192.0.2.99"
@@ -14,6 +14,7 @@ type Site = Int where 0 <= it < 3
 type Small = u32 where it <= 4
 type Seconds = Int where -90 <= it <= 90
 type Length = Int where 1 <= it <= 90
+type Minimum = Int where 0 <= it <= 60
 
 type Step =
   | report(is_up: [Bool; 3])
@@ -23,6 +24,7 @@ type Step =
 
 // What the operator has said so far.
 type Model {
+  min_ttl: Minimum,
   now: Moment = noon,
   is_up: [Bool; 3] = [true; 3],
   capacity: [Small; 3] = [1; 3],
@@ -35,8 +37,12 @@ fn Model.is_busy(self, site: Site, until: Moment) -> Bool {
   )
 }
 
+// An answer of the minimum lifetime may end exactly 5 seconds before a window.
 fn Model.is_usable(self, site: Site) -> Bool {
-  @is_up[site] and @capacity[site] > 0 and not @is_busy(site, @now + 5s)
+  @is_up[site]
+    and @capacity[site] > 0
+    and not @is_busy(site, @now + 5s)
+    and not @is_busy(site, @now + 1s * @min_ttl + 5s - 1us)
 }
 
 fn take_step(edit model: Model, edit state: Steering, step: Step) {
@@ -82,18 +88,22 @@ test "every answer keeps the rules, whatever came before" (
   steps: List<Step>,
   second: u8,
   third: u8,
+  minimum: Minimum?,
 ) {
-  var model = Model {}, state = steering.new(sample_inputs(), noon)
+  var model = Model { min_ttl: minimum else 0 }
+  var state = steering.new(Inputs { ..sample_inputs(), min_ttl: model.min_ttl }, noon)
   prefix = "10.{second % 4}.{third}"
   for step in steps {
     take_step(edit model, edit state, step)
     record = ask(state, "{prefix}.0/24")
     [_, ttl, "A", address] = record.words().list() else panic("not an address")
+    seconds = ttl.to_int() else panic("not a lifetime")
+    expect model.min_ttl <= seconds <= 60
     expect (address == emergency) == [0, 1, 2].all(site => not model.is_usable(site))
     if address != emergency {
       site = Site((address.trim_prefix("192.0.2.").to_int() else panic("not a site")) - 1)
       expect model.is_usable(site)
-      expect not model.is_busy(site, model.now + 1s * (ttl.to_int() else panic("not a lifetime")))
+      expect not model.is_busy(site, model.now + 1s * seconds)
     }
 
     // A neighbor gets the same from a server that has just started, and the explanation agrees.

@@ -98,6 +98,7 @@ pub fn sample_inputs() -> Inputs {
     health: health.new(health.decode(health_json)),
     maintenance: Maintenance {},
     capacity: read_capacity(),
+    min_ttl: 0,
   }
 }
 
@@ -110,6 +111,7 @@ pub fn tax_inputs() -> Inputs {
     health: health.new(health.decode(report)),
     maintenance: Maintenance {},
     capacity: read_capacity(with_services(capacity_json, tax_figures_json), places),
+    min_ttl: 0,
   }
 }
 

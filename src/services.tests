@@ -36,6 +36,7 @@ type Site = Int where 0 <= it < 3
 type Small = u32 where it <= 4
 type Seconds = Int where -90 <= it <= 90
 type Length = Int where 1 <= it <= 90
+type Minimum = Int where 0 <= it <= 60
 
 // The common team's reports and windows are for the whole site.
 type Step =
@@ -47,6 +48,7 @@ type Step =
 
 // What the operator has said so far, by team.
 type Model {
+  min_ttl: Minimum,
   now: Moment = noon,
   is_up: [[Bool; 3]; 3] = [[true; 3]; 3],
   figures: List<Figures> = List.filled(3, Figures { sites: [1, 1, 1], demand: [1, 1, 1] }),
@@ -85,6 +87,7 @@ fn Model.inputs(self, places: Topology) -> Inputs {
     health: Health { working },
     maintenance: maintenance.new(@windows, places),
     capacity: Capacity { groups: @figures },
+    min_ttl: @min_ttl,
   }
 }
 
@@ -102,6 +105,7 @@ fn Model.alone(self, team: Team) -> Inputs {
     health: Health { working: Set.of(working) },
     maintenance: maintenance.new(windows, places),
     capacity: Capacity { groups: [@figures[Int(team)]] },
+    min_ttl: @min_ttl,
   }
 }
 
@@ -117,11 +121,12 @@ test "each group is steered as if it had a server to itself, whatever came befor
   steps: List<Step>,
   second: u8,
   third: u8,
+  minimum: Minimum?,
 ) {
   served = served_zone()
   file = json.decode_strict<topology.File>(with_services(samples.topology_json, services_json))
   places = topology.new(file, served)
-  var model = Model {}, state = steering.new(model.inputs(places), noon)
+  var model = Model { min_ttl: minimum else 0 }, state = steering.new(model.inputs(places), noon)
   subnet = "10.{second % 4}.{third}.0/24"
   for step in steps {
     model.apply(step)

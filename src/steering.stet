@@ -7,8 +7,14 @@ import ./network { Network }
 import ./topology { Topology, service_at }
 import ./zone { Ttl }
 
-pub data Inputs { topology: Topology, health: Health, maintenance: Maintenance, capacity: Capacity }
-  where capacity.fits(topology)
+// `min_ttl` is the zone's. A site closes once its maintenance is too near for an answer that long.
+pub data Inputs {
+  topology: Topology,
+  health: Health,
+  maintenance: Maintenance,
+  capacity: Capacity,
+  min_ttl: Ttl,
+} where capacity.fits(topology)
 
 // Only an open site is given to anyone. An absent one doesn't run the group's service, and a
 // drained one has a capacity of zero.
@@ -23,7 +29,7 @@ pub fn Inputs.status(self, group: Size, site: Size, now: Moment) -> Status {
     return :failed_for_service
   }
 
-  if maintenance.is_due(@windows(site), @topology.groups[group].service, now) {
+  if maintenance.is_due(@windows(site), @topology.groups[group].service, now, @min_ttl) {
     return :in_maintenance
   }
 
@@ -46,6 +52,7 @@ pub spec fn is_open(inputs: Inputs, group: Int, site: Int, now: Moment) -> Bool 
     and inputs.capacity.groups.get(group) is some(figures)
     and figures.sites.get(site) is some(rate)
     and rate > 0
+    and is_clear(inputs, group, site, now, inputs.min_ttl)
     and every window in planned(inputs, site) {
       not window.covers(hosts.service)
         or now.micros() < window.start.micros() - maintenance.promised_micros
@@ -192,7 +199,10 @@ pub fn Steering.set_time(edit self, now: Moment) {
   claim @now == now and identical(@inputs, old @inputs) and @stale_since == old @stale_since
 
   // This runs for every query, so it doesn't go through the groups unless it has to.
-  if not @inputs.maintenance.is_steady(@now, now) { refresh(edit @divisions, @inputs, now) }
+  if not @inputs.maintenance.is_steady(@now, now, @inputs.min_ttl) {
+    refresh(edit @divisions, @inputs, now)
+  }
+
   @now = now
 }
 
