@@ -99,14 +99,22 @@ fn describe_reason(
 }
 
 fn describe_ttl(steering: Steering, group: Size, choice: Choice, usual_ttl: Ttl) -> Text {
-  site = choice.site else return "ttl {choice.ttl}"
-  if choice.ttl == usual_ttl { return "ttl {choice.ttl}" }
+  var line = "ttl {choice.ttl}"
+  if choice.site is some(site) and choice.ttl < usual_ttl {
+    line.add(", down from {usual_ttl} for maintenance at {next_start(steering, group, site)}")
+  }
 
+  if steering.inputs.min_ttl > 0 { line.add(", minimum {steering.inputs.min_ttl}") }
+  line
+}
+
+// When the maintenance starts that has shortened an answer for this site.
+fn next_start(steering: Steering, group: Size, site: Size) -> Moment {
   service = steering.inputs.topology.groups[group].service
   coming = steering.inputs.windows(site)
     .filter(window => steering.now < window.end and window.covers(service))
   next = coming.min_by(window => window.start) else panic("only maintenance shortens an answer")
-  "ttl {choice.ttl}, down from {usual_ttl} for maintenance at {next.start}"
+  next.start
 }
 
 fn overload(steering: Steering, group: Size) -> Text? {

@@ -981,7 +981,47 @@ test "a service's window closes the site early for it alone" {
     restart_with_minimum(20)
     _ = schedule_at(noon, [tax_window("kansas", 26500ms, 1h)])
     expect given(middle, forms) == "20 A 192.0.2.20"
+    expect explained(middle, forms)
+      .has("ttl 20, down from 60 for maintenance at 2027-03-01T12:00:26.500Z, minimum 20")
     wait(1s)
     expect given(middle, forms) == "60 A 192.0.2.10" and given(middle, www) == "60 A 192.0.2.20"
+  })
+}
+
+test "a minimum above 0 ends the ttl line, and changes nothing else while no maintenance is near" {
+  with_example(() => {
+    (minimum, line): (Int?, Text) =
+      each((none, "ttl 60"), (0, "ttl 60"), (20, "ttl 60, minimum 20"), (60, "ttl 60, minimum 60"))
+    if minimum is some(seconds) { restart_with_minimum(seconds) }
+    expect given(west, www) == "60 A 192.0.2.30"
+      and given(west, www, :aaaa) == "60 AAAA 2001:db8::30"
+    expect given(west, www, :txt).starts_with("0 TXT ")
+    expect explained(west, www) == [
+      "site oregon: 192.0.2.30 2001:db8::30",
+      "network 203.0.113.0/24 is in region west (listed in 203.0.113.0/24)",
+      "at 925 km it takes units 1 to 3000 of the region's 3000, and the network hashes to 1055",
+      line,
+    ]
+  })
+}
+
+test "the emergency site's explanation has the minimum too" {
+  with_example(() => {
+    restart_with_minimum(20)
+    supply("health.json", example.health_json.replace(`"up"`, `"down"`))
+    expect given(west, www) == "60 A 192.0.2.99"
+    expect explained(west, www)[2..4] == ["no site is open", "ttl 60, minimum 20"]
+  })
+}
+
+test "a server that starts shortly before maintenance explains the shorter lifetime and the minimum" {
+  with_example(() => {
+    write_file("in/maintenance.json", json.encode([window("oregon", 50s, 1h)]))
+    move_clock(noon - server_time())
+    restart_with_minimum(20)
+    wait(noon + 990ms - server_time())
+    expect given(west, www) == "44 A 192.0.2.30"
+    expect explained(west, www).last()
+      == "ttl 44, down from 60 for maintenance at 2027-03-01T12:00:50.000Z, minimum 20"
   })
 }
