@@ -52,9 +52,16 @@ shared port Live = Server {
 }
 
 type Server { zone: Zone, steering: Steering, explanations: Bucket }
+  claim @steering.inputs.min_ttl == @zone.min_ttl
 
 fn Server.respond(self, caller: Caller, request: Request) -> Reply {
   claim result == answer.respond(@zone, @steering, caller, request)
+
+  // No reply to an address query is below the zone's minimum, even if it has no address.
+  claim if request is :ask(query) and answer.wanted_family(@zone, query) is not none {
+    records = result.answers + result.authorities
+    not records.is_empty() and every record in records { @zone.min_ttl <= record.ttl <= @zone.ttl }
+  }
 
   answer.respond(@zone, @steering, caller, request)
 }

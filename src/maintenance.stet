@@ -82,11 +82,14 @@ pub fn Maintenance.is_steady(self, from: Moment, to: Moment, min_ttl: Ttl) -> Bo
 fn Window.time_left(self, now: Moment) -> Duration { @start - now - margin }
 
 pub fn is_due(windows: [Window], service: ServiceName?, now: Moment, min_ttl: Ttl) -> Bool {
-  claim result
-    == (not is_clear(windows, service, now, min_ttl) or any window in windows {
+  claim if min_ttl == 0 {
+    result == any window in windows {
       window.covers(service)
         and window.start.micros() - promised_micros <= now.micros() < window.end.micros()
-    })
+    }
+  }
+
+  claim if min_ttl > 0 { result != is_clear(windows, service, now, min_ttl) }
 
   lead = closing_lead(min_ttl)
   windows.any(window => now < window.end and window.start - now <= lead and window.covers(service))

@@ -272,6 +272,8 @@ pub fn Steering.choose(self, group: Size, visitor: Network, usual_ttl: Ttl) -> C
     every site in 0..@inputs.topology.sites.size { not is_open(@inputs, group, site, @now) }
   }
 
+  claim if @inputs.min_ttl <= usual_ttl { @inputs.min_ttl <= result.ttl }
+
   // Only maintenance shortens an answer, and no more than it has to.
   claim result.ttl == usual_ttl
     or result.ttl < usual_ttl
