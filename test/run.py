@@ -231,6 +231,23 @@ def check_services(client):
     check_change("capacity", {**drained, "services": {name: drained for name in SERVICES}}, hosts)
 
 
+def check_minimum(client):
+    """Every host counts down to the minimum of 590, and then leaves the site."""
+    hosts = ["www"] + SERVICES
+    site, start = site_of(client, 0), int(time.time()) + 599
+    supply("maintenance", [window(site, start)])
+    wait_until(lambda: ask(client, 0)[0] < 600)
+
+    def have_all_left():
+        answers = [ask(client, 0, A, host) for host in hosts]
+        assert all(590 <= ttl <= 600 for ttl, _ in answers), answers
+        return all(address[3] != site for _, address in answers)
+
+    wait_until(have_all_left)
+    assert time.time() > start - 595
+    assert b"ttl 600, minimum 590" in ask(client, 0, TXT)[1]
+
+
 @contextlib.contextmanager
 def running():
     command = [os.environ["PROGRAM"], "--listen", "%s:%d" % SERVER, "--inputs", "inputs"]
@@ -263,6 +280,10 @@ def main():
     with running() as (_, client):
         check_services(client)
         assert survey() == sites
+
+    supply("zone", {**supplied("zone"), "min_ttl_seconds": 590})
+    with running() as (_, client):
+        check_minimum(client)
 
 
 main()
