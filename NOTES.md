@@ -1,8 +1,5 @@
 # Notes
 
-## Open questions
-- Should a group's last working site also close early for the minimum lifetime? Just before maintenance, no answer for a site can keep both rule 3 and rule 11, so the site closes. If no other is open, visitors get the emergency address up to the minimum sooner than they would without one. The other choice is to break rule 11 for those seconds.
-
 ## Rules that must always hold
 A *group* is the hosts of one service, or all of the hosts that are in no service. Each rule about sites, capacity or demand holds for each group by itself.
 
@@ -24,7 +21,7 @@ A *group* is the hosts of one service, or all of the hosts that are in no servic
 - A service's name is 1 to 63 ASCII letters, digits and hyphens, and its case counts. No two are the same. Its hosts and its sites have to be known, not empty and not repeated, and no host is in two services. Hosts ignore case and a final dot. If there are services, no site's name has a slash.
 - A service's emergency address replaces the common one whole, so it may have no IPv6 address. It can't be any site's, even one where the service doesn't run, but it may be the common one or another service's.
 - An overload is shared among the open sites in proportion to their capacity, and never goes to the emergency site.
-- The time is an input. It counts through which sites are out for maintenance. A site is out from 5 seconds before a window until its end, and also whenever an answer of the minimum lifetime would end less than 5 seconds before one. With a minimum of 20, it's still open exactly 25 seconds before, and it stays out between windows that are less than 25 seconds apart.
+- The time is an input. It counts through which sites are out for maintenance. A site is out from 5 seconds before a window until its end, and also whenever an answer of the minimum lifetime would end less than 5 seconds before one. With a minimum of 20, it's still open exactly 25 seconds before, and it stays out between windows that are less than 25 seconds apart. A group's last working site closes early too, and its visitors get the emergency address.
 - `min_ttl_seconds` is a whole number from 0 to `ttl_seconds`, and is 0 if it's left out. Anything else, even `null`, stops the server from starting. Above 0, it ends an explanation's `ttl` line. The explanation's own lifetime is still 0.
 - A network's A and AAAA answers name one site. Some sites may lack IPv6. Their AAAA answer is empty, and has the A answer's lifetime.
 - A listed block can't be smaller than a /24 or a /48. A query's subnet that's larger is treated as its first /24 or /48, and one of length 0 is ignored.

@@ -22,7 +22,7 @@ Most of these are deliberate, but each could hurt a user.
 2. **One mistake in maintenance.json holds up every window.** With a misspelled service in a window for kansas, oregon was given for 60 seconds during its own new window. An extra field, such as `"reason"`, does the same, which neither README.md nor NOTES.md says. There's a log line.
 3. **An input file can't be a link to outside its folder,** which they don't say either. When health.json became a link to a report elsewhere that had oregon down, oregon was still given, with a log line and a stale line. At the start it's exit code 2.
 4. **Old health is trusted forever.** A broken report keeps the last one in force, and a good one that's nearly a year old gets no stale line. A restart while the report is broken leaves no server at all, not even for the emergency address.
-5. **The emergency address can be given while a site works.** That's so if every capacity is 0. With a minimum of 20, it's also given from 25 seconds before the last working site's window, which is the open question in NOTES.md.
+5. **The emergency address can be given while a site works.** That's so if every capacity is 0. With a minimum of 20, it's also given from 25 seconds before the last working site's window, which the owner has since confirmed.
 6. **A subnet that's larger than a /24 goes by its first /24.** 203.0.112.0/23 gets kansas, though its only listed half is in the west.
 7. **A region with no expected demand gets its nearest site even if that's full.**
 8. **One site's failure moves other sites' visitors.** Oregon's moved 388 of the northeast's 4,096 networks, none of which had been at oregon.
