@@ -1025,3 +1025,64 @@ test "a server that starts shortly before maintenance explains the shorter lifet
       == "ttl 44, down from 60 for maintenance at 2027-03-01T12:00:50.000Z, minimum 20"
   })
 }
+
+// The tests from here on are about what a monitor may write.
+fn stale_files() -> List<Text> {
+  explanation_lines().filter_map(line => Text((try line.strip_prefix("stale: ")).cut(' ').0))
+}
+
+fn report_of_oregon(value: Str) -> Text {
+  `{"virginia": "up", "kansas": "up", "oregon": VALUE}`.replace("VALUE", value)
+}
+
+test "a site has failed whatever text or bare word the report has for it" {
+  with_example(() => {
+    values: [Str] = [
+      "\"down: HTTP 502\r\n\"",
+      "\"down\0\"",
+      "\"down\t\"",
+      "\"up\n\"",
+      `"down C:\probe"`,
+      `"u\p"`,
+      `"\u12"`,
+      "nan",
+      "-nan",
+      "+Inf",
+      "01",
+      "down",
+      "up",
+    ]
+    for value in values {
+      supply("health.json", report_of_oregon(value))
+      expect ask_example(:a).answers == kansas and stale_files().is_empty()
+      supply("health.json", example.health_json)
+      expect ask_example(:a).answers == oregon
+    }
+  })
+}
+
+test "a note that isn't strict JSON changes nothing in a report, even at the start" {
+  with_example(() => {
+    note = `, "note": {"load": [inf], "text": "a_b"}`.replace("_", "\t")
+    (value, expected) = each((`"down"`, kansas), (`"u\u0070"`, oregon))
+    supply("health.json", report_of_oregon(value + note))
+    expect ask_example(:a).answers == expected and stale_files().is_empty()
+    kill()
+    start([])
+    expect ask_example(:a).answers == expected
+  })
+}
+
+test "a report with a stray quotation mark, a missing value or no end is broken" {
+  with_example(() => {
+    supply(
+      "health.json",
+      each(
+        report_of_oregon(`"down: "bad" gateway"`),
+        report_of_oregon(""),
+        report_of_oregon(`"down"`).replace("}", ""),
+      ),
+    )
+    expect ask_example(:a).answers == oregon and stale_files() == ["health.json"]
+  })
+}
