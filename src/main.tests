@@ -127,9 +127,34 @@ test "a site has failed even if the monitor's account of it is odd" {
 }
 
 // What a monitor might say of a site, in place of "up".
-type Account = quoted(List<u8>) | escaped(u16) | word(Word) | object(List<(Bool, Account)>)
+type Account =
+  | quoted(List<Piece>)
+  | escaped(u16)
+  | word(Word)
+  | letters(Letters)
+  | list(List<Account>)
+  | object(List<(List<Piece>, Account)>)
+
+// A part of quoted text. Only a quotation mark or a backslash has to have a backslash before it.
+type Piece = raw(u8) | after_backslash(u8) | start_of_unicode | start_of_comment(is_block: Bool)
+
+fn quoted(pieces: [Piece]) -> List<u8> {
+  text = pieces.flat_map(piece => match piece {
+    :raw(byte) if byte is not '"' | '\\' => concat([[byte]])
+    :raw(byte) | :after_backslash(byte) => concat([`\`, [byte]])
+    :start_of_unicode => concat([`\u00`])
+    :start_of_comment(is_block) => concat([if is_block { "/*" } else { "//" }])
+  })
+
+  concat([`"error: `, text, `"`])
+}
+
+const alphabet = "abcdefghijklmnopqrstuvwxyzABCDEFGHIJKLMNOPQRSTUVWXYZ0123456789+-."
+
+type Letters = List<u8> where it.size > 0
 
 table Word      | spelling: Str {
+  up            | "up"
   null          | "null"
   huge          | "1e999"
   nan           | "NaN"
@@ -139,12 +164,14 @@ table Word      | spelling: Str {
 
 fn Account.written(self) -> List<u8> {
   match self {
-    :quoted(bytes) => concat([`"error: `, bytes.filter(b => b >= ' ' and b is not '"' | '\\'), `"`])
+    :quoted(pieces) => quoted(pieces)
     :escaped(unit) => concat([`"\u`, Int(unit).hex(4), `"`])
     :word(word) => copy word.spelling.bytes
+    :letters(picks) => picks.map(pick => alphabet[pick % alphabet.size])
+    :list(items) => concat(["[", items.map(item => item.written()).join(","), "]"])
     :object(members) => concat([
       "\{",
-      members.map(((key, value)) => concat(["\"{key}\": ", value.written()])).join(","),
+      members.map(((key, value)) => concat([quoted(key), ": ", value.written()])).join(","),
       "}",
     ])
   }
