@@ -15,6 +15,7 @@ A *group* is the hosts of one service, or all of the hosts that are in no servic
 10. The scope of an answer for a subnet never reaches outside that subnet's first /24 or /48, or from IPv6 addresses to IPv4 ones that are written as IPv6.
 11. No reply to an address query (A, AAAA or ANY) for a host has a lifetime below the zone's minimum, or above the usual one, even if it has no address.
 12. With no minimum, or one of 0, the minimum changes no reply.
+13. What a health report has inside its quoted text, or as a bare word for a value, never gets it dropped.
 
 ## Other rules
 - A group's hosts are steered alike, and share its capacity. The figures outside `services` count only for hosts in no service, even a capacity of 0, and are needed even if there are no such hosts.
@@ -33,7 +34,7 @@ A *group* is the hosts of one service, or all of the hosts that are in no servic
 - The emergency address has the usual lifetime.
 - No two sites may share an address, and none may have the emergency site's. Names of sites and regions have 1 to 63 bytes.
 - capacity.json has to give a whole number below 2^32 for every site and region, and for each service, just its sites and every region. It and maintenance.json are refused as a whole if they name an unknown site, region or service, or a service at a site where it doesn't run, but health.json isn't.
-- health.json is broken only if it isn't one whole object. It may have a name twice, NaN, bytes that aren't UTF-8, comments and trailing commas.
+- health.json may have a name twice, comments and trailing commas. In its quoted text, a backslash that begins none of JSON's escapes stands for itself, so `"u\p"` isn't "up".
 - A missing or broken file's last good contents stay in force, however old. Its stale line comes directly after an explanation's first, in the order health.json, capacity.json, maintenance.json. It gives the time when the file was first found unusable after it was last good, and comes and goes within a second.
 - An answer can't be called back, so rule 3 needs a window to be in force the usual lifetime plus 5 seconds before it starts. One with less notice is still obeyed. It gets a short-notice line in the log, unless it has ended, the server started with it, or the previous schedule had a window with its site and start, for the whole site or for the same service. The line names a service's window as `kansas/tax`. As anywhere in the log, a site's name is quoted unless it's only ASCII letters, digits and `-_.:/`.
 - The log has a line when a file's new contents come into force, and one when it breaks in a new way. SIGHUP has the three changing files read at once.

@@ -1,5 +1,6 @@
 // Which sites are working, from health.json.
 import json
+import ./loose_json
 
 // Any value may stand here, so that one odd entry can't get a report of a failure thrown away.
 pub data Entry { site: Text, value: json.RawJson }
@@ -7,10 +8,10 @@ pub data Entry { site: Text, value: json.RawJson }
 // A site may have several entries.
 pub type File = List<Entry>
 
-// A monitor may write NaN, or pass on a failed site's own bytes, though JSON allows neither.
+// A monitor may write a bare word, or pass on a site's own bytes, though JSON allows neither.
 pub fn decode(bytes: [u8]) -> File {
   options = json.Options { allow_duplicates: true, keep_deeper_raw: true }
-  report = json.parse_with(json.make_strict(bytes.utf8_lossy(), :null), options)
+  report = json.parse_with(loose_json.to_strict(bytes), options)
   report.root().entries().map(member => Entry { site: member.name, value: member.value.raw() })
 }
 
@@ -53,3 +54,4 @@ test "a report that's cut short is refused" {
 }
 
 expect decode(each("[]", `"up"`, "null", `{"a": "up"} {"a": "down"}`)) fails _
+expect decode(each(`{a: "up"}`, `{"a": not up}`, `{"a": not_up}`, `{"a": "C:\"}`)) fails _
