@@ -1113,3 +1113,40 @@ test "a report with a stray quotation mark, a missing value or no end is broken"
     expect ask_example(:a).answers == oregon and stale_files() == ["health.json"]
   })
 }
+
+// The tests from here on are about the size of a changing file.
+fn closing_oregon(file: LiveFile, size: Int) -> Text {
+  text: Text = match file {
+    :health => report_of_oregon(`"down"`)
+    :capacity => example.capacity_json.replace("5000", "0")
+    :maintenance =>
+      `[{"site": "oregon", "start": "1970-01-01T00:00:00Z", "end": "2999-01-01T00:00:00Z"}]`
+  }
+
+  text + " ".repeat(size - text.size)
+}
+
+test "a changing file may have 16 MiB" {
+  with_example(() => {
+    file = each(LiveFile.all)
+    supply("{file.name}.json", closing_oregon(file, 16_777_216))
+    expect ask_example(:a).answers == kansas and stale_files().is_empty()
+  })
+}
+
+test "a changing file of over 16 MiB is broken, whatever it holds" {
+  with_example(() => {
+    file = each(LiveFile.all)
+    (name, since) = ("{file.name}.json", checkpoint())
+    supply(name, closing_oregon(file, 16_777_217))
+    expect ask_example(:a).answers == oregon and stale_files() == [name]
+    supply(name, closing_oregon(file, 16_777_218))
+    expect since.log_lines().count(line => line.contains(name) and line.contains("too large")) == 1
+
+    kill()
+    ended = run_command(arguments.join(" "))
+    expect ended.exit_code == 2
+      and ended.stderr.contains(name)
+      and ended.stderr.contains("too large")
+  })
+}
