@@ -21,6 +21,7 @@ SERVICES = [f"service{n}" for n in range(20)]
 SERVER = ("127.0.0.1", int(os.environ["PORT"]))
 EMERGENCY = 250  # A site is known by the last byte of its address.
 A, TXT = 1, 16
+LARGEST_FILE = 16_777_216
 chance = random.Random(1)
 
 
@@ -188,6 +189,59 @@ def supplied(name):
         return json.load(file)
 
 
+@contextlib.contextmanager
+def replaced(name, contents, size):
+    """Puts a file of this size in another's place for a while. What follows the contents is a hole."""
+    usual = supplied(name)
+    with open("new.json", "w") as file:
+        file.write(contents)
+        file.truncate(size)
+    os.replace("new.json", f"inputs/{name}.json")
+    yield
+    supply(name, usual)
+
+
+def check_prompt(client, site, seconds):
+    """No answer takes a second, and slow ones take up less than a quarter of the time."""
+    waits, end = [], time.monotonic() + seconds
+    while (began := time.monotonic()) < end:
+        assert site_of(client, 0) == site
+        waits.append(time.monotonic() - began)
+        time.sleep(0.01)
+    slow = [round(wait, 2) for wait in waits if wait > 0.1]
+    assert max(waits) < 1 and sum(slow) < seconds / 4, f"answers were held up: {slow}"
+
+
+def peak_kilobytes(server):
+    with open(f"/proc/{server.pid}/status") as status:
+        return next(int(line.split()[1]) for line in status if line.startswith("VmHWM:"))
+
+
+def check_oversized_files(server, client):
+    site, peak = site_of(client, 0), peak_kilobytes(server)
+    for name in ["health", "capacity", "maintenance"]:
+        for size in [LARGEST_FILE + 1, 10**9, 10**12]:
+            with replaced(name, "", size):
+                check_prompt(client, site, 1)
+                assert f"stale: {name}.json".encode() in ask(client, 0, TXT)[1]
+            wait_until(lambda: b"stale" not in ask(client, 0, TXT)[1])
+            assert peak_kilobytes(server) < peak + 8000, f"{name}.json of {size} bytes took memory"
+
+
+def check_slowest_files(client):
+    """Each has as many short entries as fit in the largest size, and only the figures are refused."""
+    site, names = site_of(client, 0), [f"{n:05x}" for n in range(1_250_000)]
+    for name, contents in [
+        ("health", {**supplied("health"), **dict.fromkeys(names, "up")}),
+        ("capacity", {**supplied("capacity"), "demand": dict.fromkeys(names, 1000)}),
+        ("maintenance", [window(n % SITES, 10**9 + n) for n in range(195_000)]),
+    ]:
+        text = json.dumps(contents, separators=(",", ":")).ljust(LARGEST_FILE)
+        with replaced(name, text, LARGEST_FILE):
+            check_prompt(client, site, 4)
+            wait_until(lambda: (b"stale" in ask(client, 0, TXT)[1]) == (name == "capacity"))
+
+
 def add_services():
     """Each runs at every site, which makes the most work, and has the common figures."""
     hosts = {name: f"{name}.agency.test" for name in SERVICES}
@@ -273,6 +327,8 @@ def main():
         check_maintenance(client)
         check_short_notices()
         check_noise(client)
+        check_oversized_files(server, client)
+        check_slowest_files(client)
         server.send_signal(signal.SIGHUP)
         assert survey() == sites
 
