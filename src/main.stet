@@ -22,6 +22,9 @@ import ./zone { Zone }
 // A longer datagram is dropped. Real queries are a few hundred bytes at most.
 const max_query_size = 4096
 
+// A larger health report, capacity file or schedule is broken, and isn't read.
+const max_live_file_size = 16 << 20
+
 // How often the files that may change are read.
 const check_interval = 250ms
 
@@ -147,16 +150,19 @@ fn serve(socket: net.Socket) -> Bool {
 }
 
 fn read_health(file: Path) -> Health {
-  report = health.decode(io.read(file)) catch e { fail settings.invalid("health.json", "{e}") }
+  report = health.decode(io.read(file, max_live_file_size)) catch e {
+    fail settings.invalid("health.json", "{e}")
+  }
+
   health.new(report)
 }
 
 fn read_maintenance(file: Path, places: Topology) -> Maintenance {
-  maintenance.new(settings.json_file<maintenance.File>(file), places)
+  maintenance.new(settings.json_file<maintenance.File>(file, max_live_file_size), places)
 }
 
 fn read_capacity(file: Path, places: Topology) -> Capacity {
-  capacity.new(settings.json_file<capacity.File>(file), places)
+  capacity.new(settings.json_file<capacity.File>(file, max_live_file_size), places)
 }
 
 fn read_inputs(folder: Path, served: Zone) -> Inputs {
