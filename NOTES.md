@@ -16,6 +16,7 @@ A *group* is the hosts of one service, or all of the hosts that are in no servic
 11. No reply to an address query (A, AAAA or ANY) for a host has a lifetime below the zone's minimum, or above the usual one, even if it has no address.
 12. With no minimum, or one of 0, the minimum changes no reply.
 13. What a health report has inside its quoted text, or as a bare word for a value, never gets it dropped.
+14. No size of a changing file stops the server from answering promptly.
 
 ## Other rules
 - A group's hosts are steered alike, and share its capacity. The figures outside `services` count only for hosts in no service, even a capacity of 0, and are needed even if there are no such hosts.

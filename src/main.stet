@@ -3,6 +3,7 @@
 // A DNS server that chooses a hosting site for each visitor's network.
 
 import cli
+import cores
 import io
 import net
 import rate_limit { Bucket, BucketLimit }
@@ -45,7 +46,7 @@ data Options is cli.Cli {
 }
 
 // Each reply comes from one call, so it never mixes old inputs with new ones.
-shared port Live = Server {
+locked port Live = Server {
   respond,
   set_time,
   wants_explanation,
@@ -84,7 +85,9 @@ fn Server.spend_explanation(edit self, now: MonotonicTime) -> Bool {
 }
 
 // Returns the warnings about a new schedule, as against the one that was in force.
-fn Server.update(edit self, take update: Update, now: Moment) -> List<ShortNotice> {
+fn Server.update(edit self, take update: Update) -> List<ShortNotice> {
+  // The clock is read under the lock, so that no answer from the old schedule comes after it.
+  now = time_to_report()
   var notices = List<ShortNotice>()
   if update is :maintenance(schedule) {
     for site, windows in schedule.by_site {
@@ -139,14 +142,18 @@ fn handle_datagram(socket: net.Socket, datagram: Datagram) {
   _ = tasks.limit_waits(send_timeout, () => Udp.reply(socket, datagram.sender, reply.encode()))
 }
 
-// Returns true if it was canceled, and false if the socket failed.
-fn serve(socket: net.Socket) -> Bool {
+type SocketFailed {}
+
+// Returns when it's canceled.
+fn serve(address: net.Address) {
+  socket = net.listen_udp(address.host, address.port)
+  Console.line("listening on {address}")
   tasks.workers<Datagram>(
     limits: tasks.request_limits,
     () => next_datagram(socket),
     datagram => handle_datagram(socket, datagram),
   )
-  tasks.is_canceled()
+  if not tasks.is_canceled() { fail SocketFailed {} }
 }
 
 fn read_health(file: Path) -> Health {
@@ -192,7 +199,7 @@ fn follow(folder: Path, file: LiveFile, places: Topology) {
     }
 
     if update == in_force and problem is none { continue }
-    notices = Live.update(update, time_to_report())
+    notices = Live.update(update)
     Log.line("{path} is in force")
     for notice in notices { log_short_notice(notice) }
     (in_force, problem) = (update, none)
@@ -252,18 +259,17 @@ fn main() -> u8 {
   }
 
   _serving = serving.begin()
-  socket = net.listen_udp(options.listen.host, options.listen.port)
-  Console.line("listening on {options.listen}")
   with Live = take server {
-    was_told_to_stop = tasks.cancel_when(
-      () => serve(socket),
-      () => {
-        tasks.cancel_when(
-          () => { _ = Signal.wait_for_term() },
-          () => follow_inputs(folder, inputs.topology),
-        )
-      },
-    )
-    if was_told_to_stop { 0 } else { io.report(1, "steer: the socket failed") }
+    // The files get a core of their own, since decoding a large one would hold up the queries.
+    tasks.cancel_when(
+      () => cores.each(2, core => {
+        if core == 0 { serve(options.listen) } else { follow_inputs(folder, inputs.topology) }
+      }),
+      () => { _ = Signal.wait_for_term() },
+    ) catch SocketFailed(_) {
+      return io.report(1, "steer: the socket failed")
+    }
   }
+
+  0
 }
