@@ -1150,3 +1150,16 @@ test "a changing file of over 16 MiB is broken, whatever it holds" {
       and ended.stderr.contains("too large")
   })
 }
+
+test "an overload with small figures is shared in proportion" {
+  with_example(() => {
+    supply("capacity.json", example.capacity_json.replace("9000", "13").replace("000", ""))
+    expect given(east, www) == "60 A 192.0.2.20"
+    expect explained(east, www)[2..] == [
+      "at 1764 km it takes units 7 to 11 of the region's 13, and the network hashes to 7",
+      "ttl 60",
+      "overloaded: the open sites share a demand of 20 in proportion to their capacity of 19",
+      "closer: virginia, 350 km, is full, with 6 from this region",
+    ]
+  })
+}

@@ -1,4 +1,6 @@
-import ./samples { common_capacity, network_of, noon, sample_inputs }
+import json
+import ./example
+import ./samples { common_capacity, network_of, noon, read_zone, sample_inputs }
 import ./topology { common_group }
 
 fn Steering.site_name(self, address: Str) -> Text {
@@ -74,6 +76,24 @@ test "IPv6 networks are divided as evenly, whether they're neighbors or far apar
 
 test "a surge beyond all capacity is shared out, and nobody gets the emergency site" {
   expect with_capacity([10, 20, 10], [4000, 0, 0]).boston_percents() == [25, 50, 25]
+}
+
+// The sites are virginia, kansas and oregon, and the regions are northeast, midwest and west.
+fn example_shares(sites: List<Rate>, demand: List<Rate>) -> Shares {
+  places = json.decode_strict<topology.File>(example.topology_json)
+  inputs = Inputs {
+    ..sample_inputs(),
+    topology: topology.new(places, read_zone(example.zone_json)),
+    health: health.new(health.decode(example.health_json)),
+    capacity: common_capacity(sites, demand),
+  }
+
+  new(inputs, noon).divisions[common_group].shares
+}
+
+test "with small figures, no site is overloaded while another has room" {
+  expect example_shares([6, 8, 5], [13, 4, 3]) == [[6, 5, 2], [0, 4, 0], [0, 0, 3]]
+  expect example_shares([1, 1, 1], [3, 1, 0]) == [[2, 0, 1], [0, 1, 0], [0, 0, 0]]
 }
 
 test "a small change in the forecast moves few networks" {
