@@ -99,6 +99,22 @@ fn shortest_first(km: [List<Int>]) -> List<Route> {
   routes
 }
 
+// Each site's load is less than one unit from its proportion of the demand. Those that are rounded
+// up would have lost the largest fractions by being rounded down, and a tie goes to the first.
+pub spec fn is_proportional(loads: [Int], capacities: [Rate], demand: Int) -> Bool {
+  supply = capacities.sum()
+  loads.size == capacities.size and every site, capacity in capacities {
+    // Amounts are multiplied by the supply here, so that fractions are whole.
+    gained = loads[site] * supply - capacity * demand
+    -supply < gained < supply and every other in 0..loads.size {
+      lost = capacities[other] * demand - loads[other] * supply
+      if gained > 0 {
+        supply - gained > lost or supply - gained == lost and site < other
+      }
+    }
+  }
+}
+
 // Returns the most that each site should take. That's its capacity, unless the sites together have
 // too little, and then each is stretched by the same factor.
 pub fn limits(capacities: [Rate], demand: [Rate]) -> List<Int> {

@@ -105,11 +105,14 @@ fn plan(km: [List<Int>], demand: [Rate], offers: [Rate]) -> Shares {
     every site, offer in offers { allocation.load(result, site) <= offer }
   }
 
-  // When they have too little, none is given more than its proportion of the demand, rounded up.
+  // When they have too little, none has room left, and they share the demand in proportion.
   claim if 0 < offers.sum() < demand.sum() {
-    every site, offer in offers {
-      (allocation.load(result, site) - 1) * offers.sum() < offer * demand.sum()
-    }
+    every site, offer in offers { allocation.load(result, site) >= offer }
+  }
+
+  claim if 0 < offers.sum() < demand.sum() {
+    loads = range_list(0, offers.size).map(site => allocation.load(result, site))
+    allocation.is_proportional(loads, offers, demand.sum())
   }
 
   // While any site is open, all of the demand is placed.
