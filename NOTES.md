@@ -17,12 +17,13 @@ A *group* is the hosts of one service, or all of the hosts that are in no servic
 12. With no minimum, or one of 0, the minimum changes no reply.
 13. What a health report has inside its quoted text, or as a bare word for a value, never gets it dropped.
 14. No size of a changing file stops the server from answering promptly.
+15. In an overload, every open site is given at least its capacity, and is less than one unit from its proportion.
 
 ## Other rules
 - A group's hosts are steered alike, and share its capacity. The figures outside `services` count only for hosts in no service, even a capacity of 0, and are needed even if there are no such hosts.
 - A service's name is 1 to 63 ASCII letters, digits and hyphens, and its case counts. No two are the same. Its hosts and its sites have to be known, not empty and not repeated, and no host is in two services. Hosts ignore case and a final dot. If there are services, no site's name has a slash.
 - A service's emergency address replaces the common one whole, so it may have no IPv6 address. It can't be any site's, even one where the service doesn't run, but it may be the common one or another service's.
-- An overload is shared among the open sites in proportion to their capacity, and never goes to the emergency site.
+- An overload never goes to the emergency site.
 - The time is an input. It counts through which sites are out for maintenance. A site is out from 5 seconds before a window until its end, and also whenever an answer of the minimum lifetime would end less than 5 seconds before one. With a minimum of 20, it's still open exactly 25 seconds before, and it stays out between windows that are less than 25 seconds apart. A group's last working site closes early too, and its visitors get the emergency address.
 - `min_ttl_seconds` is a whole number from 0 to `ttl_seconds`, and is 0 if it's left out. Anything else, even `null`, stops the server from starting. Above 0, it ends an explanation's `ttl` line. The explanation's own lifetime is still 0.
 - A network's A and AAAA answers name one site. Some sites may lack IPv6. Their AAAA answer is empty, and has the A answer's lifetime.

@@ -33,6 +33,11 @@ pub fn divide(km: [List<Int>], demand: [Rate], limits: [Int]) -> Shares {
     every region, wanted in demand { result[region].sum() == wanted }
   }
 
+  // If there's no room to spare, every site is filled.
+  claim if demand.sum() == limits.sum() {
+    every site, limit in limits { load(result, site) == limit }
+  }
+
   // Nobody is sent past a site that has room.
   claim every region in 0..demand.size {
     every near in 0..limits.size {
@@ -116,7 +121,7 @@ pub spec fn is_proportional(loads: [Int], capacities: [Rate], demand: Int) -> Bo
 }
 
 // Returns the most that each site should take. That's its capacity, unless the sites together have
-// too little, and then each is stretched by the same factor.
+// too little. Then the limits add up to exactly the demand, so that `divide` fills every one.
 pub fn limits(capacities: [Rate], demand: [Rate]) -> List<Int> {
   require capacities.size <= max_rates, demand.size <= max_rates
 
@@ -132,25 +137,66 @@ pub fn limits(capacities: [Rate], demand: [Rate]) -> List<Int> {
 
   claim if capacities.sum() > 0 { demand.sum() <= result.sum() }
 
-  // None is stretched by a whole unit more than its proportion of the demand.
   claim if 0 < capacities.sum() < demand.sum() {
-    every site, capacity in capacities {
-      (result[site] - 1) * capacities.sum() < capacity * demand.sum()
-    }
+    result.sum() == demand.sum() and is_proportional(result, capacities, demand.sum())
   }
 
   supply = capacities.sum(capacity => Int(capacity))
   wanted = demand.sum(rate => Int(rate))
   if wanted <= supply or supply == 0 { return capacities.map(capacity => Int(capacity)) }
 
-  var stretched = List<Int>()
-  for at, capacity in capacities {
-    invariant stretched.sum() * supply >= capacities[..at].sum() * wanted
+  apportion(wanted, capacities, supply)
+}
 
-    stretched.push(Int((i128(capacity) * wanted + supply - 1) / supply))
+// Gives each site its proportion of what's wanted, rounded down. The units that are left go one
+// each to the sites that lost the largest fractions, and to the first of any that tie.
+fn apportion(wanted: Int, capacities: [Rate], supply: Int) -> List<Int> {
+  proved require wanted >= 0, 0 < supply, supply == capacities.sum()
+
+  claim never panics
+  claim terminates
+  claim result.sum() == wanted and is_proportional(result, capacities, wanted)
+
+  // `lost` has the fractions, multiplied by the supply.
+  var parts = List<Int>(), lost = List<Int>()
+  for at, capacity in capacities {
+    invariant parts.size == at and lost.size == at and parts.all(part => part >= 0)
+    invariant parts.sum() * supply + lost.sum() == capacities[..at].sum() * wanted
+    invariant every site in 0..at {
+      0 <= lost[site] < supply and parts[site] * supply + lost[site] == capacities[site] * wanted
+    }
+
+    exact = i128(capacity) * wanted
+    parts.push(Int(exact / supply))
+    lost.push(Int(exact % supply))
   }
 
-  stretched
+  prove lost.sum() >= 0
+  prove parts.sum() <= wanted
+  var left = wanted - parts.sum()
+  while left > 0 {
+    invariant parts.size == capacities.size and lost.size == capacities.size
+    invariant parts.all(part => part >= 0)
+    invariant left >= 0 and parts.sum() + left == wanted and lost.sum() == left * supply
+    invariant every site, capacity in capacities {
+      -supply < lost[site] < supply and parts[site] * supply + lost[site] == capacity * wanted
+    }
+
+    // A site that has had its unit had lost more than any that's still waiting.
+    invariant every site in 0..lost.size {
+      every other in 0..lost.size {
+        lost[site] + supply > lost[other] or lost[site] + supply == lost[other] and site < other
+      }
+    }
+
+    next = lost.find_max_by(fraction => fraction) else panic("some site has capacity")
+    prove lost[next] > 0
+    parts[next] += 1
+    lost[next] -= supply
+    left -= 1
+  }
+
+  parts
 }
 
 // Lays a region's shares end to end, and returns the site whose share holds the ticket. So each

@@ -19,7 +19,13 @@ test "ties go to whichever is listed first" {
 
 test "too much demand overloads every site that has capacity by the same factor" {
   expect plan([[10, 20, 30]], [600], [100, 0, 300]) == [[150, 0, 450]]
-  expect limits([1, 1, 1], [10]) == [4, 4, 4]
+  expect limits([1, 1, 1], [10]) == [4, 3, 3]
+}
+
+test "the units that are left over go to the largest fractions, and then to the first listed" {
+  expect limits([6, 8, 5], [20]) == [6, 9, 5]
+  expect limits([6000, 8000, 5000], [20_000]) == [6316, 8421, 5263]
+  expect plan([[40, 30, 20, 10]], [5], [0, 1, 1, 1]) == [[0, 2, 2, 1]]
 }
 
 test "there may be no sites, no capacity or no demand" {
@@ -31,7 +37,7 @@ test "there may be no sites, no capacity or no demand" {
 test "the largest rates don't overflow" {
   most = Rate.max_value()
   expect plan([[1, 2], [1, 2], [1, 2]], [most, most, most], [most, 1])
-    == [[most, 0], [most, 0], [most - 2, 2]]
+    == [[most, 0], [most, 0], [most - 3, 3]]
 }
 
 type Small = Int where 0 <= it <= 6
