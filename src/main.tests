@@ -1163,3 +1163,27 @@ test "an overload with small figures is shared in proportion" {
     ]
   })
 }
+
+// The tests from here on are about how a figure is written.
+fn drain_oregon(west_demand: Str) {
+  supply("capacity.json", example.capacity_json.replace("5000", "0").replace("3000", west_demand))
+}
+
+test "a whole figure may have a point or an exponent" {
+  with_example(() => {
+    drain_oregon(each("3000.0", "3e3", "3.0E+3"))
+    expect ask_example(:a).answers == kansas
+    lines = explanation_lines()
+    drain_oregon("3000")
+    expect explanation_lines() == lines
+  })
+}
+
+test "any other figure gets the file refused, and the log names its region" {
+  with_example(() => {
+    since = checkpoint()
+    drain_oregon(each("3000.5", "-1", `"3000"`, "5e9", "null", "NaN", "-inf", "03000"))
+    expect ask_example(:a).answers == oregon and stale_files() == ["capacity.json"]
+    expect since.was_logged("the region west")
+  })
+}
