@@ -44,3 +44,55 @@ test "there have to be figures for each service, and for no others" {
   expect read_capacity(with_services(capacity_json, tax_figures_json)) fails e
     and "{e}".contains("no service named tax")
 }
+
+// One figure of each kind in the sample, and what a message has to call it.
+table Slot       | part: Str        | called: Str {
+  site           | `"east": 1000,`  | "the site east"
+  region         | `"boston": 400,` | "the region boston"
+  service_site   | `"west": 50,`    | "for the service tax, the site west"
+  service_region | `"boston": 40,`  | "for the service tax, the region boston"
+}
+
+fn read_with(slot: Slot, written: Str) -> Capacity {
+  (name, _) = slot.part.cut(':')
+  text = with_services(capacity_json, tax_figures_json)
+  read_capacity(text.replace(slot.part, "{name}: {written},"), tax_topology())
+}
+
+// The digits get zeros after them, and then a point anywhere, which the exponent makes up for.
+data Spelling { zeros: u8, places: u8, is_capital: Bool }
+
+fn Spelling.write(self, number: Int, fraction: Str = "") -> Text {
+  extra = "0".repeat(@zeros) + fraction
+  unpadded: Text = if number == 0 { fraction } else { "{number}{extra}" }
+  digits = unpadded.pad_start(Int(@places) + 1, '0')
+  (point, power) = (digits.size - @places, @places - extra.size)
+  var text = Text(digits[..point])
+  if @places > 0 { text.add(".{digits[point..]}") }
+  if power != 0 {
+    text.add(if @is_capital { "E{power}" } else { "e{power}" })
+  }
+
+  text
+}
+
+test "a figure means the same however it's written" (slot: Slot, rate: Rate, spelling: Spelling) {
+  expect read_with(slot, spelling.write(rate)) == read_with(slot, "{rate}")
+}
+
+test "a figure that isn't whole and in range is refused by name" (
+  slot: Slot,
+  rate: Rate,
+  spelling: Spelling,
+) {
+  wrong: List<Text> = [
+    spelling.write(rate, fraction: "1"),
+    spelling.write(Int(rate) + (1 << 32)),
+    "-{spelling.write(Int(rate) + 1)}",
+    "\"{spelling.write(rate)}\"",
+    "[{rate}]",
+  ]
+  for written in wrong {
+    expect read_with(slot, written) fails e and "{e}".contains(slot.called)
+  }
+}
