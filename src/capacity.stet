@@ -4,14 +4,13 @@ import settings
 import ./allocation { Rate, max_rates }
 import ./topology { Group, Topology }
 
-pub data Section { capacity: Map<Text, Rate>, demand: Map<Text, Rate> }
+// Figures by name. Any value may stand here, so that a wrong one can be refused by its name.
+pub type Written = Map<Text, json.RawJson>
+
+pub data Section { capacity: Written, demand: Written }
 
 // The first two fields are for the hosts that are in no service.
-pub data File is Json {
-  capacity: Map<Text, Rate>,
-  demand: Map<Text, Rate>,
-  services: Map<Text, Section> = Map(),
-}
+pub data File is Json { capacity: Written, demand: Written, services: Map<Text, Section> = Map() }
 
 // The lists are in the order of the topology's sites and regions. A site that doesn't run the
 // group's service has a zero.
@@ -32,17 +31,17 @@ pub fn Capacity.fits(self, topology: Topology) -> Bool {
 // The group's sites and every region have the figures that these maps give for their names.
 spec fn Figures.follow(
   self,
-  capacity: Map<Text, Rate>,
-  demand: Map<Text, Rate>,
+  capacity: Written,
+  demand: Written,
   group: Group,
   topology: Topology,
 ) -> Bool {
   @sites.size == topology.sites.size
     and @demand.size == topology.regions.size
     and (every at, site in topology.sites {
-      if group.sites.has(site.name) { capacity.get(site.name) == @sites[at] }
+      if group.sites.has(site.name) { rate_for(capacity, site.name) == @sites[at] }
     })
-    and every at, region in topology.regions { demand.get(region) == @demand[at] }
+    and every at, region in topology.regions { rate_for(demand, region) == @demand[at] }
 }
 
 spec fn Figures.are_from(self, file: File, group: Group, topology: Topology) -> Bool {
@@ -73,12 +72,7 @@ fn figures_of(group: Group, file: File, topology: Topology) -> Figures {
   in_order(own.capacity, own.demand, group, topology)
 }
 
-fn in_order(
-  capacity: Map<Text, Rate>,
-  demand: Map<Text, Rate>,
-  group: Group,
-  topology: Topology,
-) -> Figures {
+fn in_order(capacity: Written, demand: Written, group: Group, topology: Topology) -> Figures {
   claim if succeeds { result.follow(capacity, demand, group, topology) }
 
   whose: LogLine = if group.service is some(service) { "for the service {service}, " } else { "" }
@@ -91,14 +85,26 @@ fn in_order(
   Figures { sites, demand: topology.regions.map(region => figure(demand, region, "region", whose)) }
 }
 
-fn check_known(rates: Map<Text, Rate>, known: Set<Text>, kind: Str, whose: LogLine) {
+fn check_known(rates: Written, known: Set<Text>, kind: Str, whose: LogLine) {
   for name, _ in rates {
     if not known.has(name) { fail invalid("{whose}there's no {kind} named {name}") }
   }
 }
 
-fn figure(rates: Map<Text, Rate>, name: Str, kind: Str, whose: LogLine) -> Rate {
-  rates.get(name) else fail invalid("{whose}the {kind} {name} has no figure")
+fn figure(rates: Written, name: Str, kind: Str, whose: LogLine) -> Rate {
+  if not rates.has(name) { fail invalid("{whose}the {kind} {name} has no figure") }
+  rate_for(rates, name)
+    else fail invalid("{whose}the {kind} {name} needs a whole number from 0 to {Rate.max_value()}")
+}
+
+// It's the exact value that counts, so 3000.0 and 3e3 are 3000, and nothing is rounded.
+fn rate_for(rates: Written, name: Str) -> Rate? {
+  number = try json.Number.of((try rates.get(name)).text())
+  exact = json.parse(number.source).root().decimal(0, Rate.max_value(), places: 0) catch _ {
+    return none
+  }
+
+  Rate(exact)
 }
 
 fn invalid(reason: LogLine) -> settings.Invalid { settings.invalid("capacity.json", reason) }

@@ -10,8 +10,8 @@ test "a figure that's missing, misnamed or out of range is refused" {
     (`"east": 1000, `, "", "the site east has no figure"),
     (`"boston": 400, `, "", "the region boston has no figure"),
     ("east", "eats", "no site named eats"),
-    ("400", "-1", "line 3\": must be 0 to 4294967295"),
-    ("400", "4294967296", "line 3\": must be 0 to 4294967295"),
+    ("400", "-1", "the region boston needs a whole number from 0 to 4294967295"),
+    ("400", "4294967296", "the region boston needs a whole number from 0 to 4294967295"),
   )
   expect read_capacity(capacity_json.replace(from, to)) fails e and "{e}".contains(reason)
 }
@@ -30,7 +30,7 @@ test "a service's figures have to name just its sites, and every region" {
     (`"boston": 40, `, "", "for the service tax, the region boston has no figure"),
     (`"boston"`, `"rome": 1, "boston"`, "for the service tax, there's no region named rome"),
     ("tax", "Tax", "no service named Tax"),
-    ("50", "4294967296", "must be 0 to 4294967295"),
+    ("50", "4294967296", "tax, the site west needs a whole number from 0 to 4294967295"),
   )
   text = with_services(capacity_json, tax_figures_json.replace(from, to))
   expect read_capacity(text, tax_topology()) fails e and "{e}".contains(reason)

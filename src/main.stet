@@ -5,6 +5,7 @@
 import cli
 import cores
 import io
+import json
 import net
 import rate_limit { Bucket, BucketLimit }
 import serving
@@ -13,6 +14,7 @@ import tasks
 import ./answer { Caller }
 import ./capacity { Capacity }
 import ./health { Health }
+import ./loose_json
 import ./maintenance { Maintenance, ShortNotice }
 import ./query { Request }
 import ./reply { Reply }
@@ -169,7 +171,24 @@ fn read_maintenance(file: Path, places: Topology) -> Maintenance {
 }
 
 fn read_capacity(file: Path, places: Topology) -> Capacity {
-  capacity.new(settings.json_file<capacity.File>(file, max_live_file_size), places)
+  figures = settings.json_file<capacity.File>(file, max_live_file_size) catch e {
+    fail wrong_figure(file, places) else e
+  }
+
+  capacity.new(figures, places)
+}
+
+// A figure such as NaN isn't JSON, and a syntax error doesn't say whose it is. So a file that's
+// been refused is read again loosely, only to find a better message.
+fn wrong_figure(file: Path, places: Topology) -> settings.Invalid? {
+  figures = json.decode_strict<capacity.File>(
+    loose_json.to_strict(io.read(file, max_live_file_size))
+  ) catch _ {
+    return none
+  }
+
+  _ = capacity.new(figures, places) catch e { return e }
+  none
 }
 
 fn read_inputs(folder: Path, served: Zone) -> Inputs {
