@@ -688,6 +688,20 @@ test "a window is new by its site and start, as against the last schedule that w
   })
 }
 
+test "a window that had ended gets a line when it's reopened, and none when it's then extended" {
+  with_example(() => {
+    kill()
+    write_file("in/maintenance.json", json.encode([window("oregon", -1h, -1m)]))
+    move_clock(noon - server_time())
+    start([])
+    expect ask_example(:a).answers == oregon
+    expect schedule_at(noon + 10s, [window("oregon", -1h, 1h)])
+      == [short_notice("oregon", "11:00:00")]
+    expect ask_example(:a).answers == kansas
+    expect schedule_at(noon + 12s, [window("oregon", -1h, 2h)]).is_empty()
+  })
+}
+
 fn restart_with_zone(from: Str, to: Str) {
   kill()
   write_file("in/zone.json", example.zone_json.replace(from, to))
