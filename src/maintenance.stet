@@ -169,6 +169,19 @@ pub fn short_notices(
       .map(window => (window.site, window.service, window.start))
   claim every notice in result { notice.clear == now + (1s * usual + 1us * promised_micros) }
 
+  // Without a warning, no answer that the previous windows allowed can last into one of these.
+  claim every window in windows {
+    every given: Moment {
+      every ttl in 0..=usual {
+        if given <= now < window.end
+            and is_clear(previous, window.service, given, ttl)
+            and not is_clear([window], window.service, given, ttl) {
+          result.any(notice => notice.service == window.service and notice.start == window.start)
+        }
+      }
+    }
+  }
+
   clear = now + 1s * usual + margin
   known = Set.of(previous.map(window => (window.start, window.service)))
   windows
