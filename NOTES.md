@@ -38,7 +38,7 @@ A *group* is the hosts of one service, or all of the hosts that are in no servic
 - capacity.json has to give a whole number below 2^32 for every site and region, and for each service, just its sites and every region. It and maintenance.json are refused as a whole if they name an unknown site, region or service, or a service at a site where it doesn't run, but health.json isn't.
 - health.json may have a name twice, comments and trailing commas. In its quoted text, a backslash that begins none of JSON's escapes stands for itself, so `"u\p"` isn't "up".
 - A missing or broken file's last good contents stay in force, however old. Its stale line comes directly after an explanation's first, in the order health.json, capacity.json, maintenance.json. It gives the time when the file was first found unusable after it was last good, and comes and goes within a second.
-- An answer can't be called back, so rule 3 needs a window to be in force the usual lifetime plus 5 seconds before it starts. One with less notice is still obeyed. It gets a short-notice line in the log, unless it has ended, the server started with it, or the previous schedule had a window with its site and start, for the whole site or for the same service. The line names a service's window as `kansas/tax`. As anywhere in the log, a site's name is quoted unless it's only ASCII letters, digits and `-_.:/`.
+- An answer can't be called back, so rule 3 needs a window to be in force the usual lifetime plus 5 seconds before it starts. One with less notice is still obeyed. It gets a short-notice line in the log, unless it has ended, the server started with it, or the previous schedule had a window with its site and start, for the whole site or for the same service, that hasn't yet ended. The line names a service's window as `kansas/tax`. As anywhere in the log, a site's name is quoted unless it's only ASCII letters, digits and `-_.:/`.
 - The log has a line when a file's new contents come into force, and one when it breaks in a new way. SIGHUP has the three changing files read at once.
 - The name servers have to be outside the zone, which has no fixed addresses.
 - Other zones, other classes and zone transfers are refused. There's no TCP and no DNSSEC.

@@ -158,12 +158,14 @@ pub fn short_notices(
   claim never panics
 
   // There's one for each new window that an answer of the usual lifetime would touch. It's new
-  // unless a previous one with its start was for the whole site or for the same service.
+  // unless a previous one with its start, for the whole site or the same service, hasn't ended.
   claim result.map(notice => (notice.site, notice.service, notice.start))
     == windows
       .filter(
         window => not previous.any(
-          old_one => old_one.start == window.start and old_one.covers(window.service)
+          old_one => old_one.start == window.start
+            and now < old_one.end
+            and old_one.covers(window.service)
         ) and not is_clear([window], window.service, now, usual)
       )
       .map(window => (window.site, window.service, window.start))
@@ -183,7 +185,16 @@ pub fn short_notices(
   }
 
   clear = now + 1s * usual + margin
-  known = Set.of(previous.map(window => (window.start, window.service)))
+  unfinished = previous.filter(window => now < window.end)
+  known = Set.of(unfinished.map(window => (window.start, window.service)))
+  prove every start: Moment {
+    every service: ServiceName? {
+      known.has((start, service)) == any old_one in previous {
+        old_one.start == start and old_one.service == service and now < old_one.end
+      }
+    }
+  }
+
   windows
     .filter(
       window => now < window.end

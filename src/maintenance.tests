@@ -77,6 +77,12 @@ test "notice is short until the usual lifetime and five seconds from now, for ea
     == [124, 0, 124].map(start => ShortNotice { site: "east", start: at(start), clear: at(125) })
 }
 
+test "a previous window only excuses a new one until its own end" {
+  expect short_notices([window(0, 200)], [window(0, 100)], at(100) - 1us, 20).is_empty()
+  expect short_notices([window(0, 200)], [window(0, 100)], at(100), 20).size == 1
+  expect short_notices([window(0, 200)], [window(0, 101), window(0, 100)], at(100), 20).is_empty()
+}
+
 fn for_service(service: ServiceName?, start: Int, end: Int) -> Window {
   Window { ..window(start, end), service }
 }
