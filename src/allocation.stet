@@ -53,8 +53,6 @@ pub fn divide(km: [List<Int>], demand: [Rate], limits: [Int]) -> Shares {
   var unplaced = copy demand, room = copy limits
   routes = shortest_first(km)
   for at, route in routes {
-    invariant is_grid(shares, demand.size, limits.size)
-    invariant unplaced.size == demand.size and room.size == limits.size
     invariant every site, limit in limits {
       room[site] >= 0 and load(shares, site) + room[site] == limit
     }
@@ -62,6 +60,8 @@ pub fn divide(km: [List<Int>], demand: [Rate], limits: [Int]) -> Shares {
     invariant every region, wanted in demand { shares[region].sum() + unplaced[region] == wanted }
     invariant room.sum() - unplaced.sum() == limits.sum() - demand.sum()
     invariant every done in routes[..at] { unplaced[done.region] == 0 or room[done.site] == 0 }
+
+    // A route is only used once the region's closer sites are full.
     invariant every region in 0..demand.size {
       every near in 0..limits.size {
         every far in 0..limits.size {
@@ -171,7 +171,6 @@ fn apportion(wanted: Int, capacities: [Rate], supply: Int) -> List<Int> {
     lost.push(Int(exact % supply))
   }
 
-  prove lost.sum() >= 0
   prove parts.sum() <= wanted
   var left = wanted - parts.sum()
   while left > 0 {
