@@ -1,4 +1,5 @@
 # Reviews
+Each describes the server at its commit. All three bugs below have since been fixed, and so have the gaps about a reopened window and a figure such as `3000.0`.
 
 ## 2027-01-07, at c30bbe7
 Everything below was seen on the built server. Unless it says otherwise, the inputs are example/, and the query is for the A record of www.web.agency.example from 203.0.113.0/24, which usually gets oregon.
