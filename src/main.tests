@@ -14,19 +14,26 @@ with scenarios
 
 const arguments: [Str] = ["--listen", "127.0.0.1:8090", "--inputs", "in"]
 
-const files: [(Str, [u8])] = [
-  ("in/zone.json", samples.zone_json),
-  ("in/topology.json", samples.topology_json),
-  ("in/health.json", samples.health_json),
-  ("in/maintenance.json", "[]"),
-  ("in/capacity.json", samples.capacity_json),
-]
-
-fn with_server(scene: fn()) {
+fn with_server(files: [(Str, [u8])], scene: fn()) {
   scenarios.run(main, settings: arguments, files: files, () => {
     udp_connect_to("resolver", 8090)
     scene()
   })
+}
+
+// Starts the server again, with these new contents for some of its files.
+fn restart(changes: [(Str, Text)] = []) {
+  kill()
+  for (file, contents) in changes { write_file("in/{file}", contents) }
+  start([])
+}
+
+// Checks that the server won't start again with its files as they are, and returns what it says.
+fn refused_start() -> Text {
+  kill()
+  ended = run_command(arguments.join(" "))
+  expect ended.exit_code == 2
+  ended.stderr
 }
 
 // Returns the reply, which is empty if there was none.
@@ -35,7 +42,7 @@ fn send(bytes: [u8]) -> List<u8> { write_bytes("resolver", bytes, 100ms).bytes()
 fn ask(host: Str, kind: Kind) -> Response { resolver.decode(send(question(host, kind))) }
 
 test "the sender gets its nearest site" {
-  with_server(() => {
+  with_server(samples.files, () => {
     expect ask("www.agency.test", :a).answers == ["www.agency.test 60 A 192.0.2.1"]
   })
 }
@@ -52,7 +59,7 @@ fn supply(file: Str, contents: Str) {
 }
 
 test "the server follows the health file, down to the emergency site and back" {
-  with_server(() => {
+  with_server(samples.files, () => {
     supply("health.json", `{"east": "failed", "central": "up", "west": "up"}`)
     expect address() == "192.0.2.2"
     supply("health.json", "\{}")
@@ -63,7 +70,7 @@ test "the server follows the health file, down to the emergency site and back" {
 }
 
 test "a failure is noticed while the monitor rewrites its file ten times a second" {
-  with_server(() => {
+  with_server(samples.files, () => {
     for round in 0..100 {
       write_file("in/health.json", `{"central": "up", "round": N}`.replace("N", "{round}"))
       wait(100ms)
@@ -101,7 +108,7 @@ test "what a file has said for a second is in force, however it was written" (
   closes_east: Bool,
   pause: Pause,
 ) {
-  with_server(() => {
+  with_server(samples.files, () => {
     for (kind, gap) in earlier { rewrite(file, kind, gap) }
     for _ in 0..1000.ceil_div(pause) {
       rewrite(file, if closes_east { :closes_east } else { :opens_east }, pause)
@@ -112,7 +119,7 @@ test "what a file has said for a second is in force, however it was written" (
 }
 
 test "a site has failed even if the monitor's account of it is odd" {
-  with_server(() => {
+  with_server(samples.files, () => {
     account: List<u8> = each(
       concat([`{"latency": NaN}`]),
       concat([`"cut inside an emoji \ud83d"`]),
@@ -178,7 +185,7 @@ fn Account.written(self) -> List<u8> {
 }
 
 test "one entry of the health file never changes what another means" (account: Account) {
-  with_server(() => {
+  with_server(samples.files, () => {
     write_file("in/health.json", concat([`{"east": `, account.written(), `, "west": "up"}`]))
     wait(1s)
     expect address() == "192.0.2.3"
@@ -200,7 +207,7 @@ fn Entry.written(self) -> List<u8> {
 }
 
 test "the sender gets the nearest site that has entries, all of them up" (entries: List<Entry>) {
-  with_server(() => {
+  with_server(samples.files, () => {
     write_file("in/health.json", concat(["\{", entries.map(each => each.written()).join(","), "}"]))
     wait(1s)
     nearest = [0, 1, 2].find_where(site => {
@@ -213,7 +220,7 @@ test "the sender gets the nearest site that has entries, all of them up" (entrie
 }
 
 test "a broken health file leaves the last report in force, and its repair is noticed at once" {
-  with_server(() => {
+  with_server(samples.files, () => {
     supply("health.json", `{"west": "up"}`)
     since = checkpoint()
     broken: Text? = each("", `{"east": "up", "cen`, `["east", "up"]`, none)
@@ -232,7 +239,7 @@ test "a broken health file leaves the last report in force, and its repair is no
 }
 
 test "a file that stays broken or unchanged is logged once, and so is its repair" {
-  with_server(() => {
+  with_server(samples.files, () => {
     wait(1s)
     since = checkpoint()
     supply("health.json", "[oops")
@@ -246,7 +253,7 @@ test "a file that stays broken or unchanged is logged once, and so is its repair
 }
 
 test "SIGHUP has the files read at once" {
-  with_server(() => {
+  with_server(samples.files, () => {
     reload_config([("in/health.json", `{"west": "up"}`)])
     wait(10ms)
     expect address() == "192.0.2.3"
@@ -254,7 +261,7 @@ test "SIGHUP has the files read at once" {
 }
 
 test "resolvers that ask during an update each get a site that one of the reports has up" {
-  with_server(() => {
+  with_server(samples.files, () => {
     simulate(only: [], () => {
       _ = tasks.all(
         () => supply("health.json", `{"west": "up"}`),
@@ -279,7 +286,7 @@ test "resolvers that ask during an update each get a site that one of the report
 }
 
 test "answers count down to maintenance, and the site comes back after it" {
-  with_server(() => {
+  with_server(samples.files, () => {
     start = Moment.from_ms(checkpoint().at) + 31500ms
     supply("maintenance.json", json.encode([
       maintenance.Window { site: "east", start, end: start + 1m },
@@ -297,7 +304,7 @@ test "answers count down to maintenance, and the site comes back after it" {
 }
 
 test "the news that a site has no IPv6 address also expires before its maintenance" {
-  with_server(() => {
+  with_server(samples.files, () => {
     supply("health.json", `{"central": "up", "west": "up"}`)
     start = Moment.from_ms(checkpoint().at) + 16500ms
     supply("maintenance.json", json.encode([
@@ -313,7 +320,7 @@ test "the news that a site has no IPv6 address also expires before its maintenan
 }
 
 test "a broken maintenance file doesn't hold up news of a failure" {
-  with_server(() => {
+  with_server(samples.files, () => {
     supply("maintenance.json", "[oops")
     supply("health.json", `{"central": "up"}`)
     expect address() == "192.0.2.2"
@@ -331,7 +338,7 @@ fn supply_plans() {
 }
 
 test "a bad schedule or forecast leaves the last one in force, and can't hold up news of a failure" {
-  with_server(() => {
+  with_server(samples.files, () => {
     supply_plans()
     since = checkpoint()
     (file, text): (Str, Text) = each(
@@ -353,36 +360,33 @@ test "a bad schedule or forecast leaves the last one in force, and can't hold up
 }
 
 test "a restarted server keeps to all three files from its first answer" {
-  with_server(() => {
+  with_server(samples.files, () => {
     supply("health.json", `{"central": "up", "west": "up"}`)
     supply_plans()
-    kill()
-    start([])
+    restart()
     expect ask("www.agency.test", :a).answers == ["www.agency.test 40 A 192.0.2.2"]
   })
 }
 
 test "the server doesn't guess at a file that's broken or missing when it starts" {
-  scenarios.run(main, autostart: false, files: files, () => {
+  with_server(samples.files, () => {
     file = each("topology.json", "health.json", "maintenance.json", "capacity.json")
     if each(true, false) { write_file("in/{file}", "[oops") } else { remove_file("in/{file}") }
-    ended = run_command(arguments.join(" "))
-    expect ended.exit_code == 2 and ended.stderr.contains(file)
+    expect refused_start().contains(file)
   })
 }
 
 test "the server follows the capacity file, and gives the same site after a restart" {
-  with_server(() => {
+  with_server(samples.files, () => {
     supply("capacity.json", samples.capacity_json.replace(`"east": 1000`, `"east": 1`))
     expect address() == "192.0.2.2"
-    kill()
-    start([])
+    restart()
     expect address() == "192.0.2.2"
   })
 }
 
 test "a flood of text queries gets short replies, and doesn't affect addresses" {
-  with_server(() => {
+  with_server(samples.files, () => {
     texts = tasks.map_index(210, i => {
       udp_connect_to("flood-{i}", 8090)
       reply = write_bytes("flood-{i}", question("www.agency.test", :txt), 1s)
@@ -401,7 +405,7 @@ test "a flood of text queries gets short replies, and doesn't affect addresses" 
 }
 
 test "text queries that get no explanation don't use up the quota" {
-  with_server(() => {
+  with_server(samples.files, () => {
     other = each("_dmarc.agency.test", "agency.test", "www.elsewhere.example")
     responses = tasks.map_index(220, i => {
       udp_connect_to("asker-{i}", 8090)
@@ -414,7 +418,7 @@ test "text queries that get no explanation don't use up the quota" {
 }
 
 test "the server is the authority for its zone" {
-  with_server(() => {
+  with_server(samples.files, () => {
     response = ask("agency.test", :ns)
     expect response.is_authoritative
     expect response.answers == ["agency.test 60 NS ns1.example", "agency.test 60 NS ns2.example"]
@@ -422,23 +426,21 @@ test "the server is the authority for its zone" {
 }
 
 test "the server doesn't start with a bad zone" {
-  scenarios.run(main, autostart: false, files: files, () => {
+  with_server(samples.files, () => {
     write_file("in/zone.json", samples.zone_json.replace("www.agency.test", "www.other.test"))
-    ended = run_command(arguments.join(" "))
-    expect ended.exit_code == 2
-    expect ended.stderr.contains("zone.json: the host www.other.test is outside the origin")
+    expect refused_start().contains("zone.json: the host www.other.test is outside the origin")
   })
 }
 
 test "a query about someone else's name is refused" {
-  with_server(() => {
+  with_server(samples.files, () => {
     asked = question("Www.Elsewhere.example", :a)
     expect send(asked) == concat([[0x12, 0x34, 0x81, 5], asked[4..]])
   })
 }
 
 test "a malformed query or another operation gets only a header" {
-  with_server(() => {
+  with_server(samples.files, () => {
     var asked = question("www.elsewhere.example", :a)
     expect send(asked[..20]) == [0x12, 0x34, 0x81, 1, 0, 0, 0, 0, 0, 0, 0, 0]
     asked[2] = 5 << 3  // an update
@@ -447,7 +449,7 @@ test "a malformed query or another operation gets only a header" {
 }
 
 test "a reply or a scrap gets no answer, and the server carries on" {
-  with_server(() => {
+  with_server(samples.files, () => {
     reply = send(question("www.elsewhere.example", :a))
     expect send(reply).is_empty()
     expect send([1, 2, 3]).is_empty()
@@ -456,7 +458,7 @@ test "a reply or a scrap gets no answer, and the server carries on" {
 }
 
 test "a datagram of over 4,096 bytes is dropped, and the server carries on" {
-  with_server(() => {
+  with_server(samples.files, () => {
     var padded = question("www.agency.test", :a)
     padded.grow_to(4097, 0)
     expect send(padded).is_empty()
@@ -465,18 +467,10 @@ test "a datagram of over 4,096 bytes is dropped, and the server carries on" {
 }
 
 test "a shutdown is prompt and clean" {
-  with_server(() => {
+  with_server(samples.files, () => {
     since = checkpoint()
     send_sigterm()
     expect since.exit_codes() == [0] and checkpoint().at - since.at < 1000
-  })
-}
-
-// The tests from here on begin with the files of example/.
-fn with_example(scene: fn()) {
-  scenarios.run(main, settings: arguments, files: example.files, () => {
-    udp_connect_to("resolver", 8090)
-    scene()
   })
 }
 
@@ -488,18 +482,17 @@ const kansas: List<Text> = ["www.web.agency.example 60 A 192.0.2.20"]
 const oregon: List<Text> = ["www.web.agency.example 60 A 192.0.2.30"]
 
 test "a name that's in the health report twice doesn't hide a failure, even at the start" {
-  with_example(() => {
+  with_server(example.files, () => {
     expect ask_example(:a).answers == oregon
     supply("health.json", `{"virginia":"up","kansas":"up","oregon":"down","kansas":"up"}`)
     expect ask_example(:a).answers == kansas
-    kill()
-    start([])
+    restart()
     expect ask_example(:a).answers == kansas
   })
 }
 
 test "a site with two entries works only if both are up" {
-  with_example(() => {
+  with_server(example.files, () => {
     (entries, expected) = each(
       (`"oregon":"up","oregon":"down"`, kansas),
       (`"oregon":"down","oregon":"up"`, kansas),
@@ -511,7 +504,7 @@ test "a site with two entries works only if both are up" {
 }
 
 test "an IPv4 subnet that's written as IPv6 gets the same site and explanation" {
-  with_example(() => {
+  with_server(example.files, () => {
     (subnet, length, tail): (Str, u8, List<u8>) =
       each(("::ffff:203.0.113.0/120", 120, []), ("::ffff:203.0.113.7/128", 128, [7]))
     option = concat([
@@ -526,7 +519,7 @@ test "an IPv4 subnet that's written as IPv6 gets the same site and explanation" 
 }
 
 test "a subnet that's steered as ::/48 gets a scope of 128, and others keep theirs" {
-  with_example(() => {
+  with_server(example.files, () => {
     (subnet, expected, scope) = each(
       ("::1/128", kansas, 128),
       ("::/32", kansas, 128),
@@ -559,7 +552,7 @@ fn stale_time(line: Str, file: Str) -> Moment {
 }
 
 test "an explanation says which files are stale, until they're repaired" {
-  with_example(() => {
+  with_server(example.files, () => {
     usual = explanation_lines()
     removed_at = server_time()
     remove_file("in/health.json")
@@ -597,7 +590,7 @@ type Conditions = List<(ExampleFile, Condition)> where it.size <= 12
 test "the stale lines are for just the files that are unusable, since they last were good" (
   steps: Conditions,
 ) {
-  with_example(() => {
+  with_server(example.files, () => {
     usual = explanation_lines()
     var spoiled_at = Map<ExampleFile, Moment>()
     for (file, condition) in steps {
@@ -655,7 +648,7 @@ fn short_notice(site: Str, start: Str) -> Text {
 }
 
 test "a window with too little notice is logged once, and obeyed" {
-  with_example(() => {
+  with_server(example.files, () => {
     expect schedule_at(noon, [window("oregon", 20s, 1h)]) == [short_notice("oregon", "12:00:20")]
     expect ask_example(:a).answers == ["www.web.agency.example 14 A 192.0.2.30"]
     expect schedule_at(noon + 2s, [window("oregon", 20s, 2h)]).is_empty()
@@ -663,7 +656,7 @@ test "a window with too little notice is logged once, and obeyed" {
 }
 
 test "a window that has ended, has enough notice or was there at the start isn't logged" {
-  with_example(() => {
+  with_server(example.files, () => {
     windows = [window("virginia", -1m, 1h), window("kansas", 65s, 1h), window("oregon", -2h, -1h)]
     expect schedule_at(noon, windows) == [short_notice("virginia", "11:59:00")]
 
@@ -676,7 +669,7 @@ test "a window that has ended, has enough notice or was there at the start isn't
 }
 
 test "a window is new by its site and start, as against the last schedule that was in force" {
-  with_example(() => {
+  with_server(example.files, () => {
     first = window("oregon", 20s, 1h)
     expect schedule_at(noon, [first]).size == 1
     supply("maintenance.json", "[")
@@ -689,7 +682,7 @@ test "a window is new by its site and start, as against the last schedule that w
 }
 
 test "a window that had ended gets a line when it's reopened, and none when it's then extended" {
-  with_example(() => {
+  with_server(example.files, () => {
     kill()
     write_file("in/maintenance.json", json.encode([window("oregon", -1h, -1m)]))
     move_clock(noon - server_time())
@@ -702,37 +695,21 @@ test "a window that had ended gets a line when it's reopened, and none when it's
   })
 }
 
-fn restart_with_zone(from: Str, to: Str) {
-  kill()
-  write_file("in/zone.json", example.zone_json.replace(from, to))
-  start([])
-}
-
 test "a third host is served too" {
-  with_example(() => {
-    restart_with_zone(
-      `tax.web.agency.example"`,
-      `tax.web.agency.example", "pay.web.agency.example"`,
-    )
+  with_server(example.files, () => {
+    last = `tax.web.agency.example"`
+    restart([("zone.json", example.zone_json.replace(last, last + `, "pay.web.agency.example"`))])
     asked = resolver.with_edns(question("pay.web.agency.example", :a), "203.0.113.0/24")
     expect resolver.decode(send(asked)).answers == ["pay.web.agency.example 60 A 192.0.2.30"]
   })
 }
 
 test "the lifetime in zone.json is that of answers, and sets the notice that maintenance needs" {
-  with_example(() => {
-    restart_with_zone(`"ttl_seconds": 60`, `"ttl_seconds": 20`)
+  with_server(example.files, () => {
+    restart([("zone.json", example.zone_json.replace(`"ttl_seconds": 60`, `"ttl_seconds": 20`))])
     expect ask_example(:a).answers == ["www.web.agency.example 20 A 192.0.2.30"]
     windows = [window("kansas", 24s, 1h), window("oregon", 25s, 1h)]
     expect schedule_at(noon, windows, needed: 25s) == [short_notice("kansas", "12:00:24")]
-  })
-}
-
-// The tests from here on add the service tax, which runs in virginia and kansas.
-fn with_tax(scene: fn()) {
-  scenarios.run(main, settings: arguments, files: example.tax_files, () => {
-    udp_connect_to("resolver", 8090)
-    scene()
   })
 }
 
@@ -763,7 +740,7 @@ fn report_with(name: Str, entries: Str) {
 }
 
 test "a service's hosts only get its own sites" {
-  with_tax(() => {
+  with_server(example.tax_files, () => {
     expect given(west, www) == "60 A 192.0.2.30"
     expect given(west, each(forms, "FORMS.Tax.web.agency.example")) == "60 A 192.0.2.20"
     expect given(west, forms, :aaaa) == "60 AAAA 2001:db8::20"
@@ -771,7 +748,7 @@ test "a service's hosts only get its own sites" {
 }
 
 test "a service that fails at a site leaves it alone, and a site that fails takes all with it" {
-  with_tax(() => {
+  with_server(example.tax_files, () => {
     expect given(east, forms) == "60 A 192.0.2.10" and given(east, www) == "60 A 192.0.2.10"
     report_with(
       "virginia/tax",
@@ -789,7 +766,7 @@ test "a service that fails at a site leaves it alone, and a site that fails take
 }
 
 test "a service with no open site gets its own emergency address, or else the common one" {
-  with_tax(() => {
+  with_server(example.tax_files, () => {
     supply(
       "health.json",
       example.tax_health_json
@@ -800,19 +777,15 @@ test "a service with no open site gets its own emergency address, or else the co
     no_address = ask_from(west, forms, :aaaa)
     expect no_address.code == 0 and no_address.answers.is_empty()
 
-    kill()
-    write_file(
-      "in/topology.json",
-      example.tax_topology_json.replace(`, "emergency": {"ipv4": "192.0.2.98"}`, ""),
-    )
-    start([])
+    own = `, "emergency": {"ipv4": "192.0.2.98"}`
+    restart([("topology.json", example.tax_topology_json.replace(own, ""))])
     expect given(west, forms) == "60 A 192.0.2.99"
     expect given(west, forms, :aaaa) == "60 AAAA 2001:db8::99"
   })
 }
 
 test "a service's figures count for it alone, and the common ones don't count for it" {
-  with_tax(() => {
+  with_server(example.tax_files, () => {
     usual = explained(east, www)
     supply(
       "capacity.json",
@@ -835,7 +808,7 @@ fn tax_window(site: Str, start: Duration, end: Duration) -> maintenance.Window {
 }
 
 test "a service's window shortens its answers and closes the site for it alone" {
-  with_tax(() => {
+  with_server(example.tax_files, () => {
     expect schedule_at(noon, [tax_window("kansas", 30s, 1h)])
       == [short_notice("kansas/tax", "12:00:30")]
     expect given(middle, forms) == "24 A 192.0.2.20"
@@ -851,19 +824,19 @@ test "a service's window shortens its answers and closes the site for it alone" 
 }
 
 test "a service with the longest name is logged like any other" {
-  with_tax(() => {
+  with_server(example.tax_files, () => {
     long = "t".repeat(63)
-    kill()
-    write_file("in/topology.json", example.tax_topology_json.replace(`"tax"`, "\"{long}\""))
-    write_file("in/capacity.json", example.tax_capacity_json.replace("tax", long))
-    start([])
+    restart([
+      ("topology.json", example.tax_topology_json.replace(`"tax"`, "\"{long}\"")),
+      ("capacity.json", example.tax_capacity_json.replace("tax", long)),
+    ])
     expect schedule_at(noon, [maintenance.Window { ..window("kansas", 30s, 1h), service: long }])
       == [short_notice("kansas/{long}", "12:00:30")]
   })
 }
 
 test "a window that's widened to the whole site is new, and one that's narrowed isn't" {
-  with_tax(() => {
+  with_server(example.tax_files, () => {
     narrow = tax_window("kansas", 30s, 1h)
     expect schedule_at(noon, [narrow]).size == 1
     expect schedule_at(noon + 2s, [window("kansas", 30s, 1h)])
@@ -875,7 +848,7 @@ test "a window that's widened to the whole site is new, and one that's narrowed 
 }
 
 test "a service's explanation names it, and another host's is as it is without services" {
-  with_tax(() => {
+  with_server(example.tax_files, () => {
     expect explained(west, forms) == [
       "site kansas: 192.0.2.20 2001:db8::20",
       "service tax",
@@ -886,9 +859,11 @@ test "a service's explanation names it, and another host's is as it is without s
     ]
 
     beside_tax = explained(west, www)
-    kill()
-    for (path, contents) in example.files { write_file(path, contents) }
-    start([])
+    restart([
+      ("topology.json", example.topology_json),
+      ("health.json", example.health_json),
+      ("capacity.json", example.capacity_json),
+    ])
     expect explained(west, www) == beside_tax
   })
 }
@@ -901,7 +876,7 @@ fn bad_tax_figures() -> Text {
 }
 
 test "figures or a window for a service at a site where it doesn't run are stale, and change nothing" {
-  with_tax(() => {
+  with_server(example.tax_files, () => {
     move_clock(noon - server_time())
     usual = explained(west, forms)
     write_file("in/maintenance.json", bad_tax_schedule())
@@ -916,7 +891,7 @@ test "figures or a window for a service at a site where it doesn't run are stale
 }
 
 test "the server doesn't start with a mistake about a service" {
-  scenarios.run(main, autostart: false, files: example.tax_files, () => {
+  with_server(example.tax_files, () => {
     second = `{"name": "pay", "hosts": ["FORMS.tax.web.agency.example"], "sites": ["kansas"]}`
     (file, text, reason): (Str, Text, Str) = each(
       ("maintenance.json", bad_tax_schedule(), "no service named tax at the site oregon"),
@@ -933,8 +908,8 @@ test "the server doesn't start with a mistake about a service" {
       ),
     )
     write_file("in/{file}", text)
-    ended = run_command(arguments.join(" "))
-    expect ended.exit_code == 2 and ended.stderr.contains(file) and ended.stderr.contains(reason)
+    message = refused_start()
+    expect message.contains(file) and message.contains(reason)
   })
 }
 
@@ -943,14 +918,8 @@ fn zone_with_minimum(minimum: Str, usual: Int = 60) -> Text {
   example.zone_json.replace(": 60", ": {usual}, \"min_ttl_seconds\": {minimum}")
 }
 
-fn restart_with_minimum(minimum: Int, usual: Int = 60) {
-  kill()
-  write_file("in/zone.json", zone_with_minimum("{minimum}", usual))
-  start([])
-}
-
 test "the server doesn't start unless the minimum is a whole number from 0 to the usual lifetime" {
-  scenarios.run(main, autostart: false, files: example.files, () => {
+  with_server(example.files, () => {
     (minimum, usual): (Str, Int) = each(
       ("61", 60),
       ("-1", 60),
@@ -961,21 +930,20 @@ test "the server doesn't start unless the minimum is a whole number from 0 to th
       ("1", 0),
     )
     write_file("in/zone.json", zone_with_minimum(minimum, usual))
-    ended = run_command(arguments.join(" "))
-    expect ended.exit_code == 2 and ended.stderr.contains("min_ttl_seconds")
+    expect refused_start().contains("min_ttl_seconds")
   })
 }
 
 test "the minimum and the usual lifetime may both be 0" {
-  with_example(() => {
-    restart_with_minimum(0, usual: 0)
+  with_server(example.files, () => {
+    restart([("zone.json", zone_with_minimum("0", usual: 0))])
     expect given(west, www) == "0 A 192.0.2.30"
   })
 }
 
 test "a site closes when its answers would fall below the minimum, and comes back after its window" {
-  with_example(() => {
-    restart_with_minimum(20)
+  with_server(example.files, () => {
+    restart([("zone.json", zone_with_minimum("20"))])
     expect schedule_at(noon, [window("oregon", 50s, 1h)]) == [short_notice("oregon", "12:00:50")]
     expect given(west, www) == "44 A 192.0.2.30"
     wait(noon + 24500ms - server_time())
@@ -992,8 +960,8 @@ test "a site closes when its answers would fall below the minimum, and comes bac
 }
 
 test "the last working site closes early too, for the emergency address" {
-  with_example(() => {
-    restart_with_minimum(20)
+  with_server(example.files, () => {
+    restart([("zone.json", zone_with_minimum("20"))])
     supply("health.json", `{"oregon": "up"}`)
     _ = schedule_at(noon, [window("oregon", 20s, 1h), window("oregon", 1h + 24s, 2h)])
     expect given(west, www) == "60 A 192.0.2.99"
@@ -1003,9 +971,9 @@ test "the last working site closes early too, for the emergency address" {
 }
 
 test "an AAAA reply with no address keeps to the minimum too" {
-  with_example(() => {
+  with_server(example.files, () => {
     write_file("in/topology.json", example.topology_json.replace(`"ipv6": "2001:db8::30", `, ""))
-    restart_with_minimum(20)
+    restart([("zone.json", zone_with_minimum("20"))])
     soa = "web.agency.example N SOA ns1.agency.example hostmaster.agency.example N"
     response = ask_example(:aaaa)
     expect response.answers.is_empty() and response.authorities == [soa.replace("N", "60")]
@@ -1018,8 +986,8 @@ test "an AAAA reply with no address keeps to the minimum too" {
 }
 
 test "a service's window closes the site early for it alone" {
-  with_tax(() => {
-    restart_with_minimum(20)
+  with_server(example.tax_files, () => {
+    restart([("zone.json", zone_with_minimum("20"))])
     _ = schedule_at(noon, [tax_window("kansas", 26500ms, 1h)])
     expect given(middle, forms) == "20 A 192.0.2.20"
     expect explained(middle, forms)
@@ -1030,10 +998,10 @@ test "a service's window closes the site early for it alone" {
 }
 
 test "a minimum above 0 ends the ttl line, and changes nothing else while no maintenance is near" {
-  with_example(() => {
+  with_server(example.files, () => {
     (minimum, line): (Int?, Text) =
       each((none, "ttl 60"), (0, "ttl 60"), (20, "ttl 60, minimum 20"), (60, "ttl 60, minimum 60"))
-    if minimum is some(seconds) { restart_with_minimum(seconds) }
+    if minimum is some(seconds) { restart([("zone.json", zone_with_minimum("{seconds}"))]) }
     expect given(west, www) == "60 A 192.0.2.30"
       and given(west, www, :aaaa) == "60 AAAA 2001:db8::30"
     expect given(west, www, :txt).starts_with("0 TXT ")
@@ -1047,8 +1015,8 @@ test "a minimum above 0 ends the ttl line, and changes nothing else while no mai
 }
 
 test "the emergency site's explanation has the minimum too" {
-  with_example(() => {
-    restart_with_minimum(20)
+  with_server(example.files, () => {
+    restart([("zone.json", zone_with_minimum("20"))])
     supply("health.json", example.health_json.replace(`"up"`, `"down"`))
     expect given(west, www) == "60 A 192.0.2.99"
     expect explained(west, www)[2..4] == ["no site is open", "ttl 60, minimum 20"]
@@ -1056,10 +1024,10 @@ test "the emergency site's explanation has the minimum too" {
 }
 
 test "a server that starts shortly before maintenance explains the shorter lifetime and the minimum" {
-  with_example(() => {
+  with_server(example.files, () => {
     write_file("in/maintenance.json", json.encode([window("oregon", 50s, 1h)]))
     move_clock(noon - server_time())
-    restart_with_minimum(20)
+    restart([("zone.json", zone_with_minimum("20"))])
     wait(noon + 990ms - server_time())
     expect given(west, www) == "44 A 192.0.2.30"
     expect explained(west, www).last()
@@ -1077,7 +1045,7 @@ fn report_of_oregon(value: Str) -> Text {
 }
 
 test "a site has failed whatever text or bare word the report has for it" {
-  with_example(() => {
+  with_server(example.files, () => {
     values: [Str] = [
       "\"down: HTTP 502\r\n\"",
       "\"down\0\"",
@@ -1103,19 +1071,18 @@ test "a site has failed whatever text or bare word the report has for it" {
 }
 
 test "a note that isn't strict JSON changes nothing in a report, even at the start" {
-  with_example(() => {
+  with_server(example.files, () => {
     note = `, "note": {"load": [inf], "text": "a_b"}`.replace("_", "\t")
     (value, expected) = each((`"down"`, kansas), (`"u\u0070"`, oregon))
     supply("health.json", report_of_oregon(value + note))
     expect ask_example(:a).answers == expected and stale_files().is_empty()
-    kill()
-    start([])
+    restart()
     expect ask_example(:a).answers == expected
   })
 }
 
 test "a report with a stray quotation mark, a missing value or no end is broken" {
-  with_example(() => {
+  with_server(example.files, () => {
     supply(
       "health.json",
       each(
@@ -1141,7 +1108,7 @@ fn closing_oregon(file: LiveFile, size: Int) -> Text {
 }
 
 test "a changing file may have 16 MiB" {
-  with_example(() => {
+  with_server(example.files, () => {
     file = each(LiveFile.all)
     supply("{file.name}.json", closing_oregon(file, 16_777_216))
     expect ask_example(:a).answers == kansas and stale_files().is_empty()
@@ -1149,7 +1116,7 @@ test "a changing file may have 16 MiB" {
 }
 
 test "a changing file of over 16 MiB is broken, whatever it holds" {
-  with_example(() => {
+  with_server(example.files, () => {
     file = each(LiveFile.all)
     (name, since) = ("{file.name}.json", checkpoint())
     supply(name, closing_oregon(file, 16_777_217))
@@ -1157,16 +1124,13 @@ test "a changing file of over 16 MiB is broken, whatever it holds" {
     supply(name, closing_oregon(file, 16_777_218))
     expect since.log_lines().count(line => line.contains(name) and line.contains("too large")) == 1
 
-    kill()
-    ended = run_command(arguments.join(" "))
-    expect ended.exit_code == 2
-      and ended.stderr.contains(name)
-      and ended.stderr.contains("too large")
+    message = refused_start()
+    expect message.contains(name) and message.contains("too large")
   })
 }
 
 test "an overload with small figures is shared in proportion" {
-  with_example(() => {
+  with_server(example.files, () => {
     supply("capacity.json", example.capacity_json.replace("9000", "13").replace("000", ""))
     expect given(east, www) == "60 A 192.0.2.20"
     expect explained(east, www)[2..] == [
@@ -1184,7 +1148,7 @@ fn drain_oregon(west_demand: Str) {
 }
 
 test "a whole figure may have a point or an exponent" {
-  with_example(() => {
+  with_server(example.files, () => {
     drain_oregon(each("3000.0", "3e3", "3.0E+3"))
     expect ask_example(:a).answers == kansas
     lines = explanation_lines()
@@ -1194,7 +1158,7 @@ test "a whole figure may have a point or an exponent" {
 }
 
 test "any other figure gets the file refused, and the log names its region" {
-  with_example(() => {
+  with_server(example.files, () => {
     since = checkpoint()
     drain_oregon(each("3000.5", "-1", `"3000"`, "5e9", "null", "NaN", "-inf", "03000"))
     expect ask_example(:a).answers == oregon and stale_files() == ["capacity.json"]

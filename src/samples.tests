@@ -74,6 +74,15 @@ pub const capacity_json = `
   }
   `
 
+// The folder that the real main is started with.
+pub const files: [(Str, [u8])] = [
+  ("in/zone.json", zone_json),
+  ("in/topology.json", topology_json),
+  ("in/health.json", health_json),
+  ("in/maintenance.json", "[]"),
+  ("in/capacity.json", capacity_json),
+]
+
 pub const tax_figures_json = `
   {
     "tax": {
