@@ -41,15 +41,43 @@ fn send(bytes: [u8]) -> List<u8> { write_bytes("resolver", bytes, 100ms).bytes()
 
 fn ask(host: Str, kind: Kind) -> Response { resolver.decode(send(question(host, kind))) }
 
+// The address that the sender gets from a server with `samples.files`.
+fn address() -> Text {
+  record = ask("www.agency.test", :a).answer_for("www.agency.test")
+  record.cut_last(' ').1 else panic("a record ends with its value")
+}
+
+// The hosts of example/.
+const www = "www.web.agency.example"
+const forms = "forms.tax.web.agency.example"
+
+// A subnet in each of its regions.
+const from_northeast = "198.51.100.0/24"
+const from_midwest = "198.18.0.0/24"
+const from_west = "203.0.113.0/24"
+
+// What `given` returns for each of its sites, at the usual lifetime.
+const virginia = "60 A 192.0.2.10"
+const kansas = "60 A 192.0.2.20"
+const oregon = "60 A 192.0.2.30"
+
+fn ask_from(subnet: Str, host: Str, kind: Kind) -> Response {
+  resolver.decode(send(resolver.with_edns(question(host, kind), subnet)))
+}
+
+fn given(subnet: Str, host: Str, kind: Kind = :a) -> Text {
+  ask_from(subnet, host, kind).answer_for(host)
+}
+
+// Returns the lines of the explanation.
+fn explained(subnet: Str, host: Str) -> List<Text> {
+  given(subnet, host, :txt).trim_prefix("0 TXT ").split_text("; |").map(line => Text(line))
+}
+
 test "the sender gets its nearest site" {
   with_server(samples.files, () => {
     expect ask("www.agency.test", :a).answers == ["www.agency.test 60 A 192.0.2.1"]
   })
-}
-
-fn address() -> Text {
-  [record] = ask("www.agency.test", :a).answers else panic("there should be one answer")
-  record.cut_last(' ').1 else panic("a record ends with its value")
 }
 
 // Writes a file, and gives the server a second to notice.
@@ -310,12 +338,12 @@ test "the news that a site has no IPv6 address also expires before its maintenan
     supply("maintenance.json", json.encode([
       maintenance.Window { site: "west", start, end: start + 1h },
     ]))
-    from_seattle = resolver.with_edns(question("www.agency.test", :aaaa), "10.2.3.0/24")
-    response = resolver.decode(send(from_seattle))
+    from_seattle = "10.2.3.0/24"
+    response = ask_from(from_seattle, "www.agency.test", :aaaa)
     expect response.answers.is_empty()
     expect response.authorities == ["agency.test 10 SOA ns1.example hostmaster.example 10"]
     wait(11s)
-    expect resolver.decode(send(from_seattle)).answers == ["www.agency.test 60 AAAA 2001:db8::2"]
+    expect given(from_seattle, "www.agency.test", :aaaa) == "60 AAAA 2001:db8::2"
   })
 }
 
@@ -474,20 +502,13 @@ test "a shutdown is prompt and clean" {
   })
 }
 
-fn ask_example(kind: Kind, subnet: Str = "203.0.113.0/24") -> Response {
-  resolver.decode(send(resolver.with_edns(question("www.web.agency.example", kind), subnet)))
-}
-
-const kansas: List<Text> = ["www.web.agency.example 60 A 192.0.2.20"]
-const oregon: List<Text> = ["www.web.agency.example 60 A 192.0.2.30"]
-
 test "a name that's in the health report twice doesn't hide a failure, even at the start" {
   with_server(example.files, () => {
-    expect ask_example(:a).answers == oregon
+    expect given(from_west, www) == oregon
     supply("health.json", `{"virginia":"up","kansas":"up","oregon":"down","kansas":"up"}`)
-    expect ask_example(:a).answers == kansas
+    expect given(from_west, www) == kansas
     restart()
-    expect ask_example(:a).answers == kansas
+    expect given(from_west, www) == kansas
   })
 }
 
@@ -499,7 +520,7 @@ test "a site with two entries works only if both are up" {
       (`"oregon":"up","oregon":"up"`, oregon),
     )
     supply("health.json", `{"virginia":"up","kansas":"up",ENTRIES}`.replace("ENTRIES", entries))
-    expect ask_example(:a).answers == expected
+    expect given(from_west, www) == expected
   })
 }
 
@@ -512,9 +533,9 @@ test "an IPv4 subnet that's written as IPv6 gets the same site and explanation" 
       [0, 0, 0, 0, 0, 0, 0, 0, 0, 0, 0xff, 0xff, 203, 0, 113],
       tail,
     ])
-    (response, text) = (ask_example(:a, subnet), ask_example(:txt, subnet))
-    expect response.answers == oregon and response.options == option
-    expect text.answers == ask_example(:txt).answers and text.options == option
+    (response, text) = (ask_from(subnet, www, :a), ask_from(subnet, www, :txt))
+    expect response.answer_for(www) == oregon and response.options == option
+    expect text.answers == ask_from(from_west, www, :txt).answers and text.options == option
   })
 }
 
@@ -526,15 +547,10 @@ test "a subnet that's steered as ::/48 gets a scope of 128, and others keep thei
       ("::ffff:203.0.113.0/120", oregon, 120),
       ("2001:db8:3000::/48", oregon, 48),
     )
-    response = ask_example(:a, subnet)
-    expect response.answers == expected
+    response = ask_from(subnet, www, :a)
+    expect response.answer_for(www) == expected
     expect response.options is some(option) and option[7] == scope
   })
-}
-
-fn explanation_lines() -> List<Text> {
-  [record] = ask_example(:txt).answers else panic("there should be one answer")
-  record.split_text("; |").map(line => Text(line))
 }
 
 fn server_time() -> Moment { Moment.from_ms(checkpoint().at) }
@@ -553,27 +569,27 @@ fn stale_time(line: Str, file: Str) -> Moment {
 
 test "an explanation says which files are stale, until they're repaired" {
   with_server(example.files, () => {
-    usual = explanation_lines()
+    usual = explained(from_west, www)
     removed_at = server_time()
     remove_file("in/health.json")
     wait(1s)
-    expect ask_example(:a).answers == oregon
-    one_stale = explanation_lines()
+    expect given(from_west, www) == oregon
+    one_stale = explained(from_west, www)
     expect removed_at <= stale_time(one_stale[1], "health.json") <= removed_at + 1s
     expect one_stale[..1] + one_stale[2..] == usual
 
     supply("health.json", `{"oregon":`)
-    expect explanation_lines() == one_stale
+    expect explained(from_west, www) == one_stale
 
     broken_at = server_time()
     supply("maintenance.json", "[")
-    two_stale = explanation_lines()
+    two_stale = explained(from_west, www)
     expect broken_at <= stale_time(two_stale[2], "maintenance.json") <= broken_at + 1s
     expect two_stale[..2] + two_stale[3..] == one_stale
 
     write_file("in/health.json", example.health_json)
     supply("maintenance.json", example.maintenance_json)
-    expect explanation_lines() == usual
+    expect explained(from_west, www) == usual
   })
 }
 
@@ -591,7 +607,7 @@ test "the stale lines are for just the files that are unusable, since they last 
   steps: Conditions,
 ) {
   with_server(example.files, () => {
-    usual = explanation_lines()
+    usual = explained(from_west, www)
     var spoiled_at = Map<ExampleFile, Moment>()
     for (file, condition) in steps {
       if condition is :as_at_first | :changed {
@@ -610,7 +626,7 @@ test "the stale lines are for just the files that are unusable, since they last 
       }
 
       wait(1s)
-      var lines = explanation_lines()
+      var lines = explained(from_west, www)
       for each in ExampleFile.all {
         at = spoiled_at.get(each) else continue
         expect at <= stale_time(lines.remove(1), "{each.name}.json") < at + 1s
@@ -650,7 +666,7 @@ fn short_notice(site: Str, start: Str) -> Text {
 test "a window with too little notice is logged once, and obeyed" {
   with_server(example.files, () => {
     expect schedule_at(noon, [window("oregon", 20s, 1h)]) == [short_notice("oregon", "12:00:20")]
-    expect ask_example(:a).answers == ["www.web.agency.example 14 A 192.0.2.30"]
+    expect given(from_west, www) == "14 A 192.0.2.30"
     expect schedule_at(noon + 2s, [window("oregon", 20s, 2h)]).is_empty()
   })
 }
@@ -687,10 +703,10 @@ test "a window that had ended gets a line when it's reopened, and none when it's
     write_file("in/maintenance.json", json.encode([window("oregon", -1h, -1m)]))
     move_clock(noon - server_time())
     start([])
-    expect ask_example(:a).answers == oregon
+    expect given(from_west, www) == oregon
     expect schedule_at(noon + 10s, [window("oregon", -1h, 1h)])
       == [short_notice("oregon", "11:00:00")]
-    expect ask_example(:a).answers == kansas
+    expect given(from_west, www) == kansas
     expect schedule_at(noon + 12s, [window("oregon", -1h, 2h)]).is_empty()
   })
 }
@@ -699,39 +715,17 @@ test "a third host is served too" {
   with_server(example.files, () => {
     last = `tax.web.agency.example"`
     restart([("zone.json", example.zone_json.replace(last, last + `, "pay.web.agency.example"`))])
-    asked = resolver.with_edns(question("pay.web.agency.example", :a), "203.0.113.0/24")
-    expect resolver.decode(send(asked)).answers == ["pay.web.agency.example 60 A 192.0.2.30"]
+    expect given(from_west, "pay.web.agency.example") == oregon
   })
 }
 
 test "the lifetime in zone.json is that of answers, and sets the notice that maintenance needs" {
   with_server(example.files, () => {
     restart([("zone.json", example.zone_json.replace(`"ttl_seconds": 60`, `"ttl_seconds": 20`))])
-    expect ask_example(:a).answers == ["www.web.agency.example 20 A 192.0.2.30"]
+    expect given(from_west, www) == "20 A 192.0.2.30"
     windows = [window("kansas", 24s, 1h), window("oregon", 25s, 1h)]
     expect schedule_at(noon, windows, needed: 25s) == [short_notice("kansas", "12:00:24")]
   })
-}
-
-const www = "www.web.agency.example"
-const forms = "forms.tax.web.agency.example"
-
-const east = "198.51.100.0/24"
-const middle = "198.18.0.0/24"
-const west = "203.0.113.0/24"
-
-fn ask_from(subnet: Str, host: Str, kind: Kind) -> Response {
-  resolver.decode(send(resolver.with_edns(question(host, kind), subnet)))
-}
-
-// Returns the one answer without its name, such as "60 A 192.0.2.10".
-fn given(subnet: Str, host: Str, kind: Kind = :a) -> Text {
-  [record] = ask_from(subnet, host, kind).answers else panic("there should be one answer")
-  record.strip_prefix("{host} ") else panic("{record} is about another host")
-}
-
-fn explained(subnet: Str, host: Str) -> List<Text> {
-  given(subnet, host, :txt).trim_prefix("0 TXT ").split_text("; |").map(line => Text(line))
 }
 
 // Replaces the entry `"name": "up"` of the usual report.
@@ -741,26 +735,26 @@ fn report_with(name: Str, entries: Str) {
 
 test "a service's hosts only get its own sites" {
   with_server(example.tax_files, () => {
-    expect given(west, www) == "60 A 192.0.2.30"
-    expect given(west, each(forms, "FORMS.Tax.web.agency.example")) == "60 A 192.0.2.20"
-    expect given(west, forms, :aaaa) == "60 AAAA 2001:db8::20"
+    expect given(from_west, www) == oregon
+    expect given(from_west, each(forms, "FORMS.Tax.web.agency.example")) == kansas
+    expect given(from_west, forms, :aaaa) == "60 AAAA 2001:db8::20"
   })
 }
 
 test "a service that fails at a site leaves it alone, and a site that fails takes all with it" {
   with_server(example.tax_files, () => {
-    expect given(east, forms) == "60 A 192.0.2.10" and given(east, www) == "60 A 192.0.2.10"
+    expect given(from_northeast, forms) == virginia and given(from_northeast, www) == virginia
     report_with(
       "virginia/tax",
       each(`"virginia/tax": "down"`, `"nevada": "up"`, `"virginia/tax": 0, "virginia/tax": "up"`),
     )
-    expect given(east, forms) == "60 A 192.0.2.20" and given(east, www) == "60 A 192.0.2.10"
-    expect explained(east, forms).last() == "closer: virginia, 350 km, has failed for tax"
+    expect given(from_northeast, forms) == kansas and given(from_northeast, www) == virginia
+    expect explained(from_northeast, forms).last() == "closer: virginia, 350 km, has failed for tax"
 
     report_with("virginia", `"virginia": "down"`)
     for host in [forms, www] {
-      expect given(east, host) == "60 A 192.0.2.20"
-      expect explained(east, host).last() == "closer: virginia, 350 km, has failed"
+      expect given(from_northeast, host) == kansas
+      expect explained(from_northeast, host).last() == "closer: virginia, 350 km, has failed"
     }
   })
 }
@@ -773,33 +767,33 @@ test "a service with no open site gets its own emergency address, or else the co
         .replace(`/tax": "up"`, `/tax": "down"`)
         .replace("}", `, "oregon/tax": "up"}`),
     )
-    expect given(west, forms) == "60 A 192.0.2.98" and given(west, www) == "60 A 192.0.2.30"
-    no_address = ask_from(west, forms, :aaaa)
+    expect given(from_west, forms) == "60 A 192.0.2.98" and given(from_west, www) == oregon
+    no_address = ask_from(from_west, forms, :aaaa)
     expect no_address.code == 0 and no_address.answers.is_empty()
 
     own = `, "emergency": {"ipv4": "192.0.2.98"}`
     restart([("topology.json", example.tax_topology_json.replace(own, ""))])
-    expect given(west, forms) == "60 A 192.0.2.99"
-    expect given(west, forms, :aaaa) == "60 AAAA 2001:db8::99"
+    expect given(from_west, forms) == "60 A 192.0.2.99"
+    expect given(from_west, forms, :aaaa) == "60 AAAA 2001:db8::99"
   })
 }
 
 test "a service's figures count for it alone, and the common ones don't count for it" {
   with_server(example.tax_files, () => {
-    usual = explained(east, www)
+    usual = explained(from_northeast, www)
     supply(
       "capacity.json",
       example.tax_capacity_json.replace(`"northeast": 1000`, `"northeast": 8500`),
     )
-    expect given(east, forms) == "60 A 192.0.2.20"
-    expect explained(east, forms).last_items(2) == [
+    expect given(from_northeast, forms) == kansas
+    expect explained(from_northeast, forms).last_items(2) == [
       "overloaded: the open sites share a demand of 10000 in proportion to their capacity of 5000",
       "closer: virginia, 350 km, is full, with 4000 from this region",
     ]
-    expect given(east, www) == "60 A 192.0.2.10" and explained(east, www) == usual
+    expect given(from_northeast, www) == virginia and explained(from_northeast, www) == usual
 
     supply("capacity.json", example.tax_capacity_json.replace(`"virginia": 6000`, `"virginia": 0`))
-    expect given(east, forms) == "60 A 192.0.2.10" and given(east, www) == "60 A 192.0.2.20"
+    expect given(from_northeast, forms) == virginia and given(from_northeast, www) == kansas
   })
 }
 
@@ -811,15 +805,15 @@ test "a service's window shortens its answers and closes the site for it alone" 
   with_server(example.tax_files, () => {
     expect schedule_at(noon, [tax_window("kansas", 30s, 1h)])
       == [short_notice("kansas/tax", "12:00:30")]
-    expect given(middle, forms) == "24 A 192.0.2.20"
-    expect given(middle, www) == "60 A 192.0.2.20"
+    expect given(from_midwest, forms) == "24 A 192.0.2.20"
+    expect given(from_midwest, www) == kansas
 
     wait(noon + 25s - server_time())
-    expect given(middle, forms) == "60 A 192.0.2.10"
-    expect given(middle, www) == "60 A 192.0.2.20"
+    expect given(from_midwest, forms) == virginia
+    expect given(from_midwest, www) == kansas
 
     wait(1h)
-    expect given(middle, forms) == "60 A 192.0.2.20"
+    expect given(from_midwest, forms) == kansas
   })
 }
 
@@ -841,15 +835,15 @@ test "a window that's widened to the whole site is new, and one that's narrowed 
     expect schedule_at(noon, [narrow]).size == 1
     expect schedule_at(noon + 2s, [window("kansas", 30s, 1h)])
       == [short_notice("kansas", "12:00:30")]
-    expect given(middle, each(forms, www)) == "22 A 192.0.2.20"
+    expect given(from_midwest, each(forms, www)) == "22 A 192.0.2.20"
     expect schedule_at(noon + 4s, [narrow]).is_empty()
-    expect given(middle, www) == "60 A 192.0.2.20"
+    expect given(from_midwest, www) == kansas
   })
 }
 
 test "a service's explanation names it, and another host's is as it is without services" {
   with_server(example.tax_files, () => {
-    expect explained(west, forms) == [
+    expect explained(from_west, forms) == [
       "site kansas: 192.0.2.20 2001:db8::20",
       "service tax",
       "network 203.0.113.0/24 is in region west (listed in 203.0.113.0/24)",
@@ -858,13 +852,13 @@ test "a service's explanation names it, and another host's is as it is without s
       "closer: oregon, 925 km, doesn't run tax",
     ]
 
-    beside_tax = explained(west, www)
+    beside_tax = explained(from_west, www)
     restart([
       ("topology.json", example.topology_json),
       ("health.json", example.health_json),
       ("capacity.json", example.capacity_json),
     ])
-    expect explained(west, www) == beside_tax
+    expect explained(from_west, www) == beside_tax
   })
 }
 
@@ -878,12 +872,12 @@ fn bad_tax_figures() -> Text {
 test "figures or a window for a service at a site where it doesn't run are stale, and change nothing" {
   with_server(example.tax_files, () => {
     move_clock(noon - server_time())
-    usual = explained(west, forms)
+    usual = explained(from_west, forms)
     write_file("in/maintenance.json", bad_tax_schedule())
     supply("capacity.json", bad_tax_figures())
-    expect given(west, forms) == "60 A 192.0.2.20" and given(west, www) == "60 A 192.0.2.30"
+    expect given(from_west, forms) == kansas and given(from_west, www) == oregon
 
-    lines = explained(west, forms)
+    lines = explained(from_west, forms)
     expect noon <= stale_time(lines[1], "capacity.json") <= noon + 1s
     expect noon <= stale_time(lines[2], "maintenance.json") <= noon + 1s
     expect lines[3] == "service tax" and lines[..1] + lines[3..] == usual
@@ -937,7 +931,7 @@ test "the server doesn't start unless the minimum is a whole number from 0 to th
 test "the minimum and the usual lifetime may both be 0" {
   with_server(example.files, () => {
     restart([("zone.json", zone_with_minimum("0", usual: 0))])
-    expect given(west, www) == "0 A 192.0.2.30"
+    expect given(from_west, www) == "0 A 192.0.2.30"
   })
 }
 
@@ -945,17 +939,17 @@ test "a site closes when its answers would fall below the minimum, and comes bac
   with_server(example.files, () => {
     restart([("zone.json", zone_with_minimum("20"))])
     expect schedule_at(noon, [window("oregon", 50s, 1h)]) == [short_notice("oregon", "12:00:50")]
-    expect given(west, www) == "44 A 192.0.2.30"
+    expect given(from_west, www) == "44 A 192.0.2.30"
     wait(noon + 24500ms - server_time())
-    expect given(west, www) == "20 A 192.0.2.30"
+    expect given(from_west, www) == "20 A 192.0.2.30"
     wait(noon + 25001ms - server_time())
-    expect given(west, www, each(Kind.a, Kind.any_type)) == "60 A 192.0.2.20"
-    expect given(west, www, :aaaa) == "60 AAAA 2001:db8::20"
-    expect explained(west, www)
+    expect given(from_west, www, each(Kind.a, Kind.any_type)) == kansas
+    expect given(from_west, www, :aaaa) == "60 AAAA 2001:db8::20"
+    expect explained(from_west, www)
       .has("closer: oregon, 925 km, is out for maintenance until 2027-03-01T13:00:00.000Z")
 
     wait(noon + 1h - server_time())
-    expect given(west, www) == "60 A 192.0.2.30"
+    expect given(from_west, www) == oregon
   })
 }
 
@@ -964,8 +958,8 @@ test "the last working site closes early too, for the emergency address" {
     restart([("zone.json", zone_with_minimum("20"))])
     supply("health.json", `{"oregon": "up"}`)
     _ = schedule_at(noon, [window("oregon", 20s, 1h), window("oregon", 1h + 24s, 2h)])
-    expect given(west, www) == "60 A 192.0.2.99"
-    expect explained(west, www)
+    expect given(from_west, www) == "60 A 192.0.2.99"
+    expect explained(from_west, www)
       .has("closer: oregon, 925 km, is out for maintenance until 2027-03-01T14:00:00.000Z")
   })
 }
@@ -975,13 +969,13 @@ test "an AAAA reply with no address keeps to the minimum too" {
     write_file("in/topology.json", example.topology_json.replace(`"ipv6": "2001:db8::30", `, ""))
     restart([("zone.json", zone_with_minimum("20"))])
     soa = "web.agency.example N SOA ns1.agency.example hostmaster.agency.example N"
-    response = ask_example(:aaaa)
+    response = ask_from(from_west, www, :aaaa)
     expect response.answers.is_empty() and response.authorities == [soa.replace("N", "60")]
 
     _ = schedule_at(noon, [window("oregon", 26500ms, 1h)])
-    expect ask_example(:aaaa).authorities == [soa.replace("N", "20")]
+    expect ask_from(from_west, www, :aaaa).authorities == [soa.replace("N", "20")]
     wait(1s)
-    expect given(west, www, :aaaa) == "60 AAAA 2001:db8::20"
+    expect given(from_west, www, :aaaa) == "60 AAAA 2001:db8::20"
   })
 }
 
@@ -989,11 +983,11 @@ test "a service's window closes the site early for it alone" {
   with_server(example.tax_files, () => {
     restart([("zone.json", zone_with_minimum("20"))])
     _ = schedule_at(noon, [tax_window("kansas", 26500ms, 1h)])
-    expect given(middle, forms) == "20 A 192.0.2.20"
-    expect explained(middle, forms)
+    expect given(from_midwest, forms) == "20 A 192.0.2.20"
+    expect explained(from_midwest, forms)
       .has("ttl 20, down from 60 for maintenance at 2027-03-01T12:00:26.500Z, minimum 20")
     wait(1s)
-    expect given(middle, forms) == "60 A 192.0.2.10" and given(middle, www) == "60 A 192.0.2.20"
+    expect given(from_midwest, forms) == virginia and given(from_midwest, www) == kansas
   })
 }
 
@@ -1002,10 +996,10 @@ test "a minimum above 0 ends the ttl line, and changes nothing else while no mai
     (minimum, line): (Int?, Text) =
       each((none, "ttl 60"), (0, "ttl 60"), (20, "ttl 60, minimum 20"), (60, "ttl 60, minimum 60"))
     if minimum is some(seconds) { restart([("zone.json", zone_with_minimum("{seconds}"))]) }
-    expect given(west, www) == "60 A 192.0.2.30"
-      and given(west, www, :aaaa) == "60 AAAA 2001:db8::30"
-    expect given(west, www, :txt).starts_with("0 TXT ")
-    expect explained(west, www) == [
+    expect given(from_west, www) == oregon
+      and given(from_west, www, :aaaa) == "60 AAAA 2001:db8::30"
+    expect given(from_west, www, :txt).starts_with("0 TXT ")
+    expect explained(from_west, www) == [
       "site oregon: 192.0.2.30 2001:db8::30",
       "network 203.0.113.0/24 is in region west (listed in 203.0.113.0/24)",
       "at 925 km it takes units 1 to 3000 of the region's 3000, and the network hashes to 1055",
@@ -1018,8 +1012,8 @@ test "the emergency site's explanation has the minimum too" {
   with_server(example.files, () => {
     restart([("zone.json", zone_with_minimum("20"))])
     supply("health.json", example.health_json.replace(`"up"`, `"down"`))
-    expect given(west, www) == "60 A 192.0.2.99"
-    expect explained(west, www)[2..4] == ["no site is open", "ttl 60, minimum 20"]
+    expect given(from_west, www) == "60 A 192.0.2.99"
+    expect explained(from_west, www)[2..4] == ["no site is open", "ttl 60, minimum 20"]
   })
 }
 
@@ -1029,15 +1023,15 @@ test "a server that starts shortly before maintenance explains the shorter lifet
     move_clock(noon - server_time())
     restart([("zone.json", zone_with_minimum("20"))])
     wait(noon + 990ms - server_time())
-    expect given(west, www) == "44 A 192.0.2.30"
-    expect explained(west, www).last()
+    expect given(from_west, www) == "44 A 192.0.2.30"
+    expect explained(from_west, www).last()
       == "ttl 44, down from 60 for maintenance at 2027-03-01T12:00:50.000Z, minimum 20"
   })
 }
 
 // The tests from here on are about what a monitor may write.
 fn stale_files() -> List<Text> {
-  explanation_lines().filter_map(line => Text((try line.strip_prefix("stale: ")).cut(' ').0))
+  explained(from_west, www).filter_map(line => Text((try line.strip_prefix("stale: ")).cut(' ').0))
 }
 
 fn report_of_oregon(value: Str) -> Text {
@@ -1063,9 +1057,9 @@ test "a site has failed whatever text or bare word the report has for it" {
     ]
     for value in values {
       supply("health.json", report_of_oregon(value))
-      expect ask_example(:a).answers == kansas and stale_files().is_empty()
+      expect given(from_west, www) == kansas and stale_files().is_empty()
       supply("health.json", example.health_json)
-      expect ask_example(:a).answers == oregon
+      expect given(from_west, www) == oregon
     }
   })
 }
@@ -1075,9 +1069,9 @@ test "a note that isn't strict JSON changes nothing in a report, even at the sta
     note = `, "note": {"load": [inf], "text": "a_b"}`.replace("_", "\t")
     (value, expected) = each((`"down"`, kansas), (`"u\u0070"`, oregon))
     supply("health.json", report_of_oregon(value + note))
-    expect ask_example(:a).answers == expected and stale_files().is_empty()
+    expect given(from_west, www) == expected and stale_files().is_empty()
     restart()
-    expect ask_example(:a).answers == expected
+    expect given(from_west, www) == expected
   })
 }
 
@@ -1091,7 +1085,7 @@ test "a report with a stray quotation mark, a missing value or no end is broken"
         report_of_oregon(`"down"`).replace("}", ""),
       ),
     )
-    expect ask_example(:a).answers == oregon and stale_files() == ["health.json"]
+    expect given(from_west, www) == oregon and stale_files() == ["health.json"]
   })
 }
 
@@ -1111,7 +1105,7 @@ test "a changing file may have 16 MiB" {
   with_server(example.files, () => {
     file = each(LiveFile.all)
     supply("{file.name}.json", closing_oregon(file, 16_777_216))
-    expect ask_example(:a).answers == kansas and stale_files().is_empty()
+    expect given(from_west, www) == kansas and stale_files().is_empty()
   })
 }
 
@@ -1120,7 +1114,7 @@ test "a changing file of over 16 MiB is broken, whatever it holds" {
     file = each(LiveFile.all)
     (name, since) = ("{file.name}.json", checkpoint())
     supply(name, closing_oregon(file, 16_777_217))
-    expect ask_example(:a).answers == oregon and stale_files() == [name]
+    expect given(from_west, www) == oregon and stale_files() == [name]
     supply(name, closing_oregon(file, 16_777_218))
     expect since.log_lines().count(line => line.contains(name) and line.contains("too large")) == 1
 
@@ -1132,8 +1126,8 @@ test "a changing file of over 16 MiB is broken, whatever it holds" {
 test "an overload with small figures is shared in proportion" {
   with_server(example.files, () => {
     supply("capacity.json", example.capacity_json.replace("9000", "13").replace("000", ""))
-    expect given(east, www) == "60 A 192.0.2.20"
-    expect explained(east, www)[2..] == [
+    expect given(from_northeast, www) == kansas
+    expect explained(from_northeast, www)[2..] == [
       "at 1764 km it takes units 7 to 11 of the region's 13, and the network hashes to 7",
       "ttl 60",
       "overloaded: the open sites share a demand of 20 in proportion to their capacity of 19",
@@ -1150,10 +1144,10 @@ fn drain_oregon(west_demand: Str) {
 test "a whole figure may have a point or an exponent" {
   with_server(example.files, () => {
     drain_oregon(each("3000.0", "3e3", "3.0E+3"))
-    expect ask_example(:a).answers == kansas
-    lines = explanation_lines()
+    expect given(from_west, www) == kansas
+    lines = explained(from_west, www)
     drain_oregon("3000")
-    expect explanation_lines() == lines
+    expect explained(from_west, www) == lines
   })
 }
 
@@ -1161,7 +1155,7 @@ test "any other figure gets the file refused, and the log names its region" {
   with_server(example.files, () => {
     since = checkpoint()
     drain_oregon(each("3000.5", "-1", `"3000"`, "5e9", "null", "NaN", "-inf", "03000"))
-    expect ask_example(:a).answers == oregon and stale_files() == ["capacity.json"]
+    expect given(from_west, www) == oregon and stale_files() == ["capacity.json"]
     expect since.was_logged("the region west")
   })
 }

@@ -55,6 +55,12 @@ pub data Response {
   options: List<u8>? = none,  // the body of the OPT record
 }
 
+// Returns the one answer without its name, such as "60 A 192.0.2.10".
+pub fn Response.answer_for(self, host: Str) -> Text {
+  [record] = @answers else panic("there should be one answer")
+  record.strip_prefix("{host} ") else panic("{record} is about another host")
+}
+
 pub fn decode(message: [u8]) -> Response {
   read_response(message) catch e { panic("the reply is cut short: {e}") }
 }
