@@ -1,20 +1,27 @@
 // These tests run the real main on a simulated network and clock.
 import json
 import tasks
-import time
 import server/scenarios {
   checkpoint, kill, move_clock, reload_config, remove_file, run_command, send_sigterm, start,
   udp_connect_to, wait, write_bytes, write_file,
 }
 import ./example
-import ./resolver { Kind, Response, question }
+import ./maintenance { Window }
+import ./resolver { Kind, question }
 import ./samples { noon }
+import ./steering { LiveFile }
+import ./scenes/helpers {
+  address, ask, ask_from, explained, forms, from_midwest, from_northeast, from_west, given, kansas,
+  oregon, report_of_oregon, schedule_at, send, server_time, short_notice, stale_files, stale_time,
+  supply, tax_window, virginia, window, www,
+}
 
 with scenarios
 
 const arguments: [Str] = ["--listen", "127.0.0.1:8090", "--inputs", "in"]
 
-fn with_server(files: [(Str, [u8])], scene: fn()) {
+// Runs the scene against a server that has started with these files.
+pub fn with_server(files: [(Str, [u8])], scene: fn()) {
   scenarios.run(main, settings: arguments, files: files, () => {
     udp_connect_to("resolver", 8090)
     scene()
@@ -22,68 +29,24 @@ fn with_server(files: [(Str, [u8])], scene: fn()) {
 }
 
 // Starts the server again, with these new contents for some of its files.
-fn restart(changes: [(Str, Text)] = []) {
+pub fn restart(changes: [(Str, Text)] = []) {
   kill()
   for (file, contents) in changes { write_file("in/{file}", contents) }
   start([])
 }
 
 // Checks that the server won't start again with its files as they are, and returns what it says.
-fn refused_start() -> Text {
+pub fn refused_start() -> Text {
   kill()
   ended = run_command(arguments.join(" "))
   expect ended.exit_code == 2
   ended.stderr
 }
 
-// Returns the reply, which is empty if there was none.
-fn send(bytes: [u8]) -> List<u8> { write_bytes("resolver", bytes, 100ms).bytes() }
-
-fn ask(host: Str, kind: Kind) -> Response { resolver.decode(send(question(host, kind))) }
-
-// The address that the sender gets from a server with `samples.files`.
-fn address() -> Text {
-  record = ask("www.agency.test", :a).answer_for("www.agency.test")
-  record.cut_last(' ').1 else panic("a record ends with its value")
-}
-
-// The hosts of example/.
-const www = "www.web.agency.example"
-const forms = "forms.tax.web.agency.example"
-
-// A subnet in each of its regions.
-const from_northeast = "198.51.100.0/24"
-const from_midwest = "198.18.0.0/24"
-const from_west = "203.0.113.0/24"
-
-// What `given` returns for each of its sites, at the usual lifetime.
-const virginia = "60 A 192.0.2.10"
-const kansas = "60 A 192.0.2.20"
-const oregon = "60 A 192.0.2.30"
-
-fn ask_from(subnet: Str, host: Str, kind: Kind) -> Response {
-  resolver.decode(send(resolver.with_edns(question(host, kind), subnet)))
-}
-
-fn given(subnet: Str, host: Str, kind: Kind = :a) -> Text {
-  ask_from(subnet, host, kind).answer_for(host)
-}
-
-// Returns the lines of the explanation.
-fn explained(subnet: Str, host: Str) -> List<Text> {
-  given(subnet, host, :txt).trim_prefix("0 TXT ").split_text("; |").map(line => Text(line))
-}
-
 test "the sender gets its nearest site" {
   with_server(samples.files, () => {
     expect ask("www.agency.test", :a).answers == ["www.agency.test 60 A 192.0.2.1"]
   })
-}
-
-// Writes a file, and gives the server a second to notice.
-fn supply(file: Str, contents: Str) {
-  write_file("in/{file}", contents)
-  wait(1s)
 }
 
 test "the server follows the health file, down to the emergency site and back" {
@@ -315,10 +278,8 @@ test "resolvers that ask during an update each get a site that one of the report
 
 test "answers count down to maintenance, and the site comes back after it" {
   with_server(samples.files, () => {
-    start = Moment.from_ms(checkpoint().at) + 31500ms
-    supply("maintenance.json", json.encode([
-      maintenance.Window { site: "east", start, end: start + 1m },
-    ]))
+    start = server_time() + 31500ms
+    supply("maintenance.json", json.encode([Window { site: "east", start, end: start + 1m }]))
     expect ask("www.agency.test", :a).answers == ["www.agency.test 25 A 192.0.2.1"]
     wait(20s)
     expect ask("www.agency.test", :a).answers == ["www.agency.test 5 A 192.0.2.1"]
@@ -334,10 +295,8 @@ test "answers count down to maintenance, and the site comes back after it" {
 test "the news that a site has no IPv6 address also expires before its maintenance" {
   with_server(samples.files, () => {
     supply("health.json", `{"central": "up", "west": "up"}`)
-    start = Moment.from_ms(checkpoint().at) + 16500ms
-    supply("maintenance.json", json.encode([
-      maintenance.Window { site: "west", start, end: start + 1h },
-    ]))
+    start = server_time() + 16500ms
+    supply("maintenance.json", json.encode([Window { site: "west", start, end: start + 1h }]))
     from_seattle = "10.2.3.0/24"
     response = ask_from(from_seattle, "www.agency.test", :aaaa)
     expect response.answers.is_empty()
@@ -357,10 +316,8 @@ test "a broken maintenance file doesn't hold up news of a failure" {
 
 // Central's answers count down to its maintenance, and east has too little room for the sender.
 fn supply_plans() {
-  start = Moment.from_ms(checkpoint().at) + 47500ms
-  supply("maintenance.json", json.encode([
-    maintenance.Window { site: "central", start, end: start + 1h },
-  ]))
+  start = server_time() + 47500ms
+  supply("maintenance.json", json.encode([Window { site: "central", start, end: start + 1h }]))
   supply("capacity.json", samples.capacity_json.replace(`"east": 1000`, `"east": 1`))
   expect ask("www.agency.test", :a).answers == ["www.agency.test 40 A 192.0.2.2"]
 }
@@ -553,20 +510,6 @@ test "a subnet that's steered as ::/48 gets a scope of 128, and others keep thei
   })
 }
 
-fn server_time() -> Moment { Moment.from_ms(checkpoint().at) }
-
-fn read_time(written: Str) -> Moment {
-  moment = time.parse(written) else panic("{written} isn't a time")
-  expect written == "{moment}" and written.size == "{noon}".size
-  moment
-}
-
-fn stale_time(line: Str, file: Str) -> Moment {
-  written = line.strip_prefix("stale: {file} has been unusable since ")
-    else panic("{line} isn't the stale line of {file}")
-  read_time(written)
-}
-
 test "an explanation says which files are stale, until they're repaired" {
   with_server(example.files, () => {
     usual = explained(from_west, www)
@@ -635,32 +578,6 @@ test "the stale lines are for just the files that are unusable, since they last 
       expect lines == usual
     }
   })
-}
-
-fn window(site: Str, start: Duration, end: Duration) -> maintenance.Window {
-  maintenance.Window { site, start: noon + start, end: noon + end }
-}
-
-// Has the server take in a schedule in the 10 ms up to `now`, since reading takes a few. Checks how
-// each short-notice line ends, and returns the rest of it.
-fn schedule_at(
-  now: Moment,
-  windows: List<maintenance.Window>,
-  needed: Duration = 65s,
-) -> List<Text> {
-  since = checkpoint()
-  move_clock(now - 10ms - server_time())
-  reload_config([("in/maintenance.json", json.encode(windows))])
-  wait(now + 990ms - server_time())
-  since.log_lines().filter(line => line.contains("short notice")).map(line => {
-    (warning, ending) = line.cut_text(", but answers may live until ")
-    expect ending is some(clear) and now + needed - 10ms <= read_time(clear) <= now + needed
-    Text(warning)
-  })
-}
-
-fn short_notice(site: Str, start: Str) -> Text {
-  "short notice: {site} starts maintenance at 2027-03-01T{start}.000Z"
 }
 
 test "a window with too little notice is logged once, and obeyed" {
@@ -797,10 +714,6 @@ test "a service's figures count for it alone, and the common ones don't count fo
   })
 }
 
-fn tax_window(site: Str, start: Duration, end: Duration) -> maintenance.Window {
-  maintenance.Window { ..window(site, start, end), service: "tax" }
-}
-
 test "a service's window shortens its answers and closes the site for it alone" {
   with_server(example.tax_files, () => {
     expect schedule_at(noon, [tax_window("kansas", 30s, 1h)])
@@ -824,7 +737,7 @@ test "a service with the longest name is logged like any other" {
       ("topology.json", example.tax_topology_json.replace(`"tax"`, "\"{long}\"")),
       ("capacity.json", example.tax_capacity_json.replace("tax", long)),
     ])
-    expect schedule_at(noon, [maintenance.Window { ..window("kansas", 30s, 1h), service: long }])
+    expect schedule_at(noon, [Window { ..window("kansas", 30s, 1h), service: long }])
       == [short_notice("kansas/{long}", "12:00:30")]
   })
 }
@@ -907,7 +820,6 @@ test "the server doesn't start with a mistake about a service" {
   })
 }
 
-// The tests from here on are about the minimum lifetime.
 fn zone_with_minimum(minimum: Str, usual: Int = 60) -> Text {
   example.zone_json.replace(": 60", ": {usual}, \"min_ttl_seconds\": {minimum}")
 }
@@ -1029,15 +941,6 @@ test "a server that starts shortly before maintenance explains the shorter lifet
   })
 }
 
-// The tests from here on are about what a monitor may write.
-fn stale_files() -> List<Text> {
-  explained(from_west, www).filter_map(line => Text((try line.strip_prefix("stale: ")).cut(' ').0))
-}
-
-fn report_of_oregon(value: Str) -> Text {
-  `{"virginia": "up", "kansas": "up", "oregon": VALUE}`.replace("VALUE", value)
-}
-
 test "a site has failed whatever text or bare word the report has for it" {
   with_server(example.files, () => {
     values: [Str] = [
@@ -1089,7 +992,6 @@ test "a report with a stray quotation mark, a missing value or no end is broken"
   })
 }
 
-// The tests from here on are about the size of a changing file.
 fn closing_oregon(file: LiveFile, size: Int) -> Text {
   text: Text = match file {
     :health => report_of_oregon(`"down"`)
@@ -1136,7 +1038,6 @@ test "an overload with small figures is shared in proportion" {
   })
 }
 
-// The tests from here on are about how a figure is written.
 fn drain_oregon(west_demand: Str) {
   supply("capacity.json", example.capacity_json.replace("5000", "0").replace("3000", west_demand))
 }
