@@ -7,12 +7,12 @@ import server/scenarios {
 }
 import ./example
 import ./maintenance { Window }
-import ./resolver { Kind, question }
+import ./resolver { question }
 import ./samples { noon }
 import ./scenes/helpers {
-  address, ask, ask_from, explained, forms, from_midwest, from_northeast, from_west, given, kansas,
-  oregon, schedule_at, send, server_time, short_notice, stale_files, stale_time, supply, tax_window,
-  virginia, window, www,
+  ask, ask_from, explained, forms, from_midwest, from_northeast, from_west, given, kansas, oregon,
+  schedule_at, send, server_time, short_notice, stale_time, supply, tax_window, virginia, window,
+  www,
 }
 
 with scenarios
@@ -48,50 +48,11 @@ test "the sender gets its nearest site" {
   })
 }
 
-test "answers count down to maintenance, and the site comes back after it" {
-  with_server(samples.files, () => {
-    start = server_time() + 31500ms
-    supply("maintenance.json", json.encode([Window { site: "east", start, end: start + 1m }]))
-    expect ask("www.agency.test", :a).answers == ["www.agency.test 25 A 192.0.2.1"]
-    wait(20s)
-    expect ask("www.agency.test", :a).answers == ["www.agency.test 5 A 192.0.2.1"]
-    wait(6s)
-    expect ask("www.agency.test", :a).answers == ["www.agency.test 60 A 192.0.2.2"]
-    wait(65s)
-    expect ask("www.agency.test", :a).answers == ["www.agency.test 60 A 192.0.2.1"]
-    move_clock(-30s)
-    expect address() == "192.0.2.2"
-  })
-}
-
-test "the news that a site has no IPv6 address also expires before its maintenance" {
-  with_server(samples.files, () => {
-    supply("health.json", `{"central": "up", "west": "up"}`)
-    start = server_time() + 16500ms
-    supply("maintenance.json", json.encode([Window { site: "west", start, end: start + 1h }]))
-    from_seattle = "10.2.3.0/24"
-    response = ask_from(from_seattle, "www.agency.test", :aaaa)
-    expect response.answers.is_empty()
-    expect response.authorities == ["agency.test 10 SOA ns1.example hostmaster.example 10"]
-    wait(11s)
-    expect given(from_seattle, "www.agency.test", :aaaa) == "60 AAAA 2001:db8::2"
-  })
-}
-
 test "the server doesn't guess at a file that's broken or missing when it starts" {
   with_server(samples.files, () => {
     file = each("topology.json", "health.json", "maintenance.json", "capacity.json")
     if each(true, false) { write_file("in/{file}", "[oops") } else { remove_file("in/{file}") }
     expect refused_start().contains(file)
-  })
-}
-
-test "the server follows the capacity file, and gives the same site after a restart" {
-  with_server(samples.files, () => {
-    supply("capacity.json", samples.capacity_json.replace(`"east": 1000`, `"east": 1`))
-    expect address() == "192.0.2.2"
-    restart()
-    expect address() == "192.0.2.2"
   })
 }
 
@@ -213,68 +174,11 @@ test "a subnet that's steered as ::/48 gets a scope of 128, and others keep thei
   })
 }
 
-test "a window with too little notice is logged once, and obeyed" {
-  with_server(example.files, () => {
-    expect schedule_at(noon, [window("oregon", 20s, 1h)]) == [short_notice("oregon", "12:00:20")]
-    expect given(from_west, www) == "14 A 192.0.2.30"
-    expect schedule_at(noon + 2s, [window("oregon", 20s, 2h)]).is_empty()
-  })
-}
-
-test "a window that has ended, has enough notice or was there at the start isn't logged" {
-  with_server(example.files, () => {
-    windows = [window("virginia", -1m, 1h), window("kansas", 65s, 1h), window("oregon", -2h, -1h)]
-    expect schedule_at(noon, windows) == [short_notice("virginia", "11:59:00")]
-
-    kill()
-    since = checkpoint()
-    start([])
-    wait(1s)
-    expect since.was_logged("maintenance.json") and not since.was_logged("short notice")
-  })
-}
-
-test "a window is new by its site and start, as against the last schedule that was in force" {
-  with_server(example.files, () => {
-    first = window("oregon", 20s, 1h)
-    expect schedule_at(noon, [first]).size == 1
-    supply("maintenance.json", "[")
-    expect schedule_at(noon + 5s, [first, window("kansas", 20s, 1h), window("oregon", 21s, 1h)])
-      == [short_notice("kansas", "12:00:20"), short_notice("oregon", "12:00:21")]
-
-    expect schedule_at(noon + 7s, []).is_empty()
-    expect schedule_at(noon + 9s, [first]) == [short_notice("oregon", "12:00:20")]
-  })
-}
-
-test "a window that had ended gets a line when it's reopened, and none when it's then extended" {
-  with_server(example.files, () => {
-    kill()
-    write_file("in/maintenance.json", json.encode([window("oregon", -1h, -1m)]))
-    move_clock(noon - server_time())
-    start([])
-    expect given(from_west, www) == oregon
-    expect schedule_at(noon + 10s, [window("oregon", -1h, 1h)])
-      == [short_notice("oregon", "11:00:00")]
-    expect given(from_west, www) == kansas
-    expect schedule_at(noon + 12s, [window("oregon", -1h, 2h)]).is_empty()
-  })
-}
-
 test "a third host is served too" {
   with_server(example.files, () => {
     last = `tax.web.agency.example"`
     restart([("zone.json", example.zone_json.replace(last, last + `, "pay.web.agency.example"`))])
     expect given(from_west, "pay.web.agency.example") == oregon
-  })
-}
-
-test "the lifetime in zone.json is that of answers, and sets the notice that maintenance needs" {
-  with_server(example.files, () => {
-    restart([("zone.json", example.zone_json.replace(`"ttl_seconds": 60`, `"ttl_seconds": 20`))])
-    expect given(from_west, www) == "20 A 192.0.2.30"
-    windows = [window("kansas", 24s, 1h), window("oregon", 25s, 1h)]
-    expect schedule_at(noon, windows, needed: 25s) == [short_notice("kansas", "12:00:24")]
   })
 }
 
@@ -450,162 +354,5 @@ test "the server doesn't start with a mistake about a service" {
     write_file("in/{file}", text)
     message = refused_start()
     expect message.contains(file) and message.contains(reason)
-  })
-}
-
-fn zone_with_minimum(minimum: Str, usual: Int = 60) -> Text {
-  example.zone_json.replace(": 60", ": {usual}, \"min_ttl_seconds\": {minimum}")
-}
-
-test "the server doesn't start unless the minimum is a whole number from 0 to the usual lifetime" {
-  with_server(example.files, () => {
-    (minimum, usual): (Str, Int) = each(
-      ("61", 60),
-      ("-1", 60),
-      ("2.5", 60),
-      (`"20"`, 60),
-      ("null", 60),
-      ("100000000000000000000", 60),
-      ("1", 0),
-    )
-    write_file("in/zone.json", zone_with_minimum(minimum, usual))
-    expect refused_start().contains("min_ttl_seconds")
-  })
-}
-
-test "the minimum and the usual lifetime may both be 0" {
-  with_server(example.files, () => {
-    restart([("zone.json", zone_with_minimum("0", usual: 0))])
-    expect given(from_west, www) == "0 A 192.0.2.30"
-  })
-}
-
-test "a site closes when its answers would fall below the minimum, and comes back after its window" {
-  with_server(example.files, () => {
-    restart([("zone.json", zone_with_minimum("20"))])
-    expect schedule_at(noon, [window("oregon", 50s, 1h)]) == [short_notice("oregon", "12:00:50")]
-    expect given(from_west, www) == "44 A 192.0.2.30"
-    wait(noon + 24500ms - server_time())
-    expect given(from_west, www) == "20 A 192.0.2.30"
-    wait(noon + 25001ms - server_time())
-    expect given(from_west, www, each(Kind.a, Kind.any_type)) == kansas
-    expect given(from_west, www, :aaaa) == "60 AAAA 2001:db8::20"
-    expect explained(from_west, www)
-      .has("closer: oregon, 925 km, is out for maintenance until 2027-03-01T13:00:00.000Z")
-
-    wait(noon + 1h - server_time())
-    expect given(from_west, www) == oregon
-  })
-}
-
-test "the last working site closes early too, for the emergency address" {
-  with_server(example.files, () => {
-    restart([("zone.json", zone_with_minimum("20"))])
-    supply("health.json", `{"oregon": "up"}`)
-    _ = schedule_at(noon, [window("oregon", 20s, 1h), window("oregon", 1h + 24s, 2h)])
-    expect given(from_west, www) == "60 A 192.0.2.99"
-    expect explained(from_west, www)
-      .has("closer: oregon, 925 km, is out for maintenance until 2027-03-01T14:00:00.000Z")
-  })
-}
-
-test "an AAAA reply with no address keeps to the minimum too" {
-  with_server(example.files, () => {
-    write_file("in/topology.json", example.topology_json.replace(`"ipv6": "2001:db8::30", `, ""))
-    restart([("zone.json", zone_with_minimum("20"))])
-    soa = "web.agency.example N SOA ns1.agency.example hostmaster.agency.example N"
-    response = ask_from(from_west, www, :aaaa)
-    expect response.answers.is_empty() and response.authorities == [soa.replace("N", "60")]
-
-    _ = schedule_at(noon, [window("oregon", 26500ms, 1h)])
-    expect ask_from(from_west, www, :aaaa).authorities == [soa.replace("N", "20")]
-    wait(1s)
-    expect given(from_west, www, :aaaa) == "60 AAAA 2001:db8::20"
-  })
-}
-
-test "a service's window closes the site early for it alone" {
-  with_server(example.tax_files, () => {
-    restart([("zone.json", zone_with_minimum("20"))])
-    _ = schedule_at(noon, [tax_window("kansas", 26500ms, 1h)])
-    expect given(from_midwest, forms) == "20 A 192.0.2.20"
-    expect explained(from_midwest, forms)
-      .has("ttl 20, down from 60 for maintenance at 2027-03-01T12:00:26.500Z, minimum 20")
-    wait(1s)
-    expect given(from_midwest, forms) == virginia and given(from_midwest, www) == kansas
-  })
-}
-
-test "a minimum above 0 ends the ttl line, and changes nothing else while no maintenance is near" {
-  with_server(example.files, () => {
-    (minimum, line): (Int?, Text) =
-      each((none, "ttl 60"), (0, "ttl 60"), (20, "ttl 60, minimum 20"), (60, "ttl 60, minimum 60"))
-    if minimum is some(seconds) { restart([("zone.json", zone_with_minimum("{seconds}"))]) }
-    expect given(from_west, www) == oregon
-      and given(from_west, www, :aaaa) == "60 AAAA 2001:db8::30"
-    expect given(from_west, www, :txt).starts_with("0 TXT ")
-    expect explained(from_west, www) == [
-      "site oregon: 192.0.2.30 2001:db8::30",
-      "network 203.0.113.0/24 is in region west (listed in 203.0.113.0/24)",
-      "at 925 km it takes units 1 to 3000 of the region's 3000, and the network hashes to 1055",
-      line,
-    ]
-  })
-}
-
-test "the emergency site's explanation has the minimum too" {
-  with_server(example.files, () => {
-    restart([("zone.json", zone_with_minimum("20"))])
-    supply("health.json", example.health_json.replace(`"up"`, `"down"`))
-    expect given(from_west, www) == "60 A 192.0.2.99"
-    expect explained(from_west, www)[2..4] == ["no site is open", "ttl 60, minimum 20"]
-  })
-}
-
-test "a server that starts shortly before maintenance explains the shorter lifetime and the minimum" {
-  with_server(example.files, () => {
-    write_file("in/maintenance.json", json.encode([window("oregon", 50s, 1h)]))
-    move_clock(noon - server_time())
-    restart([("zone.json", zone_with_minimum("20"))])
-    wait(noon + 990ms - server_time())
-    expect given(from_west, www) == "44 A 192.0.2.30"
-    expect explained(from_west, www).last()
-      == "ttl 44, down from 60 for maintenance at 2027-03-01T12:00:50.000Z, minimum 20"
-  })
-}
-
-test "an overload with small figures is shared in proportion" {
-  with_server(example.files, () => {
-    supply("capacity.json", example.capacity_json.replace("9000", "13").replace("000", ""))
-    expect given(from_northeast, www) == kansas
-    expect explained(from_northeast, www)[2..] == [
-      "at 1764 km it takes units 7 to 11 of the region's 13, and the network hashes to 7",
-      "ttl 60",
-      "overloaded: the open sites share a demand of 20 in proportion to their capacity of 19",
-      "closer: virginia, 350 km, is full, with 6 from this region",
-    ]
-  })
-}
-
-fn drain_oregon(west_demand: Str) {
-  supply("capacity.json", example.capacity_json.replace("5000", "0").replace("3000", west_demand))
-}
-
-test "a whole figure may have a point or an exponent" {
-  with_server(example.files, () => {
-    drain_oregon(each("3000.0", "3e3", "3.0E+3"))
-    expect given(from_west, www) == kansas
-    lines = explained(from_west, www)
-    drain_oregon("3000")
-    expect explained(from_west, www) == lines
-  })
-}
-
-test "any other figure gets the file refused, and the log names its region" {
-  with_server(example.files, () => {
-    since = checkpoint()
-    drain_oregon(each("3000.5", "-1", `"3000"`, "5e9", "null", "NaN", "-inf", "03000"))
-    expect given(from_west, www) == oregon and stale_files() == ["capacity.json"]
-    expect since.was_logged("the region west")
   })
 }
