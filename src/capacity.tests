@@ -10,6 +10,7 @@ test "a figure that's missing, misnamed or out of range is refused" {
     (`"east": 1000, `, "", "the site east has no figure"),
     (`"boston": 400, `, "", "the region boston has no figure"),
     ("east", "eats", "no site named eats"),
+    ("400", `"400.0000000000000000"`, "the region boston needs a whole number"),
     ("400", "-1", "the region boston needs a whole number from 0 to 4294967295"),
     ("400", "4294967296", "the region boston needs a whole number from 0 to 4294967295"),
   )

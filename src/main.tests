@@ -3,7 +3,9 @@
 import server/scenarios {
   checkpoint, kill, remove_file, run_command, send_sigterm, start, udp_connect_to, write_file,
 }
+import ./example
 import ./samples
+import ./scenes/helpers { from_west, given, oregon, www }
 
 with scenarios
 
@@ -44,6 +46,25 @@ test "the server doesn't start with a bad zone" {
   with_server(samples.files, () => {
     write_file("in/zone.json", samples.zone_json.replace("www.agency.test", "www.other.test"))
     expect refused_start().contains("zone.json: the host www.other.test is outside the origin")
+  })
+}
+
+test "of several bad files, the server names health.json, and else maintenance.json" {
+  with_server(samples.files, () => {
+    in_turn: [Str] = ["health.json", "maintenance.json", "capacity.json"]
+    bad = in_turn[each(0, 1)..]
+    for file in bad { write_file("in/{file}", "[oops") }
+    expect refused_start().contains(bad[0])
+  })
+}
+
+test "a second server needs an address of its own, and leaves the first alone" {
+  with_server(example.files, () => {
+    same_address = run_command(arguments.join(" "))
+    expect same_address.exit_code == 1 and same_address.stderr.contains("already in use")
+    no_address = run_command("--inputs in")
+    expect no_address.exit_code == 2 and no_address.stderr.contains("--listen")
+    expect given(from_west, www) == oregon
   })
 }
 

@@ -53,3 +53,17 @@ test "any other figure gets the file refused, and the log names its region" {
     expect since.was_logged("the region west")
   })
 }
+
+fn supply_oregon_capacity(written: Str) {
+  supply("capacity.json", example.capacity_json.replace("5000", written))
+}
+
+test "a trailing comma, a comment or a repeated name gets the file refused" {
+  with_server(example.files, () => {
+    supply_oregon_capacity(each("0,", "0 /* drained */", `0, "oregon": 0`))
+    expect given(from_west, www) == oregon and stale_files() == ["capacity.json"]
+    supply_oregon_capacity("0.0")
+    expect given(from_west, www) == kansas
+    expect explained(from_west, www).last() == "closer: oregon, 925 km, has no capacity"
+  })
+}

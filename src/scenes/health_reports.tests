@@ -4,7 +4,7 @@ import ../example
 import ../main { restart, with_server }
 import ../samples
 import ./helpers {
-  address, from_west, given, kansas, oregon, report_of_oregon, stale_files, supply, www,
+  address, explained, from_west, given, kansas, oregon, report_of_oregon, stale_files, supply, www,
 }
 
 with scenarios
@@ -17,6 +17,25 @@ test "the server follows the health file, down to the emergency site and back" {
     expect address() == "192.0.2.99"
     supply("health.json", samples.health_json)
     expect address() == "192.0.2.1"
+  })
+}
+
+test "a monitor's own error sends everyone to the emergency site" {
+  with_server(example.files, () => {
+    supply("health.json", `{"error": "rate limited"}`)
+    expect given(from_west, www) == "60 A 192.0.2.99" and stale_files().is_empty()
+    expect explained(from_west, www).last_items(3) == [
+      "closer: oregon, 925 km, has failed",
+      "closer: kansas, 2416 km, has failed",
+      "closer: virginia, 3877 km, has failed",
+    ]
+  })
+}
+
+test "an entry in a comment doesn't count" {
+  with_server(example.files, () => {
+    supply("health.json", `{"virginia": "up", "kansas": "up", /* "oregon": "up" */}`)
+    expect given(from_west, www) == kansas and stale_files().is_empty()
   })
 }
 

@@ -5,7 +5,7 @@ import ../example
 import ../main { restart, with_server }
 import ../resolver { question }
 import ../samples
-import ./helpers { ask, ask_from, from_west, given, kansas, oregon, send, www }
+import ./helpers { ask, ask_from, explained, from_west, given, kansas, oregon, send, www }
 
 with scenarios
 
@@ -20,6 +20,23 @@ test "a third host is served too" {
     last = `tax.web.agency.example"`
     restart([("zone.json", example.zone_json.replace(last, last + `, "pay.web.agency.example"`))])
     expect given(from_west, "pay.web.agency.example") == oregon
+  })
+}
+
+test "a subnet that's larger than a /24 is steered as its first /24" {
+  with_server(example.files, () => {
+    subnet = "203.0.112.0/23"
+    response = ask_from(subnet, www, :a)
+    expect response.answer_for(www) == kansas
+    expect response.options is some(option) and option[7] == 24
+    expect explained(subnet, www)[1] == "network 203.0.112.0/24 is in region midwest (the default)"
+  })
+}
+
+test "a private subnet is steered like any other, in place of the sender" {
+  with_server(example.files, () => {
+    expect explained("10.1.2.0/24", www)[1]
+      == "network 10.1.2.0/24 is in region midwest (the default)"
   })
 }
 

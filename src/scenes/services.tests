@@ -81,6 +81,27 @@ test "a service's figures count for it alone, and the common ones don't count fo
   })
 }
 
+test "a service's overload is its own, and a tie goes by the topology's order and not the service's" {
+  with_server(example.tax_files, () => {
+    tax = example.tax_json.replace(`"virginia", "kansas"`, `"kansas", "virginia"`)
+    figures = `
+      {"tax": {"capacity": {"kansas": 1, "virginia": 1},
+        "demand": {"northeast": 3, "midwest": 0, "west": 0}}}
+      `
+    restart([
+      ("topology.json", samples.with_services(example.topology_json, "[{tax}]")),
+      ("capacity.json", samples.with_services(example.capacity_json, figures)),
+    ])
+    expect given(from_northeast, forms) == virginia
+    expect explained(from_northeast, forms)[3..] == [
+      "at 350 km it takes units 1 to 2 of the region's 3, and the network hashes to 2",
+      "ttl 60",
+      "overloaded: the open sites share a demand of 3 in proportion to their capacity of 2",
+    ]
+    expect not explained(from_northeast, www).any(line => line.contains("overload"))
+  })
+}
+
 test "a service's window shortens its answers and closes the site for it alone" {
   with_server(example.tax_files, () => {
     expect schedule_at(noon, [tax_window("kansas", 30s, 1h)])

@@ -7,7 +7,7 @@ import ../maintenance { Window }
 import ../samples { noon }
 import ./helpers {
   address, ask, ask_from, from_west, given, kansas, oregon, schedule_at, server_time, short_notice,
-  supply, window, www,
+  stale_files, supply, window, www,
 }
 
 with scenarios
@@ -39,6 +39,17 @@ test "the news that a site has no IPv6 address also expires before its maintenan
     expect response.authorities == ["agency.test 10 SOA ns1.example hostmaster.example 10"]
     wait(11s)
     expect given(from_seattle, "www.agency.test", :aaaa) == "60 AAAA 2001:db8::2"
+  })
+}
+
+test "a window with an unknown field gets the schedule refused" {
+  with_server(example.files, () => {
+    schedule =
+      `[{"site": "oregon", "start": "2020-01-01T00:00:00Z", "end": "2999-01-01T00:00:00Z"}]`
+    supply("maintenance.json", schedule.replace("}", `, "reason": "new disks"}`))
+    expect given(from_west, www) == oregon and stale_files() == ["maintenance.json"]
+    supply("maintenance.json", schedule)
+    expect given(from_west, www) == kansas and stale_files().is_empty()
   })
 }
 
