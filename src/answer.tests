@@ -1,22 +1,14 @@
 import json
+import ./direct { exchange, reply_to }
 import ./resolver { Kind, Response, question, with_edns }
-import ./samples { address_of, noon, read_zone, sample_inputs, zone_json }
+import ./samples { noon, read_zone, sample_inputs, zone_json }
 import ./steering { Inputs, LiveFile }
 
 const soa = "agency.test 60 SOA ns1.example hostmaster.example 60"
 
-fn exchange(datagram: [u8], zone_text: Str = zone_json, sender: Str = "10.1.0.1") -> Response {
-  request = query.read(datagram) else panic("the query was ignored")
-  reply = respond(
-    read_zone(zone_text),
-    steering.new(sample_inputs(), noon),
-    Caller { address: address_of(sender) },
-    request,
-  )
-  resolver.decode(reply.encode())
-}
+fn sample() -> Steering { steering.new(sample_inputs(), noon) }
 
-fn ask(host: Str, kind: Kind) -> Response { exchange(question(host, kind)) }
+fn ask(host: Str, kind: Kind) -> Response { exchange(sample(), question(host, kind)) }
 
 test "a host has the addresses of the sender's site, however its name is spelled" {
   expect ask("WwW.agency.TEST", each(Kind.a, Kind.any_type)).answers
@@ -26,27 +18,27 @@ test "a host has the addresses of the sender's site, however its name is spelled
 }
 
 test "a site without IPv6 doesn't borrow another's address" {
-  response = exchange(question("www.agency.test", :aaaa), sender: "10.2.0.1")
+  response = exchange(sample(), question("www.agency.test", :aaaa), sender: "10.2.0.1")
   expect response.code == 0 and response.answers.is_empty() and response.authorities == [soa]
 }
 
 test "the emergency site has an IPv6 address too" {
   var inputs = sample_inputs()
   inputs.health.working = Set()
-  request = query.read(question("www.agency.test", :aaaa)) else panic("the query was ignored")
-  caller = Caller { address: address_of("10.2.0.1") }
-  reply = respond(read_zone(), steering.new(inputs, noon), caller, request)
-  expect resolver.decode(reply.encode()).answers == ["www.agency.test 60 AAAA 2001:db8::99"]
+  response = exchange(steering.new(inputs, noon), question("www.agency.test", :aaaa), "10.2.0.1")
+  expect response.answers == ["www.agency.test 60 AAAA 2001:db8::99"]
 }
 
 test "the origin may be a host too" {
   zone_text = zone_json.replace("www.agency.test", "agency.test")
-  expect exchange(question("agency.test", :a), zone_text).answers == ["agency.test 60 A 192.0.2.1"]
-  expect exchange(question("agency.test", :soa), zone_text).answers == [soa]
+  expect exchange(sample(), question("agency.test", :a), zone: read_zone(zone_text)).answers
+    == ["agency.test 60 A 192.0.2.1"]
+  expect exchange(sample(), question("agency.test", :soa), zone: read_zone(zone_text)).answers
+    == [soa]
 }
 
 fn ask_for(subnet: Str, host: Str = "www.agency.test") -> Response {
-  exchange(with_edns(question(host, :a), subnet))
+  exchange(sample(), with_edns(question(host, :a), subnet))
 }
 
 test "a subnet in the query is steered in place of the sender, and comes back with its scope" {
@@ -86,13 +78,13 @@ test "any IPv4 subnet gets the same records whichever way it's written" (
   address: Addr = :v4(if is_in_seattle { 0x0a02_0000 | (number & 0xffff) } else { number })
   first = Net.new(address, length)?.first else panic("the length fits")
   asked = question("www.agency.test", kind)
-  plain = exchange(with_edns(asked, "{first}/{length}"))
+  plain = exchange(sample(), with_edns(asked, "{first}/{length}"))
   query_bytes = with_edns(asked, "::ffff:{first}/{96 + length}")
 
   // The subnet comes back as it was sent, with a scope if the records depend on the visitor.
   var option = copy query_bytes[asked.size + 11..]
   if kind is :a | :aaaa | :txt | :any_type { option[7] = 120 }
-  expect exchange(query_bytes) == Response { ..plain, options: option }
+  expect exchange(sample(), query_bytes) == Response { ..plain, options: option }
 }
 
 test "an empty subnet leaves the choice to the sender's address" {
@@ -108,21 +100,21 @@ test "an answer that's the same for everyone has no scope" {
 
 test "a reply has an OPT record only if the query had one" {
   expect ask("www.agency.test", :a).options is none
-  expect exchange(with_edns(question("www.agency.test", :a))).options == []
+  expect exchange(sample(), with_edns(question("www.agency.test", :a))).options == []
 }
 
 test "a later version of EDNS or a bad subnet gets its own error" {
-  later = exchange(with_edns(question("www.agency.test", :a), version: 1))
+  later = exchange(sample(), with_edns(question("www.agency.test", :a), version: 1))
   expect later.code == 16 and later.answers.is_empty()
 
   var bytes = with_edns(question("www.agency.test", :a), "10.2.0.0/15")
   bytes[bytes.size - 1] = 3
-  bad = exchange(bytes)
+  bad = exchange(sample(), bytes)
   expect bad.code == 1 and bad.answers.is_empty() and bad.options == []
 }
 
 test "a text query explains the choice for the visitor's subnet" {
-  response = exchange(with_edns(question("www.agency.test", :txt), "10.2.3.0/24"))
+  response = exchange(sample(), with_edns(question("www.agency.test", :txt), "10.2.3.0/24"))
   [text] = response.answers else panic("there should be one record")
   expect text.starts_with("www.agency.test 0 TXT site west: 192.0.2.3; |network 10.2.3.0/24 is in")
   expect response.options == [0, 8, 0, 7, 0, 1, 24, 24, 10, 2, 3]
@@ -141,9 +133,8 @@ fn longest_explanation(size: u16, stale: [LiveFile] = []) -> List<u8> {
   for file in stale { state.mark_stale(file, noon) }
 
   bytes = with_edns(question(host, :txt), "2001:db8:2:ffff:ffff:ffff:ffff:ffff/128", size)
-  request = query.read(bytes) else panic("the query was ignored")
   zone = read_zone(zone_json.replace("www.agency.test", host))
-  respond(zone, state, Caller { address: address_of("::1") }, request).encode()
+  reply_to(state, bytes, "::1", zone) else panic("the query was ignored")
 }
 
 test "an explanation is shortened and not truncated, even with the longest names" {
@@ -184,8 +175,8 @@ test "a shortened explanation keeps its service, or the reply is truncated" {
   for stale in LiveFile.all { state.mark_stale(stale, noon) }
 
   size = u16(each(560..700))
-  request = query.read(with_edns(question(host, :txt), size: size)) else panic("it was ignored")
-  reply = respond(zone, state, Caller { address: address_of("::1") }, request).encode()
+  bytes = with_edns(question(host, :txt), size: size)
+  reply = reply_to(state, bytes, "::1", zone) else panic("the query was ignored")
   response = resolver.decode(reply)
   expect reply.size <= size
 
@@ -218,7 +209,7 @@ test "a name that exists, if only as a host's parent, may have no records of a t
 test "other zones, other classes and zone transfers are refused" {
   var chaos = question("www.agency.test", :txt)
   chaos[chaos.size - 1] = 3
-  response = exchange(each(chaos, question("test", :ns), question("agency.test", :axfr)))
+  response = exchange(sample(), each(chaos, question("test", :ns), question("agency.test", :axfr)))
   expect response.code == 5 and not response.is_authoritative
   expect response.answers.is_empty() and response.authorities.is_empty()
 }
@@ -226,8 +217,16 @@ test "other zones, other classes and zone transfers are refused" {
 test "a reply that's too long for the client is truncated" {
   servers = List.filled_by(9, i => "\"ns{i}.{"x".repeat(60)}\"").join(",")
   zone_text = zone_json.replace(`"ns2.example"`, servers)
-  response = exchange(question("agency.test", :ns), zone_text)
+  response = exchange(sample(), question("agency.test", :ns), zone: read_zone(zone_text))
   expect response.is_truncated and response.answers.is_empty()
-  expect exchange(with_edns(question("agency.test", :ns), size: 600), zone_text).is_truncated
-  expect exchange(with_edns(question("agency.test", :ns)), zone_text).answers.size == 10
+  expect exchange(
+    sample(),
+    with_edns(question("agency.test", :ns), size: 600),
+    zone: read_zone(zone_text),
+  ).is_truncated
+  expect exchange(
+    sample(),
+    with_edns(question("agency.test", :ns)),
+    zone: read_zone(zone_text),
+  ).answers.size == 10
 }

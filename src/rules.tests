@@ -1,13 +1,13 @@
 // Tries the rules in NOTES.md on the bytes that go out, after any series of changes to the inputs.
-import ./answer { Caller }
+import ./direct { exchange, reply_to }
 import ./health { Health }
 import ./maintenance { Window }
-import ./query
-import ./resolver { Response, question, with_edns }
-import ./samples { address_of, common_capacity, noon, read_zone, sample_inputs }
+import ./resolver { question, with_edns }
+import ./samples { common_capacity, noon, read_zone, sample_inputs }
 import ./steering { Inputs, Steering }
 
 const site_names: List<Text> = ["east", "central", "west"]
+const host = "www.agency.test"
 const emergency = "192.0.2.99"
 
 type Site = Int where 0 <= it < 3
@@ -72,16 +72,8 @@ fn take_step(edit model: Model, edit state: Steering, step: Step) {
   }
 }
 
-fn reply_to(state: Steering, datagram: [u8]) -> List<u8>? {
-  request = try query.read(datagram)
-  answer.respond(read_zone(), state, Caller { address: address_of("10.1.0.1") }, request).encode()
-}
-
 fn ask(state: Steering, subnet: Str, kind: resolver.Kind = :a) -> Text {
-  reply =
-    reply_to(state, with_edns(question("www.agency.test", kind), subnet)) else panic("no reply")
-  [record] = resolver.decode(reply).answers else panic("there should be one answer")
-  record
+  exchange(state, with_edns(question(host, kind), subnet)).answer_for(host)
 }
 
 test "every answer keeps the rules, whatever came before" (
@@ -96,7 +88,7 @@ test "every answer keeps the rules, whatever came before" (
   for step in steps {
     take_step(edit model, edit state, step)
     record = ask(state, "{prefix}.0/24")
-    [_, ttl, "A", address] = record.words().list() else panic("not an address")
+    [ttl, "A", address] = record.words().list() else panic("not an address")
     seconds = ttl.to_int() else panic("not a lifetime")
     expect model.min_ttl <= seconds <= 60
     expect (address == emergency) == [0, 1, 2].all(site => not model.is_usable(site))
@@ -116,7 +108,7 @@ test "a damaged query gets a well-formed reply or none" (
   kind: resolver.Kind,
   damage: List<(u8, u8)>,
 ) {
-  var bytes = with_edns(question("www.agency.test", kind), "10.2.3.0/24")
+  var bytes = with_edns(question(host, kind), "10.2.3.0/24")
   for (at, byte) in damage.first_items(3) { bytes[2 + at % (bytes.size - 2)] = byte }
   reply = reply_to(steering.new(sample_inputs(), noon), bytes) else return
   expect reply.size <= 512

@@ -1,12 +1,11 @@
 // Tries the rules for services on the bytes that go out, after any series of changes to the inputs.
 import json
-import ./answer { Caller }
 import ./capacity { Capacity, Figures }
+import ./direct { exchange }
 import ./health { Health }
 import ./maintenance { Window }
-import ./query
 import ./resolver { question, with_edns }
-import ./samples { address_of, noon, read_topology, read_zone, with_services }
+import ./samples { noon, read_topology, read_zone, with_services }
 import ./steering { Inputs, Steering }
 import ./topology { ServiceName, Topology }
 import ./zone { Zone }
@@ -109,12 +108,8 @@ fn Model.alone(self, team: Team) -> Inputs {
   }
 }
 
-// Returns the one answer without its name, such as "60 A 192.0.2.1".
 fn ask(served: Zone, state: Steering, host: Str, subnet: Str) -> Text {
-  request = query.read(with_edns(question(host, :a), subnet)) else panic("the query was ignored")
-  reply = answer.respond(served, state, Caller { address: address_of("10.1.0.1") }, request)
-  [record] = resolver.decode(reply.encode()).answers else panic("there should be one answer")
-  record.trim_prefix("{host} ")
+  exchange(state, with_edns(question(host, :a), subnet), zone: served).answer_for(host)
 }
 
 test "each group is steered as if it had a server to itself, whatever came before" (
