@@ -5,22 +5,10 @@ import ./maintenance { Window }
 import ./resolver { question, with_edns }
 import ./samples { common_capacity, noon, read_zone, sample_inputs }
 import ./steering { Inputs, Steering }
+import ./steps { Minimum, Site, Small, Step, site_names }
 
-const site_names: List<Text> = ["east", "central", "west"]
 const host = "www.agency.test"
 const emergency = "192.0.2.99"
-
-type Site = Int where 0 <= it < 3
-type Small = u32 where it <= 4
-type Seconds = Int where -90 <= it <= 90
-type Length = Int where 1 <= it <= 90
-type Minimum = Int where 0 <= it <= 60
-
-type Step =
-  | report(is_up: [Bool; 3])
-  | schedule(site: Site, starts_in: Seconds, length: Length)
-  | forecast(capacity: [Small; 3], demand: [Small; 3])
-  | move_clock(seconds: Seconds, ms: u8)
 
 // What the operator has said so far.
 type Model {
@@ -60,6 +48,10 @@ fn take_step(edit model: Model, edit state: Steering, step: Step) {
       start = model.now + 1s * starts_in
       model.windows.push(Window { site: site_names[site], start, end: start + 1s * length })
       state.update(:maintenance(maintenance.new(model.windows, state.inputs.topology)))
+    }
+    :cancel_windows => {
+      model.windows.clear()
+      state.update(:maintenance(maintenance.new([], state.inputs.topology)))
     }
     :forecast(capacity, demand) => {
       model.capacity = capacity

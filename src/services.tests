@@ -7,10 +7,9 @@ import ./maintenance { Window }
 import ./resolver { question, with_edns }
 import ./samples { noon, read_topology, read_zone, with_services }
 import ./steering { Inputs, Steering }
+import ./steps { Minimum, Step, site_names }
 import ./topology { ServiceName, Topology }
 import ./zone { Zone }
-
-const site_names: List<Text> = ["east", "central", "west"]
 
 // The hosts in no service, and then the two services, which share the site central.
 table Team | service: ServiceName? | host: Str               | runs_at: [Bool; 3]  | emergency: Str {
@@ -31,20 +30,6 @@ fn served_zone() -> Zone {
   read_zone(samples.zone_json.replace(`["www`, `["pay.agency.test", "refund.agency.test", "www`))
 }
 
-type Site = Int where 0 <= it < 3
-type Small = u32 where it <= 4
-type Seconds = Int where -90 <= it <= 90
-type Length = Int where 1 <= it <= 90
-type Minimum = Int where 0 <= it <= 60
-
-// The common team's reports and windows are for the whole site.
-type Step =
-  | report(team: Team, is_up: [Bool; 3])
-  | schedule(team: Team, site: Site, starts_in: Seconds, length: Length)
-  | cancel(team: Team)
-  | forecast(team: Team, capacity: [Small; 3], demand: [Small; 3])
-  | move_clock(seconds: Seconds, ms: u8)
-
 // What the operator has said so far, by team.
 type Model {
   min_ttl: Minimum,
@@ -54,16 +39,17 @@ type Model {
   windows: List<Window> = [],
 }
 
-fn Model.apply(edit self, step: Step) {
+// The common team's reports and windows are for the whole site.
+fn Model.apply(edit self, team: Team, step: Step) {
   match step {
-    :report(team, is_up) => @is_up[Int(team)] = is_up
-    :schedule(team, site, starts_in, length) => if team.runs_at[site] {
+    :report(is_up) => @is_up[Int(team)] = is_up
+    :schedule(site, starts_in, length) => if team.runs_at[site] {
       start = @now + 1s * starts_in
       end = start + 1s * length
       @windows.push(Window { site: site_names[site], service: team.service, start, end })
     }
-    :cancel(team) => @windows.retain(window => window.service != team.service)
-    :forecast(team, capacity, demand) => @figures[Int(team)] = Figures {
+    :cancel_windows => @windows.retain(window => window.service != team.service)
+    :forecast(capacity, demand) => @figures[Int(team)] = Figures {
       sites: capacity.map(n => u32(n)),
       demand: demand.map(n => u32(n)),
     }
@@ -113,7 +99,7 @@ fn ask(served: Zone, state: Steering, host: Str, subnet: Str) -> Text {
 }
 
 test "each group is steered as if it had a server to itself, whatever came before" (
-  steps: List<Step>,
+  steps: List<(Team, Step)>,
   second: u8,
   third: u8,
   minimum: Minimum?,
@@ -123,13 +109,13 @@ test "each group is steered as if it had a server to itself, whatever came befor
   places = topology.new(file, served)
   var model = Model { min_ttl: minimum else 0 }, state = steering.new(model.inputs(places), noon)
   subnet = "10.{second % 4}.{third}.0/24"
-  for step in steps {
-    model.apply(step)
+  for (changed, step) in steps {
+    model.apply(changed, step)
     inputs = model.inputs(places)
     match step {
-      :report(_, _) => state.update(:health(inputs.health))
-      :schedule(_, _, _, _) | :cancel(_) => state.update(:maintenance(inputs.maintenance))
-      :forecast(_, _, _) => state.update(:capacity(inputs.capacity))
+      :report(_) => state.update(:health(inputs.health))
+      :schedule(_, _, _) | :cancel_windows => state.update(:maintenance(inputs.maintenance))
+      :forecast(_, _) => state.update(:capacity(inputs.capacity))
       :move_clock(_, _) => state.set_time(model.now)
     }
 
