@@ -18,9 +18,55 @@ pub fn is_grid<T>(rows: [List<T>], regions: Int, sites: Int) -> Bool {
   rows.size == regions and rows.all(row => row.size == sites)
 }
 
+// Shares out the demand. A site offers its capacity, or zero if it isn't open.
+pub fn plan(km: [List<Int>], demand: [Rate], offers: [Rate]) -> Shares {
+  require is_grid(km, demand.size, offers.size)
+  require demand.size <= max_rates, offers.size <= max_rates
+
+  claim never panics
+  claim terminates
+  claim is_grid(result, demand.size, offers.size)
+  claim every row in result {
+    every site, offer in offers { offer > 0 or row[site] == 0 }
+  }
+
+  // While the open sites have enough between them, none is given more than its capacity.
+  claim if demand.sum() <= offers.sum() {
+    every site, offer in offers { load(result, site) <= offer }
+  }
+
+  // When they have too little, none has room left, and they share the demand in proportion.
+  claim if 0 < offers.sum() < demand.sum() {
+    every site, offer in offers { load(result, site) >= offer }
+  }
+
+  claim if 0 < offers.sum() < demand.sum() {
+    loads = range_list(0, offers.size).map(site => load(result, site))
+    is_proportional(loads, offers, demand.sum())
+  }
+
+  // While any site is open, all of the demand is placed.
+  claim if offers.any(offer => offer > 0) {
+    every region, wanted in demand { result[region].sum() == wanted }
+  }
+
+  // A region only spills past a site that's full or closed.
+  claim every region in 0..demand.size {
+    every near in 0..offers.size {
+      every far in 0..offers.size {
+        if km[region][near] < km[region][far] and result[region][far] > 0 {
+          load(result, near) >= offers[near]
+        }
+      }
+    }
+  }
+
+  divide(km, demand, limits(offers, demand))
+}
+
 // Fills the shortest routes first. So a site serves its nearest regions before others, and what a
 // region can't place there spills to its next closest site.
-pub fn divide(km: [List<Int>], demand: [Rate], limits: [Int]) -> Shares {
+fn divide(km: [List<Int>], demand: [Rate], limits: [Int]) -> Shares {
   require is_grid(km, demand.size, limits.size), limits.all(limit => limit >= 0)
 
   claim is_grid(result, demand.size, limits.size)
@@ -122,7 +168,7 @@ pub spec fn is_proportional(loads: [Int], capacities: [Rate], demand: Int) -> Bo
 
 // Returns the most that each site should take. That's its capacity, unless the sites together have
 // too little. Then the limits add up to exactly the demand, so that `divide` fills every one.
-pub fn limits(capacities: [Rate], demand: [Rate]) -> List<Int> {
+fn limits(capacities: [Rate], demand: [Rate]) -> List<Int> {
   require capacities.size <= max_rates, demand.size <= max_rates
 
   claim never panics

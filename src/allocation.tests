@@ -1,7 +1,3 @@
-fn plan(km: List<List<Int>>, demand: List<Rate>, capacities: List<Rate>) -> Shares {
-  divide(km, demand, limits(capacities, demand))
-}
-
 test "the excess spills to the next closest site, and then to the one after" {
   expect plan([[900, 10, 500]], [100], [100, 100, 100]) == [[0, 100, 0]]
   expect plan([[900, 10, 500]], [101], [100, 100, 100]) == [[0, 100, 1]]

@@ -89,51 +89,6 @@ fn Inputs.offers(self, group: Size, now: Moment) -> List<Rate> {
   })
 }
 
-fn plan(km: [List<Int>], demand: [Rate], offers: [Rate]) -> Shares {
-  require allocation.is_grid(km, demand.size, offers.size)
-  require demand.size <= max_rates, offers.size <= max_rates
-
-  claim never panics
-  claim terminates
-  claim allocation.is_grid(result, demand.size, offers.size)
-  claim every row in result {
-    every site, offer in offers { offer > 0 or row[site] == 0 }
-  }
-
-  // While the open sites have enough between them, none is given more than its capacity.
-  claim if demand.sum() <= offers.sum() {
-    every site, offer in offers { allocation.load(result, site) <= offer }
-  }
-
-  // When they have too little, none has room left, and they share the demand in proportion.
-  claim if 0 < offers.sum() < demand.sum() {
-    every site, offer in offers { allocation.load(result, site) >= offer }
-  }
-
-  claim if 0 < offers.sum() < demand.sum() {
-    loads = range_list(0, offers.size).map(site => allocation.load(result, site))
-    allocation.is_proportional(loads, offers, demand.sum())
-  }
-
-  // While any site is open, all of the demand is placed.
-  claim if offers.any(offer => offer > 0) {
-    every region, wanted in demand { result[region].sum() == wanted }
-  }
-
-  // A region only spills past a site that's full or closed.
-  claim every region in 0..demand.size {
-    every near in 0..offers.size {
-      every far in 0..offers.size {
-        if km[region][near] < km[region][far] and result[region][far] > 0 {
-          allocation.load(result, near) >= offers[near]
-        }
-      }
-    }
-  }
-
-  allocation.divide(km, demand, allocation.limits(offers, demand))
-}
-
 // The files that may change while the server runs, in the order that an explanation lists them.
 pub type LiveFile = health | capacity | maintenance
 
@@ -144,7 +99,7 @@ spec fn Division.is_planned(self, km: [List<Int>]) -> Bool {
   allocation.is_grid(km, @demand.size, @offers.size)
     and @demand.size <= max_rates
     and @offers.size <= max_rates
-    and @shares == plan(km, @demand, @offers)
+    and @shares == allocation.plan(km, @demand, @offers)
     and allocation.is_grid(@shares, @demand.size, @offers.size)
 }
 
@@ -158,7 +113,7 @@ spec fn are_current(divisions: [Division], inputs: Inputs, now: Moment) -> Bool 
 
 fn Inputs.divide(self, group: Size, now: Moment) -> Division {
   (demand, offers) = (@capacity.groups[group].demand, @offers(group, now))
-  Division { demand, offers, shares: plan(@topology.km, demand, offers) }
+  Division { demand, offers, shares: allocation.plan(@topology.km, demand, offers) }
 }
 
 // Divides the demand afresh for just the groups that need it. A monitor may rewrite its file every
