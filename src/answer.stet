@@ -1,11 +1,12 @@
 // Decides what to reply to each request.
 import addr { Addr, Net }
 import ./explanation
+import ./inputs { is_clear, is_open }
 import ./name { Name }
 import ./network { Network }
 import ./query { Query, RecordType, Request, internet_class }
 import ./reply { Line, Outcome, Record, Reply }
-import ./steering { Steering, is_clear, is_open }
+import ./steering { Steering }
 import ./topology { Family }
 import ./zone { Ttl, Zone }
 

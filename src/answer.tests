@@ -1,8 +1,9 @@
 import json
 import ./direct { exchange, reply_to }
+import ./inputs { Inputs }
 import ./resolver { Kind, Response, question, with_edns }
 import ./samples { noon, read_zone, sample_inputs, zone_json }
-import ./steering { Inputs, LiveFile }
+import ./steering { LiveFile }
 
 const soa = "agency.test 60 SOA ns1.example hostmaster.example 60"
 

@@ -1,7 +1,8 @@
 import ./health { Health }
+import ./inputs { Inputs }
 import ./maintenance { Window }
 import ./samples { common_capacity, network_of, noon, sample_inputs, tax_inputs }
-import ./steering { Inputs }
+import ./steering
 import ./topology { common_group }
 
 fn why(inputs: Inputs, address: Str = "10.1.0.1") -> Text {

@@ -14,11 +14,12 @@ import tasks
 import ./answer { Caller }
 import ./capacity { Capacity }
 import ./health { Health }
+import ./inputs { Inputs }
 import ./loose_json
 import ./maintenance { Maintenance, ShortNotice }
 import ./query { Request }
 import ./reply { Reply }
-import ./steering { Inputs, LiveFile, Steering, Update }
+import ./steering { LiveFile, Steering, Update }
 import ./topology { Topology }
 import ./zone { Zone }
 

@@ -7,12 +7,13 @@ import ./answer {
   Caller, asked_group, is_mapped, is_safe, respond, visitor_address, visitor_subnet, wanted_family,
 }
 import ./health
+import ./inputs { Inputs, is_clear, is_open, planned }
 import ./layout
 import ./maintenance
 import ./network { Network }
 import ./query { Query }
 import ./reply { Record }
-import ./steering { Inputs, Steering, is_clear, is_open, planned }
+import ./steering { Steering }
 import ./topology { Group, Label, ServiceName, leads_to, service_at }
 import ./zone { Ttl, Zone }
 

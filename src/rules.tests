@@ -1,10 +1,11 @@
 // Tries the rules in NOTES.md on the bytes that go out, after any series of changes to the inputs.
 import ./direct { exchange, reply_to }
 import ./health { Health }
+import ./inputs { Inputs }
 import ./maintenance { Window }
 import ./resolver { question, with_edns }
 import ./samples { common_capacity, noon, read_zone, sample_inputs }
-import ./steering { Inputs, Steering }
+import ./steering { Steering }
 import ./steps { Minimum, Site, Small, Step, site_names }
 
 const host = "www.agency.test"

@@ -3,9 +3,9 @@ import addr
 import json
 import ./capacity { Capacity, Figures }
 import ./health { Health }
+import ./inputs { Inputs }
 import ./maintenance { Maintenance }
 import ./network { Network }
-import ./steering { Inputs }
 import ./topology { Topology }
 import ./zone { Zone }
 

@@ -3,10 +3,11 @@ import json
 import ./capacity { Capacity, Figures }
 import ./direct { exchange }
 import ./health { Health }
+import ./inputs { Inputs }
 import ./maintenance { Window }
 import ./resolver { question, with_edns }
 import ./samples { noon, read_topology, read_zone, with_services }
-import ./steering { Inputs, Steering }
+import ./steering { Steering }
 import ./steps { Minimum, Step, site_names }
 import ./topology { ServiceName, Topology }
 import ./zone { Zone }

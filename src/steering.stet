@@ -1,140 +1,18 @@
 // Chooses a site for a visitor's network. Each group of hosts is steered by itself.
-import ./allocation { Rate, Shares, max_rates }
+import ./allocation { Rate }
 import ./capacity { Capacity }
+import ./division { Division }
 import ./health { Health }
-import ./maintenance { Maintenance, Window }
+import ./inputs { Inputs, is_clear, is_open }
+import ./maintenance { Maintenance }
 import ./network { Network }
-import ./topology { Topology, service_at }
 import ./zone { Ttl }
-
-// `min_ttl` is the zone's. A site closes once its maintenance is too near for an answer that long.
-pub data Inputs {
-  topology: Topology,
-  health: Health,
-  maintenance: Maintenance,
-  capacity: Capacity,
-  min_ttl: Ttl,
-} where capacity.fits(topology)
-
-// Only an open site is given to anyone. An absent one doesn't run the group's service, and a
-// drained one has a capacity of zero.
-pub type Status = open | absent | failed | failed_for_service | in_maintenance | drained
-
-pub fn Inputs.status(self, group: Size, site: Size, now: Moment) -> Status {
-  name = @topology.sites[site].name
-  if not @topology.groups[group].sites.has(name) { return :absent }
-  if not @health.working.has(name) { return :failed }
-  if @topology.groups[group].service is some(service)
-      and not @health.working.has(service_at(name, service)) {
-    return :failed_for_service
-  }
-
-  if maintenance.is_due(@windows(site), @topology.groups[group].service, now, @min_ttl) {
-    return :in_maintenance
-  }
-
-  if @capacity.groups[group].sites[site] == 0 { :drained } else { :open }
-}
-
-pub fn Inputs.windows(self, site: Size) -> [Window] {
-  @maintenance.windows(@topology.sites[site].name)
-}
-
-// The rule for an open site, as the files put it.
-pub spec fn is_open(inputs: Inputs, group: Int, site: Int, now: Moment) -> Bool {
-  inputs.topology.groups.get(group) is some(hosts)
-    and inputs.topology.sites.get(site) is some(entry)
-    and hosts.sites.has(entry.name)
-    and inputs.health.working.has(entry.name)
-    and (if hosts.service is some(service) {
-      inputs.health.working.has(service_at(entry.name, service))
-    })
-    and inputs.capacity.groups.get(group) is some(figures)
-    and figures.sites.get(site) is some(rate)
-    and rate > 0
-    and is_clear(inputs, group, site, now, inputs.min_ttl)
-    and every window in planned(inputs, site) {
-      not window.covers(hosts.service)
-        or now.micros() < window.start.micros() - maintenance.promised_micros
-        or window.end <= now
-    }
-}
-
-// No maintenance that covers the group touches an answer that lives this long.
-pub spec fn is_clear(inputs: Inputs, group: Int, site: Int, now: Moment, seconds: Int) -> Bool {
-  inputs.topology.groups.get(group) is some(hosts)
-    and maintenance.is_clear(planned(inputs, site), hosts.service, now, seconds)
-}
-
-pub spec fn planned(inputs: Inputs, site: Int) -> [Window] {
-  entry = inputs.topology.sites.get(site) else return []
-  inputs.maintenance.by_site.get(entry.name) else []
-}
-
-// Each site's capacity for the group, or zero if it isn't open.
-fn Inputs.offers(self, group: Size, now: Moment) -> List<Rate> {
-  require group < @topology.groups.size
-
-  claim result.size == @topology.sites.size
-  claim every site, offer in result {
-    if is_open(self, group, site, now) {
-      offer == @capacity.groups[group].sites[site]
-    } else {
-      offer == 0
-    }
-  }
-
-  List.filled_by(@topology.sites.size, site => {
-    if @status(group, site, now) is :open { @capacity.groups[group].sites[site] } else { Rate(0) }
-  })
-}
 
 // The files that may change while the server runs, in the order that an explanation lists them.
 pub type LiveFile = health | capacity | maintenance
 
-// How one group's demand is shared among the sites that are open for it.
-pub data Division { demand: List<Rate>, offers: List<Rate>, shares: Shares }
-
-spec fn Division.is_planned(self, km: [List<Int>]) -> Bool {
-  allocation.is_grid(km, @demand.size, @offers.size)
-    and @demand.size <= max_rates
-    and @offers.size <= max_rates
-    and @shares == allocation.plan(km, @demand, @offers)
-    and allocation.is_grid(@shares, @demand.size, @offers.size)
-}
-
-spec fn are_current(divisions: [Division], inputs: Inputs, now: Moment) -> Bool {
-  divisions.size == inputs.topology.groups.size and every group, division in divisions {
-    division.demand == inputs.capacity.groups[group].demand
-      and division.offers == inputs.offers(group, now)
-      and division.is_planned(inputs.topology.km)
-  }
-}
-
-fn Inputs.divide(self, group: Size, now: Moment) -> Division {
-  (demand, offers) = (@capacity.groups[group].demand, @offers(group, now))
-  Division { demand, offers, shares: allocation.plan(@topology.km, demand, offers) }
-}
-
-// Divides the demand afresh for just the groups that need it. A monitor may rewrite its file every
-// second, and seldom has news.
-fn refresh(edit divisions: List<Division>, inputs: Inputs, now: Moment) {
-  proved require divisions.size == inputs.topology.groups.size
-  proved require every division in divisions { division.is_planned(inputs.topology.km) }
-
-  claim never panics
-  claim are_current(divisions, inputs, now)
-
-  for group, edit division in divisions {
-    if division.offers != inputs.offers(group, now)
-        or division.demand != inputs.capacity.groups[group].demand {
-      division = inputs.divide(group, now)
-    }
-  }
-}
-
 // All that a choice and its explanation depend on, at one moment. `divisions` has one for each
-// group. It's a cache, since dividing the demand takes much longer than answering a query.
+// group.
 pub type Steering {
   pub readonly inputs: Inputs,
   pub readonly now: Moment,
@@ -142,13 +20,12 @@ pub type Steering {
   // The files whose old contents are standing in for them, and when each was first found unusable.
   pub readonly stale_since: Map<LiveFile, Moment> = Map(),
 }
-  claim are_current(@divisions, @inputs, @now)
+  claim division.are_current(@divisions, @inputs, @now)
 
 pub fn new(inputs: Inputs, now: Moment) -> Steering {
   claim result.stale_since.is_empty()
 
-  divisions = List.filled_by(inputs.topology.groups.size, group => inputs.divide(group, now))
-  Steering { inputs, now, divisions }
+  Steering { inputs, now, divisions: division.divide_all(inputs, now) }
 }
 
 // The clock may move either way.
@@ -158,7 +35,7 @@ pub fn Steering.set_time(edit self, now: Moment) {
 
   // This runs for every query, so it doesn't go through the groups unless it has to.
   if not @inputs.maintenance.is_steady(@now, now, @inputs.min_ttl) {
-    refresh(edit @divisions, @inputs, now)
+    division.refresh(edit @divisions, @inputs, now)
   }
 
   @now = now
@@ -211,7 +88,7 @@ pub fn Steering.update(edit self, take update: Update) {
     :capacity(figures) => @inputs.capacity = figures
   }
 
-  refresh(edit @divisions, @inputs, @now)
+  division.refresh(edit @divisions, @inputs, @now)
 }
 
 // `site` is none for the group's emergency site.

@@ -1,0 +1,89 @@
+// What the input files say, and which sites that leaves open.
+import ./allocation { Rate }
+import ./capacity { Capacity }
+import ./health { Health }
+import ./maintenance { Maintenance, Window }
+import ./topology { Topology, service_at }
+import ./zone { Ttl }
+
+// `min_ttl` is the zone's. A site closes once its maintenance is too near for an answer that long.
+pub data Inputs {
+  topology: Topology,
+  health: Health,
+  maintenance: Maintenance,
+  capacity: Capacity,
+  min_ttl: Ttl,
+} where capacity.fits(topology)
+
+// Only an open site is given to anyone. An absent one doesn't run the group's service, and a
+// drained one has a capacity of zero.
+pub type Status = open | absent | failed | failed_for_service | in_maintenance | drained
+
+pub fn Inputs.status(self, group: Size, site: Size, now: Moment) -> Status {
+  name = @topology.sites[site].name
+  if not @topology.groups[group].sites.has(name) { return :absent }
+  if not @health.working.has(name) { return :failed }
+  if @topology.groups[group].service is some(service)
+      and not @health.working.has(service_at(name, service)) {
+    return :failed_for_service
+  }
+
+  if maintenance.is_due(@windows(site), @topology.groups[group].service, now, @min_ttl) {
+    return :in_maintenance
+  }
+
+  if @capacity.groups[group].sites[site] == 0 { :drained } else { :open }
+}
+
+pub fn Inputs.windows(self, site: Size) -> [Window] {
+  @maintenance.windows(@topology.sites[site].name)
+}
+
+// The rule for an open site, as the files put it.
+pub spec fn is_open(inputs: Inputs, group: Int, site: Int, now: Moment) -> Bool {
+  inputs.topology.groups.get(group) is some(hosts)
+    and inputs.topology.sites.get(site) is some(entry)
+    and hosts.sites.has(entry.name)
+    and inputs.health.working.has(entry.name)
+    and (if hosts.service is some(service) {
+      inputs.health.working.has(service_at(entry.name, service))
+    })
+    and inputs.capacity.groups.get(group) is some(figures)
+    and figures.sites.get(site) is some(rate)
+    and rate > 0
+    and is_clear(inputs, group, site, now, inputs.min_ttl)
+    and every window in planned(inputs, site) {
+      not window.covers(hosts.service)
+        or now.micros() < window.start.micros() - maintenance.promised_micros
+        or window.end <= now
+    }
+}
+
+// No maintenance that covers the group touches an answer that lives this long.
+pub spec fn is_clear(inputs: Inputs, group: Int, site: Int, now: Moment, seconds: Int) -> Bool {
+  inputs.topology.groups.get(group) is some(hosts)
+    and maintenance.is_clear(planned(inputs, site), hosts.service, now, seconds)
+}
+
+pub spec fn planned(inputs: Inputs, site: Int) -> [Window] {
+  entry = inputs.topology.sites.get(site) else return []
+  inputs.maintenance.by_site.get(entry.name) else []
+}
+
+// Each site's capacity for the group, or zero if it isn't open.
+pub fn Inputs.offers(self, group: Size, now: Moment) -> List<Rate> {
+  require group < @topology.groups.size
+
+  claim result.size == @topology.sites.size
+  claim every site, offer in result {
+    if is_open(self, group, site, now) {
+      offer == @capacity.groups[group].sites[site]
+    } else {
+      offer == 0
+    }
+  }
+
+  List.filled_by(@topology.sites.size, site => {
+    if @status(group, site, now) is :open { @capacity.groups[group].sites[site] } else { Rate(0) }
+  })
+}
