@@ -73,7 +73,8 @@ pub spec fn asked_group(state: Steering, query: Query) -> Size {
   state.inputs.topology.group_of(query.question.name())
 }
 
-pub fn respond(zone: Zone, steering: Steering, caller: Caller, request: Request) -> Reply {
+pub fn respond(steering: Steering, caller: Caller, request: Request) -> Reply {
+  spec zone = steering.inputs.zone
   claim every record in result.answers { is_safe(steering, record) }
   claim every record in result.authorities { record.value is not :address(_) }
 
@@ -81,8 +82,7 @@ pub fn respond(zone: Zone, steering: Steering, caller: Caller, request: Request)
   // its lifetime.
   claim every record in result.answers {
     if record.value is :address(address) and request is :ask(query) {
-      choice =
-        steering.choose(asked_group(steering, query), visitor_network(query, caller), zone.ttl)
+      choice = steering.choose(asked_group(steering, query), visitor_network(query, caller))
       family: Family = if address is :v4(_) { :ipv4 } else { :ipv6 }
       address == steering.inputs.topology.address(asked_group(steering, query), choice.site, family)
         and record.ttl == choice.ttl
@@ -96,7 +96,7 @@ pub fn respond(zone: Zone, steering: Steering, caller: Caller, request: Request)
 
   // An address query succeeds. It gets the chosen site's address of that kind, if there's one.
   claim if request is :ask(query) and wanted_family(zone, query) is some(family) {
-    choice = steering.choose(asked_group(steering, query), visitor_network(query, caller), zone.ttl)
+    choice = steering.choose(asked_group(steering, query), visitor_network(query, caller))
     result.outcome == :no_error
       and match steering.inputs.topology.address(
         asked_group(steering, query),
@@ -112,7 +112,7 @@ pub fn respond(zone: Zone, steering: Steering, caller: Caller, request: Request)
 
   // Nothing in the reply outlasts the choice. An empty answer is kept as long as its SOA record.
   claim if request is :ask(query) and wanted_family(zone, query) is not none {
-    choice = steering.choose(asked_group(steering, query), visitor_network(query, caller), zone.ttl)
+    choice = steering.choose(asked_group(steering, query), visitor_network(query, caller))
     every record in result.answers + result.authorities { record.ttl == choice.ttl }
   }
 
@@ -150,11 +150,12 @@ pub fn respond(zone: Zone, steering: Steering, caller: Caller, request: Request)
   match request {
     :malformed(header) => Reply { header, outcome: :format_error }
     :unsupported(header) => Reply { header, outcome: :not_implemented }
-    :ask(query) => answer(zone, steering, caller, query)
+    :ask(query) => answer(steering, caller, query)
   }
 }
 
-fn answer(zone: Zone, steering: Steering, caller: Caller, query: Query) -> Reply {
+fn answer(steering: Steering, caller: Caller, query: Query) -> Reply {
+  zone = steering.inputs.zone
   var reply = Reply {
     header: query.header,
     outcome: :no_error,
@@ -171,10 +172,10 @@ fn answer(zone: Zone, steering: Steering, caller: Caller, query: Query) -> Reply
 
   // A query for everything gets one type of record (RFC 8482).
   reply.answers = match wanted {
-    some(:a | :everything) if is_host => address_records(zone, steering, asked, visitor, :ipv4)
-    some(:aaaa) if is_host => address_records(zone, steering, asked, visitor, :ipv6)
+    some(:a | :everything) if is_host => address_records(steering, asked, visitor, :ipv4)
+    some(:aaaa) if is_host => address_records(steering, asked, visitor, :ipv6)
     some(:txt) if is_host and not caller.may_explain => [busy_record(asked)]
-    some(:txt) if is_host => [text_record(zone, steering, asked, visitor, reply.room())]
+    some(:txt) if is_host => [text_record(steering, asked, visitor, reply.room())]
     some(:soa | :everything) if is_origin => [authority_record(zone, zone.ttl)]
     some(:ns) if is_origin => name_server_records(zone)
     else => []
@@ -191,7 +192,7 @@ fn answer(zone: Zone, steering: Steering, caller: Caller, query: Query) -> Reply
   // address while the visitor keeps its site.
   if reply.answers.is_empty() {
     ttl = if is_host and wanted is some(:aaaa) {
-      steering.choose(steering.inputs.topology.group_of(asked), visitor, zone.ttl).ttl
+      steering.choose(steering.inputs.topology.group_of(asked), visitor).ttl
     } else {
       zone.ttl
     }
@@ -231,7 +232,6 @@ fn named_subnet(query: Query) -> Net? {
 
 // The site is chosen before the family, so that both of a visitor's addresses lead to one site.
 fn address_records(
-  zone: Zone,
   steering: Steering,
   host: Name,
   visitor: Network,
@@ -240,16 +240,16 @@ fn address_records(
   claim never panics
 
   group = steering.inputs.topology.group_of(host)
-  choice = steering.choose(group, visitor, zone.ttl)
+  choice = steering.choose(group, visitor)
   address = steering.inputs.topology.address(group, choice.site, family) else return []
   [Record { owner: host, ttl: choice.ttl, value: :address(address) }]
 }
 
 // It's one record, since a resolver may reorder several. It's never cached, as it's about this
 // moment. The names in the topology are short enough that every line fits in a string.
-fn text_record(zone: Zone, steering: Steering, host: Name, visitor: Network, room: Int) -> Record {
+fn text_record(steering: Steering, host: Name, visitor: Network, room: Int) -> Record {
   group = steering.inputs.topology.group_of(host)
-  whole = explanation.separated(explanation.explain(steering, group, visitor, zone.ttl))
+  whole = explanation.separated(explanation.explain(steering, group, visitor))
 
   // If even the essential lines don't fit, the reply is truncated.
   lines = explanation.shorten(whole, explanation.essential_count(steering, group), room)

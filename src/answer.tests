@@ -7,7 +7,9 @@ import ./steering { LiveFile }
 
 const soa = "agency.test 60 SOA ns1.example hostmaster.example 60"
 
-fn sample() -> Steering { steering.new(sample_inputs(), noon) }
+fn sample(zone_text: Str = zone_json) -> Steering {
+  steering.new(Inputs { ..sample_inputs(), zone: read_zone(zone_text) }, noon)
+}
 
 fn ask(host: Str, kind: Kind) -> Response { exchange(sample(), question(host, kind)) }
 
@@ -31,11 +33,9 @@ test "the emergency site has an IPv6 address too" {
 }
 
 test "the origin may be a host too" {
-  zone_text = zone_json.replace("www.agency.test", "agency.test")
-  expect exchange(sample(), question("agency.test", :a), zone: read_zone(zone_text)).answers
-    == ["agency.test 60 A 192.0.2.1"]
-  expect exchange(sample(), question("agency.test", :soa), zone: read_zone(zone_text)).answers
-    == [soa]
+  state = sample(zone_json.replace("www.agency.test", "agency.test"))
+  expect exchange(state, question("agency.test", :a)).answers == ["agency.test 60 A 192.0.2.1"]
+  expect exchange(state, question("agency.test", :soa)).answers == [soa]
 }
 
 fn ask_for(subnet: Str, host: Str = "www.agency.test") -> Response {
@@ -126,6 +126,7 @@ fn longest_explanation(size: u16, stale: [LiveFile] = []) -> List<u8> {
   host = "{"a.".repeat(121)}agency.test"
   long = "e".repeat(63)
   var inputs = sample_inputs()
+  inputs.zone = read_zone(zone_json.replace("www.agency.test", host))
   inputs.topology =
     samples.read_topology(samples.topology_json.replace("central", long).replace("seattle", long))
   inputs.health.working = Set.of([long])
@@ -134,8 +135,7 @@ fn longest_explanation(size: u16, stale: [LiveFile] = []) -> List<u8> {
   for file in stale { state.mark_stale(file, noon) }
 
   bytes = with_edns(question(host, :txt), "2001:db8:2:ffff:ffff:ffff:ffff:ffff/128", size)
-  zone = read_zone(zone_json.replace("www.agency.test", host))
-  reply_to(state, bytes, "::1", zone) else panic("the query was ignored")
+  reply_to(state, bytes, "::1") else panic("the query was ignored")
 }
 
 test "an explanation is shortened and not truncated, even with the longest names" {
@@ -172,12 +172,12 @@ test "a shortened explanation keeps its service, or the reply is truncated" {
   file =
     json.decode_strict<topology.File>(samples.with_services(samples.topology_json, "[{entry}]"))
   var state =
-    steering.new(Inputs { ..samples.tax_inputs(), topology: topology.new(file, zone) }, noon)
+    steering.new(Inputs { ..samples.tax_inputs(), zone, topology: topology.new(file, zone) }, noon)
   for stale in LiveFile.all { state.mark_stale(stale, noon) }
 
   size = u16(each(560..700))
   bytes = with_edns(question(host, :txt), size: size)
-  reply = reply_to(state, bytes, "::1", zone) else panic("the query was ignored")
+  reply = reply_to(state, bytes, "::1") else panic("the query was ignored")
   response = resolver.decode(reply)
   expect reply.size <= size
 
@@ -217,17 +217,9 @@ test "other zones, other classes and zone transfers are refused" {
 
 test "a reply that's too long for the client is truncated" {
   servers = List.filled_by(9, i => "\"ns{i}.{"x".repeat(60)}\"").join(",")
-  zone_text = zone_json.replace(`"ns2.example"`, servers)
-  response = exchange(sample(), question("agency.test", :ns), zone: read_zone(zone_text))
+  state = sample(zone_json.replace(`"ns2.example"`, servers))
+  response = exchange(state, question("agency.test", :ns))
   expect response.is_truncated and response.answers.is_empty()
-  expect exchange(
-    sample(),
-    with_edns(question("agency.test", :ns), size: 600),
-    zone: read_zone(zone_text),
-  ).is_truncated
-  expect exchange(
-    sample(),
-    with_edns(question("agency.test", :ns)),
-    zone: read_zone(zone_text),
-  ).answers.size == 10
+  expect exchange(state, with_edns(question("agency.test", :ns), size: 600)).is_truncated
+  expect exchange(state, with_edns(question("agency.test", :ns))).answers.size == 10
 }

@@ -2,28 +2,17 @@
 import ./answer { Caller }
 import ./query
 import ./resolver { Response }
-import ./samples { address_of, read_zone }
+import ./samples { address_of }
 import ./steering { Steering }
-import ./zone { Zone }
 
 const in_boston = "10.1.0.1"
 
 // Returns the reply's bytes, or none if the datagram is ignored.
-pub fn reply_to(
-  state: Steering,
-  datagram: [u8],
-  sender: Str = in_boston,
-  zone: Zone = read_zone(),
-) -> List<u8>? {
+pub fn reply_to(state: Steering, datagram: [u8], sender: Str = in_boston) -> List<u8>? {
   request = try query.read(datagram)
-  answer.respond(zone, state, Caller { address: address_of(sender) }, request).encode()
+  answer.respond(state, Caller { address: address_of(sender) }, request).encode()
 }
 
-pub fn exchange(
-  state: Steering,
-  datagram: [u8],
-  sender: Str = in_boston,
-  zone: Zone = read_zone(),
-) -> Response {
-  resolver.decode(reply_to(state, datagram, sender, zone) else panic("the query was ignored"))
+pub fn exchange(state: Steering, datagram: [u8], sender: Str = in_boston) -> Response {
+  resolver.decode(reply_to(state, datagram, sender) else panic("the query was ignored"))
 }

@@ -3,12 +3,11 @@ import ./maintenance
 import ./network { Network }
 import ./steering { Choice, LiveFile, Steering }
 import ./topology { Family }
-import ./zone { Ttl }
 
 // The most important lines come first, since a long explanation loses its end.
-pub fn explain(steering: Steering, group: Size, visitor: Network, usual_ttl: Ttl) -> List<Text> {
+pub fn explain(steering: Steering, group: Size, visitor: Network) -> List<Text> {
   topology = steering.inputs.topology
-  choice = steering.choose(group, visitor, usual_ttl)
+  choice = steering.choose(group, visitor)
   placement = topology.place(visitor)
   region = placement.region
   basis = if placement.block is some(block) { "listed in {block}" } else { "the default" }
@@ -23,7 +22,7 @@ pub fn explain(steering: Steering, group: Size, visitor: Network, usual_ttl: Ttl
   lines += [
     "network {visitor.block} is in region {topology.regions[region]} ({basis})",
     describe_reason(steering, group, visitor, region, choice.site),
-    describe_ttl(steering, group, choice, usual_ttl),
+    describe_ttl(steering, group, choice),
   ]
   if choice.site is not none and overload(steering, group) is some(line) { lines.push(line) }
 
@@ -98,13 +97,14 @@ fn describe_reason(
     + "and the network hashes to {visitor.ticket(demand) + 1}"
 }
 
-fn describe_ttl(steering: Steering, group: Size, choice: Choice, usual_ttl: Ttl) -> Text {
+fn describe_ttl(steering: Steering, group: Size, choice: Choice) -> Text {
+  zone = steering.inputs.zone
   var line = "ttl {choice.ttl}"
-  if choice.site is some(site) and choice.ttl < usual_ttl {
-    line.add(", down from {usual_ttl} for maintenance at {next_start(steering, group, site)}")
+  if choice.site is some(site) and choice.ttl < zone.ttl {
+    line.add(", down from {zone.ttl} for maintenance at {next_start(steering, group, site)}")
   }
 
-  if steering.inputs.min_ttl > 0 { line.add(", minimum {steering.inputs.min_ttl}") }
+  if zone.min_ttl > 0 { line.add(", minimum {zone.min_ttl}") }
   line
 }
 
@@ -138,7 +138,7 @@ fn obstacle(steering: Steering, group: Size, region: Size, site: Size) -> Text {
         steering.inputs.windows(site),
         service,
         steering.now,
-        steering.inputs.min_ttl,
+        steering.inputs.zone.min_ttl,
       )
       "is out for maintenance until {end}"
     }

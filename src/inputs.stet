@@ -4,15 +4,15 @@ import ./capacity { Capacity }
 import ./health { Health }
 import ./maintenance { Maintenance, Window }
 import ./topology { Topology, service_at }
-import ./zone { Ttl }
+import ./zone { Zone }
 
-// `min_ttl` is the zone's. A site closes once its maintenance is too near for an answer that long.
+// The last good contents of the five files.
 pub data Inputs {
+  zone: Zone,
   topology: Topology,
   health: Health,
   maintenance: Maintenance,
   capacity: Capacity,
-  min_ttl: Ttl,
 } where capacity.fits(topology)
 
 // Only an open site is given to anyone. An absent one doesn't run the group's service, and a
@@ -28,7 +28,7 @@ pub fn Inputs.status(self, group: Size, site: Size, now: Moment) -> Status {
     return :failed_for_service
   }
 
-  if maintenance.is_due(@windows(site), @topology.groups[group].service, now, @min_ttl) {
+  if maintenance.is_due(@windows(site), @topology.groups[group].service, now, @zone.min_ttl) {
     return :in_maintenance
   }
 
@@ -51,7 +51,7 @@ pub spec fn is_open(inputs: Inputs, group: Int, site: Int, now: Moment) -> Bool 
     and inputs.capacity.groups.get(group) is some(figures)
     and figures.sites.get(site) is some(rate)
     and rate > 0
-    and is_clear(inputs, group, site, now, inputs.min_ttl)
+    and is_clear(inputs, group, site, now, inputs.zone.min_ttl)
     and every window in planned(inputs, site) {
       not window.covers(hosts.service)
         or now.micros() < window.start.micros() - maintenance.promised_micros

@@ -21,7 +21,7 @@ import ./query { Request }
 import ./reply { Reply }
 import ./steering { LiveFile, Steering, Update }
 import ./topology { Topology }
-import ./zone { Zone }
+import ./zone
 
 // A longer datagram is dropped. Real queries are a few hundred bytes at most.
 const max_query_size = 4096
@@ -58,19 +58,20 @@ locked port Live = Server {
   mark_stale,
 }
 
-type Server { zone: Zone, steering: Steering, explanations: Bucket }
-  claim @steering.inputs.min_ttl == @zone.min_ttl
+type Server { steering: Steering, explanations: Bucket }
 
 fn Server.respond(self, caller: Caller, request: Request) -> Reply {
-  claim result == answer.respond(@zone, @steering, caller, request)
+  claim result == answer.respond(@steering, caller, request)
 
   // No reply to an address query is below the zone's minimum, even if it has no address.
-  claim if request is :ask(query) and answer.wanted_family(@zone, query) is not none {
+  spec served = @steering.inputs.zone
+  claim if request is :ask(query) and answer.wanted_family(served, query) is not none {
     records = result.answers + result.authorities
-    not records.is_empty() and every record in records { @zone.min_ttl <= record.ttl <= @zone.ttl }
+    not records.is_empty()
+      and every record in records { served.min_ttl <= record.ttl <= served.ttl }
   }
 
-  answer.respond(@zone, @steering, caller, request)
+  answer.respond(@steering, caller, request)
 }
 
 fn Server.set_time(edit self, now: Moment) {
@@ -80,7 +81,7 @@ fn Server.set_time(edit self, now: Moment) {
 }
 
 fn Server.wants_explanation(self, request: Request) -> Bool {
-  answer.wants_explanation(@zone, request)
+  answer.wants_explanation(@steering.inputs.zone, request)
 }
 
 fn Server.spend_explanation(edit self, now: MonotonicTime) -> Bool {
@@ -95,7 +96,7 @@ fn Server.update(edit self, take update: Update) -> List<ShortNotice> {
   if update is :maintenance(schedule) {
     for site, windows in schedule.by_site {
       previous = @steering.inputs.maintenance.windows(site)
-      notices.append(maintenance.short_notices(windows, previous, now, @zone.ttl))
+      notices.append(maintenance.short_notices(windows, previous, now, @steering.inputs.zone.ttl))
     }
   }
 
@@ -192,14 +193,15 @@ fn wrong_figure(file: Path, places: Topology) -> settings.Invalid? {
   none
 }
 
-fn read_inputs(folder: Path, served: Zone) -> Inputs {
+fn read_inputs(folder: Path) -> Inputs {
+  served = zone.new(settings.json_file<zone.File>("{folder}/zone.json"))
   places = topology.new(settings.json_file<topology.File>("{folder}/topology.json"), served)
   Inputs {
+    zone: served,
     topology: places,
     health: read_health("{folder}/health.json"),
     maintenance: read_maintenance("{folder}/maintenance.json", places),
     capacity: read_capacity("{folder}/capacity.json", places),
-    min_ttl: served.min_ttl,
   }
 }
 
@@ -270,10 +272,8 @@ fn follow_inputs(folder: Path, places: Topology) {
 fn main() -> u8 {
   options = cli.read<Options>("steer") catch e { return cli.report(e) }
   folder = options.inputs.path()
-  served = zone.new(settings.json_file<zone.File>("{folder}/zone.json"))
-  inputs = read_inputs(folder, served)
+  inputs = read_inputs(folder)
   server = Server {
-    zone: served,
     steering: steering.new(inputs, Clock.now()),
     explanations: Bucket.full(explanation_quota, Clock.monotonic()),
   }

@@ -15,7 +15,6 @@ import ./query { Query }
 import ./reply { Record }
 import ./steering { Steering }
 import ./topology { Group, Label, ServiceName, leads_to, service_at }
-import ./zone { Ttl, Zone }
 
 // Whether a visitor who gets this record ends up at the site, whichever site the server meant.
 spec fn sends_to(state: Steering, record: Record, site: Int) -> Bool {
@@ -29,16 +28,10 @@ spec fn group_for(state: Steering, record: Record) -> Group {
 }
 
 // So what the rules below say of a reply's records is true of its bytes.
-pub proof fn the_bytes_give_what_the_records_do(
-  zone: Zone,
-  state: Steering,
-  caller: Caller,
-  query: Query,
-) {
-  require wanted_family(zone, query) is not none
+pub proof fn the_bytes_give_what_the_records_do(state: Steering, caller: Caller, query: Query) {
+  require wanted_family(state.inputs.zone, query) is not none
 
-  claim if respond(zone, state, caller, :ask(query)) returns reply
-      and reply.encode() returns bytes {
+  claim if respond(state, caller, :ask(query)) returns reply and reply.encode() returns bytes {
     if reply.answers is [record] and record.value is :address(address) {
       bytes == layout.address_reply(query, address, record.ttl, reply.scope)
     } else {
@@ -69,14 +62,13 @@ pub proof fn a_failed_site_is_never_returned(
 }
 
 pub proof fn the_emergency_address_is_given_just_when_no_site_is_open(
-  zone: Zone,
   state: Steering,
   caller: Caller,
   query: Query,
 ) {
-  require wanted_family(zone, query) == :ipv4
+  require wanted_family(state.inputs.zone, query) == :ipv4
 
-  claim if respond(zone, state, caller, :ask(query)) returns reply {
+  claim if respond(state, caller, :ask(query)) returns reply {
     (topology, group) = (state.inputs.topology, asked_group(state, query))
     (reply.answers is [record] and record.value == :address(topology.groups[group].emergency.ipv4))
       == every site in 0..topology.sites.size { not is_open(state.inputs, group, site, state.now) }
@@ -107,7 +99,6 @@ pub proof fn no_answer_lasts_into_maintenance(
 // The two may ask about different hosts of one group, through different resolvers, and of different
 // servers.
 pub proof fn neighbors_get_the_same_address(
-  zone: Zone,
   a: Steering,
   b: Steering,
   first: (Caller, Query),
@@ -121,14 +112,15 @@ pub proof fn neighbors_get_the_same_address(
     is_open(a.inputs, group, site, a.now) == is_open(b.inputs, group, site, b.now)
   }
 
-  require wanted_family(zone, first.1) is some(family) and wanted_family(zone, second.1) == family
+  require wanted_family(a.inputs.zone, first.1) is some(family)
+    and wanted_family(b.inputs.zone, second.1) == family
   require network.are_neighbors(
     visitor_address(first.1, first.0),
     visitor_address(second.1, second.0),
   )
 
-  claim if respond(zone, a, first.0, :ask(first.1)) returns one {
-    if respond(zone, b, second.0, :ask(second.1)) returns other {
+  claim if respond(a, first.0, :ask(first.1)) returns one {
+    if respond(b, second.0, :ask(second.1)) returns other {
       one.answers.map(record => record.value) == other.answers.map(record => record.value)
     }
   }
@@ -142,14 +134,13 @@ pub proof fn neighbors_get_the_same_address(
     b,
     group,
     network.of(visitor_address(first.1, first.0)),
-    zone.ttl,
   )
 }
 
 // The inputs are the same, apart from this service's health entries, figures and windows.
 spec fn differ_only_for(service: ServiceName, a: Inputs, b: Inputs) -> Bool {
-  identical(a.topology, b.topology)
-    and a.min_ttl == b.min_ttl
+  identical(a.zone, b.zone)
+    and identical(a.topology, b.topology)
     and a.topology.groups.any(group => group.service == service)
     and (every name: Text {
       a.health.working.has(name) == b.health.working.has(name)
@@ -170,7 +161,6 @@ spec fn differ_only_for(service: ServiceName, a: Inputs, b: Inputs) -> Bool {
 
 // An outside host gets the same records, with the same lifetimes, even if its answer is empty.
 pub proof fn a_service_never_affects_an_outside_host(
-  zone: Zone,
   service: ServiceName,
   a: Steering,
   b: Steering,
@@ -178,11 +168,11 @@ pub proof fn a_service_never_affects_an_outside_host(
   query: Query,
 ) {
   require differ_only_for(service, a.inputs, b.inputs), a.now == b.now
-  require wanted_family(zone, query) is not none
+  require wanted_family(a.inputs.zone, query) is not none
   require a.inputs.topology.groups[asked_group(a, query)].service != service
 
-  claim if respond(zone, a, caller, :ask(query)) returns one {
-    if respond(zone, b, caller, :ask(query)) returns other {
+  claim if respond(a, caller, :ask(query)) returns one {
+    if respond(b, caller, :ask(query)) returns other {
       one.answers == other.answers and every first in one.authorities {
         every second in other.authorities { first.ttl == second.ttl }
       }
@@ -195,7 +185,6 @@ pub proof fn a_service_never_affects_an_outside_host(
     b,
     asked_group(a, query),
     network.of(visitor_address(query, caller)),
-    zone.ttl,
   )
 }
 
@@ -205,13 +194,12 @@ proof fn an_outside_group_gets_the_same_choice(
   b: Steering,
   group: Size,
   visitor: Network,
-  ttl: Ttl,
 ) {
   require differ_only_for(service, a.inputs, b.inputs), a.now == b.now
   require group < a.inputs.topology.groups.size, a.inputs.topology.groups[group].service != service
 
-  claim if a.choose(group, visitor, ttl) returns first {
-    if b.choose(group, visitor, ttl) returns second { first == second }
+  claim if a.choose(group, visitor) returns first {
+    if b.choose(group, visitor) returns second { first == second }
   }
 
   prove every site in 0..a.inputs.topology.sites.size {
@@ -220,7 +208,7 @@ proof fn an_outside_group_gets_the_same_choice(
     an_outside_group_finds_a_site_the_same(service, a.inputs, b.inputs, group, site, a.now)
   }
 
-  steering.same_inputs_give_the_same_site(a, b, group, visitor, ttl)
+  steering.same_inputs_give_the_same_site(a, b, group, visitor)
 }
 
 proof fn an_outside_group_finds_a_site_the_same(
@@ -247,16 +235,15 @@ proof fn an_outside_group_finds_a_site_the_same(
 
 // A resolver may reuse an answer for any address that shares the scope's bits with its subnet.
 pub proof fn a_cached_answer_only_reaches_neighbors(
-  zone: Zone,
   state: Steering,
   caller: Caller,
   query: Query,
   later: Addr,
 ) {
-  require wanted_family(zone, query) is not none
+  require wanted_family(state.inputs.zone, query) is not none
 
   claim if visitor_subnet(query) is some(subnet)
-      and respond(zone, state, caller, :ask(query)) returns reply {
+      and respond(state, caller, :ask(query)) returns reply {
     addr.shares_prefix(subnet.first, reply.scope, later)
       == if network.are_neighbors(subnet.first, :v6(0, 0)) {
         later == subnet.first

@@ -76,7 +76,8 @@ test "every answer keeps the rules, whatever came before" (
   minimum: Minimum?,
 ) {
   var model = Model { min_ttl: minimum else 0 }
-  var state = steering.new(Inputs { ..sample_inputs(), min_ttl: model.min_ttl }, noon)
+  zone = read_zone(samples.with_minimum(samples.zone_json, "{model.min_ttl}"))
+  var state = steering.new(Inputs { ..sample_inputs(), zone }, noon)
   prefix = "10.{second % 4}.{third}"
   for step in steps {
     take_step(edit model, edit state, step)

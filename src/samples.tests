@@ -21,6 +21,11 @@ pub const zone_json = `
 
 pub fn read_zone(text: Str = zone_json) -> Zone { zone.new(json.decode_strict<zone.File>(text)) }
 
+// Adds a minimum to a zone whose usual lifetime is 60.
+pub fn with_minimum(file: Str, minimum: Str, usual: Int = 60) -> Text {
+  file.replace(": 60", ": {usual}, \"min_ttl_seconds\": {minimum}")
+}
+
 // From Boston the order is east, central, west. From Chicago it's central, east, west.
 pub const topology_json = `
   {
@@ -103,11 +108,11 @@ pub fn common_capacity(sites: List<u32>, demand: List<u32>) -> Capacity {
 
 pub fn sample_inputs() -> Inputs {
   Inputs {
+    zone: read_zone(),
     topology: read_topology(),
     health: health.new(health.decode(health_json)),
     maintenance: Maintenance {},
     capacity: read_capacity(),
-    min_ttl: 0,
   }
 }
 
@@ -116,11 +121,11 @@ pub fn tax_inputs() -> Inputs {
   places = tax_topology()
   report = health_json.replace("}", `, "central/tax": "up", "west/tax": "up"}`)
   Inputs {
+    zone: read_zone(),
     topology: places,
     health: health.new(health.decode(report)),
     maintenance: Maintenance {},
     capacity: read_capacity(with_services(capacity_json, tax_figures_json), places),
-    min_ttl: 0,
   }
 }
 

@@ -27,13 +27,14 @@ const services_json = `
   ]
   `
 
-fn served_zone() -> Zone {
-  read_zone(samples.zone_json.replace(`["www`, `["pay.agency.test", "refund.agency.test", "www`))
+fn served_zone(minimum: Minimum) -> Zone {
+  file = samples.with_minimum(samples.zone_json, "{minimum}")
+  read_zone(file.replace(`["www`, `["pay.agency.test", "refund.agency.test", "www`))
 }
 
 // What the operator has said so far, by team.
 type Model {
-  min_ttl: Minimum,
+  zone: Zone,
   now: Moment = noon,
   is_up: [[Bool; 3]; 3] = [[true; 3]; 3],
   figures: List<Figures> = List.filled(3, Figures { sites: [1, 1, 1], demand: [1, 1, 1] }),
@@ -69,11 +70,11 @@ fn Model.inputs(self, places: Topology) -> Inputs {
   }
 
   Inputs {
+    zone: @zone,
     topology: places,
     health: Health { working },
     maintenance: maintenance.new(@windows, places),
     capacity: Capacity { groups: @figures },
-    min_ttl: @min_ttl,
   }
 }
 
@@ -87,16 +88,16 @@ fn Model.alone(self, team: Team) -> Inputs {
     .filter(window => window.service is none or window.service == team.service)
     .map(window => Window { ..window, service: none })
   Inputs {
+    zone: @zone,
     topology: places,
     health: Health { working: Set.of(working) },
     maintenance: maintenance.new(windows, places),
     capacity: Capacity { groups: [@figures[Int(team)]] },
-    min_ttl: @min_ttl,
   }
 }
 
-fn ask(served: Zone, state: Steering, host: Str, subnet: Str) -> Text {
-  exchange(state, with_edns(question(host, :a), subnet), zone: served).answer_for(host)
+fn ask(state: Steering, host: Str, subnet: Str) -> Text {
+  exchange(state, with_edns(question(host, :a), subnet)).answer_for(host)
 }
 
 test "each group is steered as if it had a server to itself, whatever came before" (
@@ -105,10 +106,10 @@ test "each group is steered as if it had a server to itself, whatever came befor
   third: u8,
   minimum: Minimum?,
 ) {
-  served = served_zone()
+  served = served_zone(minimum else 0)
   file = json.decode_strict<topology.File>(with_services(samples.topology_json, services_json))
   places = topology.new(file, served)
-  var model = Model { min_ttl: minimum else 0 }, state = steering.new(model.inputs(places), noon)
+  var model = Model { zone: served }, state = steering.new(model.inputs(places), noon)
   subnet = "10.{second % 4}.{third}.0/24"
   for (changed, step) in steps {
     model.apply(changed, step)
@@ -122,10 +123,9 @@ test "each group is steered as if it had a server to itself, whatever came befor
 
     for team in Team.all {
       alone = steering.new(model.alone(team), model.now)
-      expect ask(served, state, team.host, subnet) == ask(served, alone, team.host, subnet)
+      expect ask(state, team.host, subnet) == ask(alone, team.host, subnet)
     }
 
-    expect ask(served, state, "refund.agency.test", subnet)
-      == ask(served, state, Team.tax.host, subnet)
+    expect ask(state, "refund.agency.test", subnet) == ask(state, Team.tax.host, subnet)
   }
 }

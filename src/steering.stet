@@ -34,7 +34,7 @@ pub fn Steering.set_time(edit self, now: Moment) {
   claim @now == now and identical(@inputs, old @inputs) and @stale_since == old @stale_since
 
   // This runs for every query, so it doesn't go through the groups unless it has to.
-  if not @inputs.maintenance.is_steady(@now, now, @inputs.min_ttl) {
+  if not @inputs.maintenance.is_steady(@now, now, @inputs.zone.min_ttl) {
     division.refresh(edit @divisions, @inputs, now)
   }
 
@@ -94,7 +94,7 @@ pub fn Steering.update(edit self, take update: Update) {
 // `site` is none for the group's emergency site.
 pub data Choice { site: Size?, ttl: Ttl }
 
-pub fn Steering.choose(self, group: Size, visitor: Network, usual_ttl: Ttl) -> Choice {
+pub fn Steering.choose(self, group: Size, visitor: Network) -> Choice {
   require group < @inputs.topology.groups.size
 
   claim never panics
@@ -107,11 +107,11 @@ pub fn Steering.choose(self, group: Size, visitor: Network, usual_ttl: Ttl) -> C
     every site in 0..@inputs.topology.sites.size { not is_open(@inputs, group, site, @now) }
   }
 
-  claim if @inputs.min_ttl <= usual_ttl { @inputs.min_ttl <= result.ttl }
+  claim @inputs.zone.min_ttl <= result.ttl
 
   // Only maintenance shortens an answer, and no more than it has to.
-  claim result.ttl == usual_ttl
-    or result.ttl < usual_ttl
+  claim result.ttl == @inputs.zone.ttl
+    or result.ttl < @inputs.zone.ttl
       and result.site is some(site)
       and not is_clear(@inputs, group, site, @now, result.ttl + 1)
 
@@ -141,6 +141,7 @@ pub fn Steering.choose(self, group: Size, visitor: Network, usual_ttl: Ttl) -> C
     }
   }
 
+  usual_ttl = @inputs.zone.ttl
   site = @site_for(group, visitor) else return Choice { site: none, ttl: usual_ttl }
   service = @inputs.topology.groups[group].service
   Choice { site, ttl: maintenance.lifetime(@inputs.windows(site), service, @now, usual_ttl) }
@@ -183,7 +184,6 @@ pub proof fn same_inputs_give_the_same_site(
   b: Steering,
   group: Size,
   visitor: Network,
-  ttl: Ttl,
 ) {
   require identical(a.inputs.topology, b.inputs.topology), group < a.inputs.topology.groups.size
   require a.inputs.capacity.groups[group] == b.inputs.capacity.groups[group]
@@ -191,8 +191,8 @@ pub proof fn same_inputs_give_the_same_site(
     is_open(a.inputs, group, site, a.now) == is_open(b.inputs, group, site, b.now)
   }
 
-  claim if a.choose(group, visitor, ttl) returns first {
-    if b.choose(group, visitor, ttl) returns second { first.site == second.site }
+  claim if a.choose(group, visitor) returns first {
+    if b.choose(group, visitor) returns second { first.site == second.site }
   }
 
   prove a.divisions[group].offers == b.divisions[group].offers

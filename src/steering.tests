@@ -6,7 +6,7 @@ import ./samples { common_capacity, network_of, noon, read_zone, sample_inputs }
 import ./topology { common_group }
 
 fn Steering.site_name(self, address: Str) -> Text {
-  site = @choose(common_group, network_of(address), 60).site else return "emergency"
+  site = @choose(common_group, network_of(address)).site else return "emergency"
   @inputs.topology.sites[site].name
 }
 
@@ -22,7 +22,7 @@ fn with_capacity(sites: List<Rate>, demand: List<Rate>) -> Steering {
 fn Steering.boston_sites(self) -> List<Size?> {
   List.filled_by(
     10_000,
-    i => @choose(common_group, network.of(:v4(u32(0x7f00_0000 + i * 256))), 60).site,
+    i => @choose(common_group, network.of(:v4(u32(0x7f00_0000 + i * 256)))).site,
   )
 }
 
@@ -51,15 +51,15 @@ test "maintenance shortens only its own site's answers, and moves its visitors w
   window = Window { site: "east", start: noon + 30s, end: noon + 1h }
   steering.update(:maintenance(maintenance.new([window], steering.inputs.topology)))
   boston = network_of("10.1.0.1")
-  expect steering.choose(common_group, boston, 60) == Choice { site: 0, ttl: 25 }
-  expect steering.choose(common_group, network_of("10.2.0.1"), 60) == Choice { site: 2, ttl: 60 }
+  expect steering.choose(common_group, boston) == Choice { site: 0, ttl: 25 }
+  expect steering.choose(common_group, network_of("10.2.0.1")) == Choice { site: 2, ttl: 60 }
 
   steering.set_time(noon + 25s)
-  expect steering.choose(common_group, boston, 60) == Choice { site: 1, ttl: 60 }
+  expect steering.choose(common_group, boston) == Choice { site: 1, ttl: 60 }
   steering.set_time(noon + 1h)
-  expect steering.choose(common_group, boston, 60) == Choice { site: 0, ttl: 60 }
+  expect steering.choose(common_group, boston) == Choice { site: 0, ttl: 60 }
   steering.set_time(noon + 30m)
-  expect steering.choose(common_group, boston, 60) == Choice { site: 1, ttl: 60 }
+  expect steering.choose(common_group, boston) == Choice { site: 1, ttl: 60 }
 }
 
 test "a region's networks are divided as its demand is" {
@@ -71,7 +71,7 @@ test "IPv6 networks are divided as evenly, whether they're neighbors or far apar
   step = each(1 << 16, 1 << 32)
   sites = List.filled_by(
     10_000,
-    i => steering.choose(common_group, network.of(:v6(u64((0x2400 << 48) + i * step), 0)), 60).site,
+    i => steering.choose(common_group, network.of(:v6(u64((0x2400 << 48) + i * step), 0))).site,
   )
   expect percents(sites) == [30, 50, 20]
 }

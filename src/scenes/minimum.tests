@@ -13,7 +13,7 @@ import ./helpers {
 with scenarios
 
 fn zone_with_minimum(minimum: Str, usual: Int = 60) -> Text {
-  example.zone_json.replace(": 60", ": {usual}, \"min_ttl_seconds\": {minimum}")
+  samples.with_minimum(example.zone_json, minimum, usual)
 }
 
 test "the server doesn't start unless the minimum is a whole number from 0 to the usual lifetime" {
