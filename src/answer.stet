@@ -6,6 +6,7 @@ import ./name { Name }
 import ./network { Network }
 import ./query { Query, RecordType, Request, internet_class }
 import ./reply { Line, Outcome, Record, Reply }
+import ./stale { StaleFiles }
 import ./steering { Steering }
 import ./topology { Family }
 import ./zone { Ttl, Zone }
@@ -73,7 +74,7 @@ pub spec fn asked_group(state: Steering, query: Query) -> Size {
   state.inputs.topology.group_of(query.question.name())
 }
 
-pub fn respond(steering: Steering, caller: Caller, request: Request) -> Reply {
+pub fn respond(steering: Steering, stale: StaleFiles, caller: Caller, request: Request) -> Reply {
   spec zone = steering.inputs.zone
   claim every record in result.answers { is_safe(steering, record) }
   claim every record in result.authorities { record.value is not :address(_) }
@@ -150,11 +151,11 @@ pub fn respond(steering: Steering, caller: Caller, request: Request) -> Reply {
   match request {
     :malformed(header) => Reply { header, outcome: :format_error }
     :unsupported(header) => Reply { header, outcome: :not_implemented }
-    :ask(query) => answer(steering, caller, query)
+    :ask(query) => answer(steering, stale, caller, query)
   }
 }
 
-fn answer(steering: Steering, caller: Caller, query: Query) -> Reply {
+fn answer(steering: Steering, stale: StaleFiles, caller: Caller, query: Query) -> Reply {
   zone = steering.inputs.zone
   var reply = Reply {
     header: query.header,
@@ -175,7 +176,7 @@ fn answer(steering: Steering, caller: Caller, query: Query) -> Reply {
     some(:a | :everything) if is_host => address_records(steering, asked, visitor, :ipv4)
     some(:aaaa) if is_host => address_records(steering, asked, visitor, :ipv6)
     some(:txt) if is_host and not caller.may_explain => [busy_record(asked)]
-    some(:txt) if is_host => [text_record(steering, asked, visitor, reply.room())]
+    some(:txt) if is_host => [text_record(steering, stale, asked, visitor, reply.room())]
     some(:soa | :everything) if is_origin => [authority_record(zone, zone.ttl)]
     some(:ns) if is_origin => name_server_records(zone)
     else => []
@@ -247,12 +248,18 @@ fn address_records(
 
 // It's one record, since a resolver may reorder several. It's never cached, as it's about this
 // moment. The names in the topology are short enough that every line fits in a string.
-fn text_record(steering: Steering, host: Name, visitor: Network, room: Int) -> Record {
+fn text_record(
+  steering: Steering,
+  stale: StaleFiles,
+  host: Name,
+  visitor: Network,
+  room: Int,
+) -> Record {
   group = steering.inputs.topology.group_of(host)
-  whole = explanation.separated(explanation.explain(steering, group, visitor))
+  whole = explanation.separated(explanation.explain(steering, stale, group, visitor))
 
   // If even the essential lines don't fit, the reply is truncated.
-  lines = explanation.shorten(whole, explanation.essential_count(steering, group), room)
+  lines = explanation.shorten(whole, explanation.essential_count(steering, stale, group), room)
   Record { owner: host, ttl: 0, value: :text(lines.map(line => Line(line))) }
 }
 

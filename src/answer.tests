@@ -1,9 +1,9 @@
 import json
 import ./direct { exchange, reply_to }
-import ./inputs { Inputs }
+import ./inputs { Inputs, LiveFile }
 import ./resolver { Kind, Response, question, with_edns }
 import ./samples { noon, read_zone, sample_inputs, zone_json }
-import ./steering { LiveFile }
+import ./steering
 
 const soa = "agency.test 60 SOA ns1.example hostmaster.example 60"
 
@@ -131,11 +131,9 @@ fn longest_explanation(size: u16, stale: [LiveFile] = []) -> List<u8> {
     samples.read_topology(samples.topology_json.replace("central", long).replace("seattle", long))
   inputs.health.working = Set.of([long])
 
-  var state = steering.new(inputs, noon)
-  for file in stale { state.mark_stale(file, noon) }
-
+  state = steering.new(inputs, noon)
   bytes = with_edns(question(host, :txt), "2001:db8:2:ffff:ffff:ffff:ffff:ffff/128", size)
-  reply_to(state, bytes, "::1") else panic("the query was ignored")
+  reply_to(state, bytes, "::1", stale) else panic("the query was ignored")
 }
 
 test "an explanation is shortened and not truncated, even with the longest names" {
@@ -171,13 +169,12 @@ test "a shortened explanation keeps its service, or the reply is truncated" {
   entry = samples.tax_json.replace("forms.tax.agency.test", host).replace("tax", service)
   file =
     json.decode_strict<topology.File>(samples.with_services(samples.topology_json, "[{entry}]"))
-  var state =
+  state =
     steering.new(Inputs { ..samples.tax_inputs(), zone, topology: topology.new(file, zone) }, noon)
-  for stale in LiveFile.all { state.mark_stale(stale, noon) }
 
   size = u16(each(560..700))
   bytes = with_edns(question(host, :txt), size: size)
-  reply = reply_to(state, bytes, "::1") else panic("the query was ignored")
+  reply = reply_to(state, bytes, "::1", LiveFile.all) else panic("the query was ignored")
   response = resolver.decode(reply)
   expect reply.size <= size
 

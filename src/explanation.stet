@@ -1,11 +1,13 @@
 // Says in words why a network gets its site.
+import ./inputs { LiveFile }
 import ./maintenance
 import ./network { Network }
-import ./steering { Choice, LiveFile, Steering }
+import ./stale { StaleFiles }
+import ./steering { Choice, Steering }
 import ./topology { Family }
 
 // The most important lines come first, since a long explanation loses its end.
-pub fn explain(steering: Steering, group: Size, visitor: Network) -> List<Text> {
+pub fn explain(steering: Steering, stale: StaleFiles, group: Size, visitor: Network) -> List<Text> {
   topology = steering.inputs.topology
   choice = steering.choose(group, visitor)
   placement = topology.place(visitor)
@@ -14,8 +16,8 @@ pub fn explain(steering: Steering, group: Size, visitor: Network) -> List<Text> 
 
   var lines: List<Text> = [describe_site(steering, group, choice.site)]
   for file in LiveFile.all {
-    since = steering.stale_since.get(file) else continue
-    lines.push("stale: {file.name}.json has been unusable since {since}")
+    since = stale.since.get(file) else continue
+    lines.push("stale: {file.file_name} has been unusable since {since}")
   }
 
   if topology.groups[group].service is some(service) { lines.push("service {service}") }
@@ -39,9 +41,9 @@ pub fn explain(steering: Steering, group: Size, visitor: Network) -> List<Text> 
 
 // How many of the first lines are never dropped. Without its stale lines an explanation would look
 // as if all were well, and without its service as if it were about the whole site.
-pub fn essential_count(steering: Steering, group: Size) -> Size {
+pub fn essential_count(steering: Steering, stale: StaleFiles, group: Size) -> Size {
   has_service = steering.inputs.topology.groups[group].service is not none
-  1 + steering.stale_since.size + if has_service { 1 } else { 0 }
+  1 + stale.since.size + if has_service { 1 } else { 0 }
 }
 
 // Some clients join a record's strings with nothing between them.

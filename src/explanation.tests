@@ -6,7 +6,7 @@ import ./steering
 import ./topology { common_group }
 
 fn why(inputs: Inputs, address: Str = "10.1.0.1") -> Text {
-  explain(steering.new(inputs, noon), common_group, network_of(address)).join("\n")
+  explain(steering.new(inputs, noon), StaleFiles(), common_group, network_of(address)).join("\n")
 }
 
 test "the usual choice" {
@@ -73,7 +73,7 @@ test "an overload, and a region with no expected demand" {
 }
 
 fn why_for_tax(inputs: Inputs) -> List<Text> {
-  explain(steering.new(inputs, noon), 1, network_of("10.1.0.1"))
+  explain(steering.new(inputs, noon), StaleFiles(), 1, network_of("10.1.0.1"))
 }
 
 test "a closer site is passed for the first reason that applies to the service" {

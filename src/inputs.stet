@@ -15,6 +15,24 @@ pub data Inputs {
   capacity: Capacity,
 } where capacity.fits(topology)
 
+// The files that may change while the server runs, in the order that an explanation lists them.
+pub table LiveFile | file_name: Str {
+  health           | "health.json"
+  capacity         | "capacity.json"
+  maintenance      | "maintenance.json"
+}
+
+// The new contents of a live file.
+pub type Update = health(Health) | maintenance(Maintenance) | capacity(Capacity)
+
+pub fn Update.file(self) -> LiveFile {
+  match self {
+    :health(_) => :health
+    :maintenance(_) => :maintenance
+    :capacity(_) => :capacity
+  }
+}
+
 // Only an open site is given to anyone. An absent one doesn't run the group's service, and a
 // drained one has a capacity of zero.
 pub type Status = open | absent | failed | failed_for_service | in_maintenance | drained

@@ -12,11 +12,10 @@ import settings
 import tasks
 import ./capacity { Capacity }
 import ./health { Health }
-import ./inputs { Inputs }
+import ./inputs { Inputs, LiveFile, Update }
 import ./live { Live }
 import ./loose_json
 import ./maintenance { Maintenance, ShortNotice }
-import ./steering { LiveFile, Update }
 import ./topology { Topology }
 import ./udp
 import ./zone

@@ -13,6 +13,7 @@ import ./maintenance
 import ./network { Network }
 import ./query { Query }
 import ./reply { Record }
+import ./stale { StaleFiles }
 import ./steering { Steering }
 import ./topology { Group, Label, ServiceName, leads_to, service_at }
 
@@ -28,10 +29,16 @@ spec fn group_for(state: Steering, record: Record) -> Group {
 }
 
 // So what the rules below say of a reply's records is true of its bytes.
-pub proof fn the_bytes_give_what_the_records_do(state: Steering, caller: Caller, query: Query) {
+pub proof fn the_bytes_give_what_the_records_do(
+  state: Steering,
+  stale: StaleFiles,
+  caller: Caller,
+  query: Query,
+) {
   require wanted_family(state.inputs.zone, query) is not none
 
-  claim if respond(state, caller, :ask(query)) returns reply and reply.encode() returns bytes {
+  claim if respond(state, stale, caller, :ask(query)) returns reply
+      and reply.encode() returns bytes {
     if reply.answers is [record] and record.value is :address(address) {
       bytes == layout.address_reply(query, address, record.ttl, reply.scope)
     } else {
@@ -63,12 +70,13 @@ pub proof fn a_failed_site_is_never_returned(
 
 pub proof fn the_emergency_address_is_given_just_when_no_site_is_open(
   state: Steering,
+  stale: StaleFiles,
   caller: Caller,
   query: Query,
 ) {
   require wanted_family(state.inputs.zone, query) == :ipv4
 
-  claim if respond(state, caller, :ask(query)) returns reply {
+  claim if respond(state, stale, caller, :ask(query)) returns reply {
     (topology, group) = (state.inputs.topology, asked_group(state, query))
     (reply.answers is [record] and record.value == :address(topology.groups[group].emergency.ipv4))
       == every site in 0..topology.sites.size { not is_open(state.inputs, group, site, state.now) }
@@ -101,6 +109,7 @@ pub proof fn no_answer_lasts_into_maintenance(
 pub proof fn neighbors_get_the_same_address(
   a: Steering,
   b: Steering,
+  stale: (StaleFiles, StaleFiles),
   first: (Caller, Query),
   second: (Caller, Query),
   group: Size,
@@ -119,8 +128,8 @@ pub proof fn neighbors_get_the_same_address(
     visitor_address(second.1, second.0),
   )
 
-  claim if respond(a, first.0, :ask(first.1)) returns one {
-    if respond(b, second.0, :ask(second.1)) returns other {
+  claim if respond(a, stale.0, first.0, :ask(first.1)) returns one {
+    if respond(b, stale.1, second.0, :ask(second.1)) returns other {
       one.answers.map(record => record.value) == other.answers.map(record => record.value)
     }
   }
@@ -164,6 +173,7 @@ pub proof fn a_service_never_affects_an_outside_host(
   service: ServiceName,
   a: Steering,
   b: Steering,
+  stale: (StaleFiles, StaleFiles),
   caller: Caller,
   query: Query,
 ) {
@@ -171,8 +181,8 @@ pub proof fn a_service_never_affects_an_outside_host(
   require wanted_family(a.inputs.zone, query) is not none
   require a.inputs.topology.groups[asked_group(a, query)].service != service
 
-  claim if respond(a, caller, :ask(query)) returns one {
-    if respond(b, caller, :ask(query)) returns other {
+  claim if respond(a, stale.0, caller, :ask(query)) returns one {
+    if respond(b, stale.1, caller, :ask(query)) returns other {
       one.answers == other.answers and every first in one.authorities {
         every second in other.authorities { first.ttl == second.ttl }
       }
@@ -236,6 +246,7 @@ proof fn an_outside_group_finds_a_site_the_same(
 // A resolver may reuse an answer for any address that shares the scope's bits with its subnet.
 pub proof fn a_cached_answer_only_reaches_neighbors(
   state: Steering,
+  stale: StaleFiles,
   caller: Caller,
   query: Query,
   later: Addr,
@@ -243,7 +254,7 @@ pub proof fn a_cached_answer_only_reaches_neighbors(
   require wanted_family(state.inputs.zone, query) is not none
 
   claim if visitor_subnet(query) is some(subnet)
-      and respond(state, caller, :ask(query)) returns reply {
+      and respond(state, stale, caller, :ask(query)) returns reply {
     addr.shares_prefix(subnet.first, reply.scope, later)
       == if network.are_neighbors(subnet.first, :v6(0, 0)) {
         later == subnet.first

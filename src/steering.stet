@@ -1,37 +1,27 @@
 // Chooses a site for a visitor's network. Each group of hosts is steered by itself.
 import ./allocation { Rate }
-import ./capacity { Capacity }
 import ./division { Division }
-import ./health { Health }
-import ./inputs { Inputs, is_clear, is_open }
+import ./inputs { Inputs, Update, is_clear, is_open }
 import ./maintenance { Maintenance }
 import ./network { Network }
 import ./zone { Ttl }
 
-// The files that may change while the server runs, in the order that an explanation lists them.
-pub type LiveFile = health | capacity | maintenance
-
-// All that a choice and its explanation depend on, at one moment. `divisions` has one for each
-// group.
+// All that a choice depends on, at one moment. `divisions` has one for each group.
 pub type Steering {
   pub readonly inputs: Inputs,
   pub readonly now: Moment,
   pub readonly divisions: List<Division>,
-  // The files whose old contents are standing in for them, and when each was first found unusable.
-  pub readonly stale_since: Map<LiveFile, Moment> = Map(),
 }
   claim division.are_current(@divisions, @inputs, @now)
 
 pub fn new(inputs: Inputs, now: Moment) -> Steering {
-  claim result.stale_since.is_empty()
-
   Steering { inputs, now, divisions: division.divide_all(inputs, now) }
 }
 
 // The clock may move either way.
 pub fn Steering.set_time(edit self, now: Moment) {
   claim never panics
-  claim @now == now and identical(@inputs, old @inputs) and @stale_since == old @stale_since
+  claim @now == now and identical(@inputs, old @inputs)
 
   // This runs for every query, so it doesn't go through the groups unless it has to.
   if not @inputs.maintenance.is_steady(@now, now, @inputs.zone.min_ttl) {
@@ -39,29 +29,6 @@ pub fn Steering.set_time(edit self, now: Moment) {
   }
 
   @now = now
-}
-
-// Notes that a file is missing or broken. Its last good contents stay in force.
-pub fn Steering.mark_stale(edit self, file: LiveFile, now: Moment) {
-  claim never panics
-  claim identical(self, Steering { ..old self, stale_since: @stale_since })
-  claim every each: LiveFile {
-    since = (old @stale_since).get(each)
-    @stale_since.get(each) == if each == file and since is none { now } else { since }
-  }
-
-  if not @stale_since.has(file) { @stale_since[file] = now }
-}
-
-// The new contents of a live file.
-pub type Update = health(Health) | maintenance(Maintenance) | capacity(Capacity)
-
-fn Update.file(self) -> LiveFile {
-  match self {
-    :health(_) => :health
-    :maintenance(_) => :maintenance
-    :capacity(_) => :capacity
-  }
 }
 
 pub fn Steering.update(edit self, take update: Update) {
@@ -75,13 +42,6 @@ pub fn Steering.update(edit self, take update: Update) {
     :capacity(figures) => Inputs { ..old @inputs, capacity: figures }
   })
 
-  // That file is no longer stale, and the others are as they were.
-  claim every file: LiveFile {
-    @stale_since.get(file)
-      == if file == (old update).file() { none } else { (old @stale_since).get(file) }
-  }
-
-  _ = @stale_since.swap_remove(update.file())
   match take update {
     :health(report) => @inputs.health = report
     :maintenance(schedule) => @inputs.maintenance = schedule

@@ -1,6 +1,7 @@
 import json
 import ./allocation { Shares }
 import ./example
+import ./health { Health }
 import ./maintenance { Window }
 import ./samples { common_capacity, network_of, noon, read_zone, sample_inputs }
 import ./topology { common_group }

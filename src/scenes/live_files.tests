@@ -5,11 +5,11 @@ import server/scenarios {
   checkpoint, reload_config, remove_file, udp_connect_to, wait, write_bytes, write_file,
 }
 import ../example
+import ../inputs { LiveFile }
 import ../main { refused_start, restart, with_server }
 import ../maintenance { Window }
 import ../resolver { question }
 import ../samples
-import ../steering { LiveFile }
 import ./helpers {
   address, ask, explained, from_west, given, kansas, oregon, report_of_oregon, server_time,
   stale_files, stale_time, supply, www,
