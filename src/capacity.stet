@@ -2,6 +2,7 @@
 import json { Json }
 import settings
 import ./allocation { Rate, max_rates }
+import ./loose_json
 import ./topology { Group, Topology }
 
 // Figures by name. Any value may stand here, so that a wrong one can be refused by its name.
@@ -62,6 +63,14 @@ pub fn new(file: File, topology: Topology) -> Capacity fails settings.Invalid {
   }
 
   Capacity { groups: topology.groups.map(group => figures_of(group, file, topology)) }
+}
+
+// A figure such as NaN isn't JSON, and a syntax error doesn't say whose it is. So this reads a
+// refused file loosely, and returns the complaint about its figures, if there's one.
+pub fn wrong_figure(refused: [u8], topology: Topology) -> settings.Invalid? {
+  file = json.decode_strict<File>(loose_json.to_strict(refused)) catch _ { return none }
+  _ = new(file, topology) catch e { return e }
+  none
 }
 
 fn figures_of(group: Group, file: File, topology: Topology) -> Figures {

@@ -75,12 +75,10 @@ fn Server.update(edit self, take update: Update) -> List<ShortNotice> {
 
   // The clock is read under the lock, so that no answer from the old schedule comes after it.
   now = time_to_report()
-  var notices = List<ShortNotice>()
-  if update is :maintenance(schedule) {
-    for site, windows in schedule.by_site {
-      previous = @steering.inputs.maintenance.windows(site)
-      notices.append(maintenance.short_notices(windows, previous, now, @steering.inputs.zone.ttl))
-    }
+  notices: List<ShortNotice> = if update is :maintenance(schedule) {
+    schedule.notices_against(@steering.inputs.maintenance, now, @steering.inputs.zone.ttl)
+  } else {
+    []
   }
 
   @stale.remove(update.file())

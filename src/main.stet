@@ -5,7 +5,6 @@
 import cli
 import cores
 import io
-import json
 import net
 import serving
 import settings
@@ -14,7 +13,6 @@ import ./capacity { Capacity }
 import ./health { Health }
 import ./inputs { Inputs, LiveFile, Update }
 import ./live { Live }
-import ./loose_json
 import ./maintenance { Maintenance, ShortNotice }
 import ./topology { Topology }
 import ./udp
@@ -48,23 +46,12 @@ fn read_maintenance(file: Path, places: Topology) -> Maintenance {
 
 fn read_capacity(file: Path, places: Topology) -> Capacity {
   figures = settings.json_file<capacity.File>(file, max_live_file_size) catch e {
-    fail wrong_figure(file, places) else e
+    // It's read again only to find a better message.
+    bytes = io.read(file, max_live_file_size) catch _ { fail e }
+    fail capacity.wrong_figure(bytes, places) else e
   }
 
   capacity.new(figures, places)
-}
-
-// A figure such as NaN isn't JSON, and a syntax error doesn't say whose it is. So a file that's
-// been refused is read again loosely, only to find a better message.
-fn wrong_figure(file: Path, places: Topology) -> settings.Invalid? {
-  figures = json.decode_strict<capacity.File>(
-    loose_json.to_strict(io.read(file, max_live_file_size))
-  ) catch _ {
-    return none
-  }
-
-  _ = capacity.new(figures, places) catch e { return e }
-  none
 }
 
 fn read_inputs(folder: Path) -> Inputs {

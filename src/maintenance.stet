@@ -148,8 +148,23 @@ pub spec fn is_clear(windows: [Window], service: ServiceName?, now: Moment, seco
 // A new window that starts before `clear`, until when answers that were already given may live.
 pub data ShortNotice { site: Text, service: ServiceName? = none, start: Moment, clear: Moment }
 
+// Returns the warnings for this schedule, which takes the place of `previous` at `now`.
+pub fn Maintenance.notices_against(
+  self,
+  previous: Maintenance,
+  now: Moment,
+  usual: Ttl,
+) -> List<ShortNotice> {
+  var notices = List<ShortNotice>()
+  for site, windows in @by_site {
+    notices.append(short_notices(windows, previous.windows(site), now, usual))
+  }
+
+  notices
+}
+
 // Returns the warnings for these windows of one site, which take the place of `previous` at `now`.
-pub fn short_notices(
+fn short_notices(
   windows: [Window],
   previous: [Window],
   now: Moment,
