@@ -29,6 +29,15 @@ pub fn Capacity.fits(self, topology: Topology) -> Bool {
     )
 }
 
+pub fn all_zero(topology: Topology) -> Capacity {
+  figures = Figures {
+    sites: List.filled(topology.sites.size, Rate(0)),
+    demand: List.filled(topology.regions.size, Rate(0)),
+  }
+
+  Capacity { groups: List.filled(topology.groups.size, figures) }
+}
+
 // The group's sites and every region have the figures that these maps give for their names.
 spec fn Figures.follow(
   self,

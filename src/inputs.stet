@@ -15,6 +15,18 @@ pub data Inputs {
   capacity: Capacity,
 } where capacity.fits(topology)
 
+// No site is open until the other three files have been applied.
+pub fn Inputs.without_live_files(take zone: Zone, take topology: Topology) -> Inputs {
+  figures = capacity.all_zero(topology)
+  Inputs {
+    zone,
+    topology,
+    health: Health { working: Set() },
+    maintenance: Maintenance {},
+    capacity: figures,
+  }
+}
+
 // The files that may change while the server runs, in the order that an explanation lists them.
 pub table LiveFile | file_name: Str {
   health           | "health.json"
@@ -30,6 +42,16 @@ pub fn Update.file(self) -> LiveFile {
     :health(_) => :health
     :maintenance(_) => :maintenance
     :capacity(_) => :capacity
+  }
+}
+
+pub fn Inputs.apply(edit self, take update: Update) {
+  require if update is :capacity(figures) { figures.fits(@topology) }
+
+  match take update {
+    :health(report) => @health = report
+    :maintenance(schedule) => @maintenance = schedule
+    :capacity(figures) => @capacity = figures
   }
 }
 

@@ -42,12 +42,7 @@ pub fn Steering.update(edit self, take update: Update) {
     :capacity(figures) => Inputs { ..old @inputs, capacity: figures }
   })
 
-  match take update {
-    :health(report) => @inputs.health = report
-    :maintenance(schedule) => @inputs.maintenance = schedule
-    :capacity(figures) => @inputs.capacity = figures
-  }
-
+  @inputs.apply(update)
   division.refresh(edit @divisions, @inputs, @now)
 }
 
