@@ -17,7 +17,7 @@ pub fn explain(steering: Steering, stale: StaleFiles, group: Size, visitor: Netw
   var lines: List<Text> = [describe_site(steering, group, choice.site)]
   for file in LiveFile.all {
     since = stale.since.get(file) else continue
-    lines.push("stale: {file.file_name} has been unusable since {since}")
+    lines.push("stale: {file.file_name()} has been unusable since {since}")
   }
 
   if topology.groups[group].service is some(service) { lines.push("service {service}") }

@@ -20,10 +20,12 @@ pub fn live_files(folder: Path, places: Topology) {
 // That's safe because JSON that's cut short isn't valid. If the file can't be read, that's logged,
 // and its last good contents stay in force, marked as stale.
 fn follow_file(folder: Path, file: LiveFile, places: Topology) {
-  path = input_files.path_of(folder, file)
+  // Unlike `path_in`, this has the name as data, so the log explains a link that leads out of the
+  // folder once an hour.
+  path: Path = "{folder}/{file.file_name()}"
   var in_force: Update? = none, problem: Text? = none, hangups = 0
   while wait_for_check(edit hangups) {
-    update = read_again(folder, file, places) catch e {
+    update = read_again(path, file, places) catch e {
       if tasks.is_canceled() { return }
       Live.mark_stale(file, live.time_to_report())
       if problem != "{e}" { Log.line("keeping the last good contents: {e}") }
@@ -48,12 +50,10 @@ fn wait_for_check(edit hangups: Int) -> Bool {
   not tasks.is_canceled()
 }
 
-fn read_again(folder: Path, file: LiveFile, places: Topology) -> Update {
-  path = input_files.path_of(folder, file)
-
+fn read_again(path: Path, file: LiveFile, places: Topology) -> Update {
   // Reading a pipe could wait forever, and then no later file of that name would be noticed.
   if io.stat(path)?.kind == :pipe { fail settings.invalid("--inputs", "{path} is a pipe") }
-  input_files.read_live(folder, file, places)
+  input_files.read_live(path, file, places)
 }
 
 fn log_short_notice(notice: ShortNotice) {

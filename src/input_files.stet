@@ -17,16 +17,14 @@ pub fn read_all(folder: Path) -> Inputs {
   places = topology.new(settings.json_file<topology.File>("{folder}/topology.json"), served)
   var inputs = Inputs.without_live_files(served, places)
   for file in [LiveFile.health, :maintenance, :capacity] {
-    inputs.apply(read_live(folder, file, inputs.topology))
+    // allow(slow-guard): It compares two sizes for each group, once.
+    inputs.apply(read_live(file.path_in(folder), file, inputs.topology))
   }
 
   inputs
 }
 
-pub fn path_of(folder: Path, file: LiveFile) -> Path { "{folder}/{file.file_name}" }
-
-pub fn read_live(folder: Path, file: LiveFile, places: Topology) -> Update {
-  path = path_of(folder, file)
+pub fn read_live(path: Path, file: LiveFile, places: Topology) -> Update {
   match file {
     :health => :health(read_health(path))
     :capacity => :capacity(read_capacity(path, places))
