@@ -30,16 +30,16 @@ pub fn Inputs.without_live_files(take zone: Zone, take topology: Topology) -> In
 // The files that may change while the server runs, in the order that an explanation lists them.
 pub type LiveFile = health | capacity | maintenance
 
+pub fn LiveFile.file_name(self) -> Text { "{@name}.json" }
+
+// The names are spelled out, since `file_name` would go into a path as data, and the log would then
+// say less about a link that leads out of the folder.
 pub fn LiveFile.path_in(self, folder: Path) -> Path {
   match self {
     :health => "{folder}/health.json"
     :capacity => "{folder}/capacity.json"
     :maintenance => "{folder}/maintenance.json"
   }
-}
-
-pub fn LiveFile.file_name(self) -> Text {
-  @path_in(".").name()?.text() else panic("each path ends with a name")
 }
 
 // The new contents of a live file.
