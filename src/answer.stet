@@ -256,10 +256,9 @@ fn text_record(
   room: Int,
 ) -> Record {
   group = steering.inputs.topology.group_of(host)
-  whole = explanation.separated(explanation.explain(steering, stale, group, visitor))
 
   // If even the essential lines don't fit, the reply is truncated.
-  lines = explanation.shorten(whole, explanation.essential_count(steering, stale, group), room)
+  lines = explanation.explain(steering, stale, group, visitor, room)
   Record { owner: host, ttl: 0, value: :text(lines.map(line => Line(line))) }
 }
 

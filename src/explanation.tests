@@ -5,8 +5,11 @@ import ./samples { common_capacity, network_of, noon, sample_inputs, tax_inputs 
 import ./steering
 import ./topology { common_group }
 
-fn why(inputs: Inputs, address: Str = "10.1.0.1") -> Text {
-  explain(steering.new(inputs, noon), StaleFiles(), common_group, network_of(address)).join("\n")
+// The whole explanation, a line for each string, without the separators.
+fn why(inputs: Inputs, address: Str = "10.1.0.1", group: Size = common_group) -> Text {
+  strings =
+    explain(steering.new(inputs, noon), StaleFiles(), group, network_of(address), room: 1000)
+  strings.join("\n").replace("; \n", "\n")
 }
 
 test "the usual choice" {
@@ -73,7 +76,7 @@ test "an overload, and a region with no expected demand" {
 }
 
 fn why_for_tax(inputs: Inputs) -> List<Text> {
-  explain(steering.new(inputs, noon), StaleFiles(), 1, network_of("10.1.0.1"))
+  why(inputs, group: 1).lines().map(line => Text(line))
 }
 
 test "a closer site is passed for the first reason that applies to the service" {
