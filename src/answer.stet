@@ -4,7 +4,7 @@ import ./explanation
 import ./inputs { is_clear, is_open }
 import ./name { Name }
 import ./network { Network }
-import ./query { Query, RecordType, Request, internet_class }
+import ./query { Query, Request, internet_class }
 import ./reply { Line, Outcome, Record, Reply }
 import ./stale { StaleFiles }
 import ./steering { Steering }

@@ -3,7 +3,6 @@ import ./direct { exchange, reply_to }
 import ./inputs { Inputs, LiveFile }
 import ./resolver { Kind, Response, question, with_edns }
 import ./samples { noon, read_zone, sample_inputs, zone_json }
-import ./steering
 
 const soa = "agency.test 60 SOA ns1.example hostmaster.example 60"
 

@@ -2,7 +2,6 @@ import ./health { Health }
 import ./inputs { Inputs }
 import ./maintenance { Window }
 import ./samples { common_capacity, network_of, noon, sample_inputs, tax_inputs }
-import ./steering
 import ./topology { common_group }
 
 // The whole explanation, a line for each string, without the separators.

@@ -15,7 +15,7 @@ import ./query { Query }
 import ./reply { Record }
 import ./stale { StaleFiles }
 import ./steering { Steering }
-import ./topology { Group, Label, ServiceName, leads_to, service_at }
+import ./topology { Group, ServiceName, leads_to, service_at }
 
 // Whether a visitor who gets this record ends up at the site, whichever site the server meant.
 spec fn sends_to(state: Steering, record: Record, site: Int) -> Bool {

@@ -2,7 +2,7 @@
 import addr
 import json
 import ./capacity { Capacity, Figures }
-import ./health { Health }
+import ./health
 import ./inputs { Inputs }
 import ./maintenance { Maintenance }
 import ./network { Network }

@@ -2,7 +2,7 @@
 import ./allocation { Rate }
 import ./division { Division }
 import ./inputs { Inputs, Update, is_clear, is_open }
-import ./maintenance { Maintenance }
+import ./maintenance
 import ./network { Network }
 import ./zone { Ttl }
 
