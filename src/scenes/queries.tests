@@ -15,6 +15,19 @@ test "the sender gets its nearest site" {
   })
 }
 
+test "README.md's first example runs as shown" {
+  with_server(example.files, () => {
+    expect given(from_west, www) == oregon
+    expect ask(www, :txt).answer_for(www).split('|').list() == [
+      "0 TXT site kansas: 192.0.2.20 2001:db8::20; ",
+      "network 127.0.0.0/24 is in region northeast (listed in 127.0.0.0/8); ",
+      "at 1764 km it takes units 6001 to 9000 of the region's 9000, and the network hashes to 6217; ",
+      "ttl 60; ",
+      "closer: virginia, 350 km, is full, with 6000 from this region",
+    ]
+  })
+}
+
 test "a third host is served too" {
   with_server(example.files, () => {
     last = `tax.web.agency.example"`
