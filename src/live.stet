@@ -62,6 +62,8 @@ fn Server.wants_explanation(self, request: Request) -> Bool {
 }
 
 fn Server.spend_explanation(edit self, now: MonotonicTime) -> Bool {
+  claim @stale.since == old @stale.since
+
   @explanations.try_take(explanation_quota, now) is :allowed
 }
 
